@@ -1,7 +1,19 @@
-// What an account may do. A role is stored as its position here, so don't reorder these.
+// What an account may do. Anyone can join, and is `waiting` until an admin gives them a role.
+import json { Json }
 import server/verbs
 
+// A role is stored as its position here, so don't reorder these.
 pub type Role = waiting | team | analyst | admin
+pub Role is Json
+
+pub fn role_at(position: Int) -> Role {
+  Role.all.get(position) else panic("only a Role's position is ever stored")
+}
+
+// Anyone who isn't waiting.
+pub type Admitted = verbs.HasRole<Text, 1>
 
 // An analyst or an admin.
 pub type Analyst = verbs.HasRole<Text, 2>
+
+expect role_at(1) == :team and role_at(2) == :analyst

@@ -1,17 +1,35 @@
 // Steps for the tests that run the real server, on a simulated network, disk and clock. That clock
 // starts just after 09:00 UTC on 2027-03-01.
-import server/scenarios { TestClient, anonymous, as_user }
+import json
+import server/scenarios { Call, Reply, TestClient, anonymous, as_user }
 import ./main
 
 pub fn with_server(scene: fn()) {
   scenarios.run(main.main, settings: ["ADMIN_NAME=root", "ADMIN_PASSWORD=root password"], scene)
 }
 
-pub fn sign_up(name: Str) -> TestClient {
-  as_user(name).with_login(anonymous().post("/join", "name={name}&password={name}+password", :form))
+pub fn send_login(path: Str, name: Str, password: Str) -> Reply {
+  anonymous().post(path, json.object().put("name", name).put("password", password).finish())
 }
 
-pub fn log_in(name: Str) -> TestClient {
-  as_user(name)
-    .with_login(anonymous().post("/login", "name={name}&password={name}+password", :form))
+pub fn signed_in(name: Str) -> TestClient {
+  as_user(name).with_login(send_login("/login", name, "{name} password"))
 }
+
+pub data Person { id: Text, client: TestClient }
+
+pub fn role_change(id: Str, role: Str) -> Call {
+  signed_in("root")
+    .new_request("PUT", "/members/{id}/role", json.object().put("role", role).finish())
+}
+
+pub fn join_as(name: Str, role: Str) -> Person {
+  joined = send_login("/join", name, "{name} password")
+  id = joined.text_at("id")
+  expect role_change(id, role).send().status() == 200
+  Person { id, client: as_user(name).with_login(joined) }
+}
+
+pub fn team(name: Str) -> TestClient { join_as(name, "team").client }
+
+pub fn analyst(name: Str) -> TestClient { join_as(name, "analyst").client }

@@ -1,5 +1,5 @@
 import server/scenarios { anonymous, kill, start }
-import ./scenes { log_in, sign_up, with_server }
+import ./scenes { signed_in, team, with_server }
 
 with scenarios
 
@@ -7,7 +7,7 @@ const ida = `{"id":"ida","name":"Ida"}`
 
 test "a storm's id stays taken after a crash" {
   with_server(() => {
-    root = log_in("root")
+    root = signed_in("root")
     expect root.post("/storms", ida).status() == 201
     kill()
     start([])
@@ -18,7 +18,7 @@ test "a storm's id stays taken after a crash" {
 test "a storm needs an analyst, and an id that can go in a path" {
   with_server(() => {
     expect anonymous().post("/storms", ida).status() == 401
-    expect sign_up("ann").post("/storms", ida).status() == 403
-    expect log_in("root").post("/storms", `{"id":"Ida/2","name":"Ida"}`).text_at("field") == "id"
+    expect team("ann").post("/storms", ida).status() == 403
+    expect signed_in("root").post("/storms", `{"id":"Ida/2","name":"Ida"}`).text_at("field") == "id"
   })
 }
