@@ -33,3 +33,12 @@ pub fn join_as(name: Str, role: Str) -> Person {
 pub fn team(name: Str) -> TestClient { join_as(name, "team").client }
 
 pub fn analyst(name: Str) -> TestClient { join_as(name, "analyst").client }
+
+pub fn add_storm(by: TestClient, id: Str) {
+  expect by.post("/storms", json.object().put("id", id).put("name", id).finish()).status() == 201
+}
+
+// `round` is a round's path.
+pub fn set_cutoff(by: TestClient, round: Str, cutoff: Str) -> Reply {
+  by.put(round, json.object().put("cutoff", cutoff).finish())
+}

@@ -1,4 +1,5 @@
 // The stored data, and the rules that every change follows.
+import error
 import server/saved_state { Tx }
 import server/store
 import ./roles { Role }
@@ -14,7 +15,25 @@ pub type StormName = Text where 1 <= it.size <= 200
 
 pub data Storm { name: StormName }
 
-pub type State { pub storms: store.Table<Text, Storm> = store.Table() }
+// A storm's id, and the time that the round's forecasts start from.
+pub type RoundKey = (Text, Moment)
+
+pub data Round { cutoff: Moment }
+
+// A round closes at the very moment of its cutoff.
+pub fn Round.is_open(self, now: Moment) -> Bool { now < @cutoff }
+
+pub fn Round.check_open(self, now: Moment) {
+  if not @is_open(now) {
+    fail error.conflict("the cutoff has passed", code: "cutoff_passed")
+  }
+}
+
+pub type State {
+  pub storms: store.Table<Text, Storm> = store.Table(),
+  pub rounds: store.Table<RoundKey, Round> = store.Table(),
+}
+
 pub State is store.Tables
 
 pub const database = saved_state.Database<State>.new()
@@ -24,10 +43,21 @@ pub State is saved_state.Stored {
 
   // This runs after every change, whichever route made it. If a rule is broken, nothing is saved.
   fn rules(before: State, after: State, edit tx: Tx) {
-    State { storms } = after  // A new table won't compile until it's listed here.
+    State { storms, rounds } = after  // A new table won't compile until it's listed here.
     by_analyst = tx.role >= Int(Role.analyst)
 
     storms_added = storms.all_changes(before.storms, (_, was, _) => by_analyst and was is none)
     tx.guard_rule("a storm is added by an analyst, and then stays", storms_added)
+
+    // The rules compare times themselves, so that they'd catch a slip in `Round.is_open`.
+    cutoffs_final = rounds.all_old_rows(before.rounds, round => tx.now < round.cutoff)
+    kept_cutoffs_final = tx.keeps_rule("a cutoff that has passed never moves", cutoffs_final)
+    proved require kept_cutoffs_final
+
+    rounds_set = rounds.all_changes(before.rounds, ((storm, _), _, now) => {
+      by_analyst and storms.has(storm) and now is some(round) and tx.now < round.cutoff
+    })
+
+    tx.guard_rule("an analyst sets a storm's cutoffs, and only in the future", rounds_set)
   }
 }

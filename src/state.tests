@@ -1,0 +1,41 @@
+// These tests break each rule in `State.rules` on purpose. The routes never do, so nothing else
+// would notice if a rule were weakened.
+
+const start = Moment.epoch()
+const cutoff = start + 3h
+const just_in_time = cutoff - 1ms
+
+// Returns whether the rules let this member make this edit, to a storm that has one round.
+fn is_allowed(who: Str, role: Role, now: Moment, make_edit: fn(edit State)) -> Bool {
+  var before = State {}
+  before.storms.put("ida", Storm { name: "Ida" })
+  before.rounds.put(("ida", start), Round { cutoff })
+  var after = copy before, tx = saved_state.fake_tx(who, now, Int(role))
+  make_edit(edit after)
+  saved_state.run_rules(before, after, edit tx)
+  tx.broken_rule is none
+}
+
+test "a storm is added by an analyst, and then stays" {
+  expect is_allowed("ana", :analyst, start, state => state.storms.put("jo", Storm { name: "Jo" }))
+  expect not is_allowed("ann", :team, start, state => state.storms.put("jo", Storm { name: "Jo" }))
+  expect not is_allowed("ana", :analyst, start, state => state.storms.remove("ida"))
+}
+
+fn may_set_cutoff(role: Role, now: Moment, storm: Str, new_cutoff: Moment) -> Bool {
+  is_allowed("ana", role, now, state => state.rounds.put((storm, start), Round {
+    cutoff: new_cutoff,
+  }))
+}
+
+test may_set_cutoff {
+  :analyst, just_in_time, "ida", cutoff + 1h => true
+  :analyst, cutoff, "ida", cutoff + 1h       => false
+  :analyst, start, "ida", start              => false
+  :analyst, start, "jo", cutoff              => false
+  :team, start, "ida", cutoff + 1h           => false
+}
+
+test "a round closes at the very moment of its cutoff" {
+  expect Round { cutoff }.is_open(just_in_time) and not Round { cutoff }.is_open(cutoff)
+}
