@@ -10,12 +10,14 @@ import server/http
 import server/members
 import server/saved_state
 import ./accounts
+import ./models
 import ./roles { Role }
 import ./state { database }
 import ./storms
 
 fn add_routes(edit router: http.Router<Text>) {
   accounts.add_routes(edit router)
+  models.add_routes(edit router)
   storms.add_routes(edit router)
   router.health("/healthz", () => true)
 }

@@ -1,4 +1,5 @@
 // What an account may do. Anyone can join, and is `waiting` until an admin gives them a role.
+import error
 import json { Json }
 import server/verbs
 
@@ -15,5 +16,12 @@ pub type Admitted = verbs.HasRole<Text, 1>
 
 // An analyst or an admin.
 pub type Analyst = verbs.HasRole<Text, 2>
+
+// A higher role doesn't include this one, since whoever posts the observed track mustn't compete.
+pub fn check_team(role: Int) {
+  if role != Int(Role.team) {
+    fail error.forbidden("only a team can do that", code: "not_a_team")
+  }
+}
 
 expect role_at(1) == :team and role_at(2) == :analyst

@@ -42,3 +42,7 @@ pub fn add_storm(by: TestClient, id: Str) {
 pub fn set_cutoff(by: TestClient, round: Str, cutoff: Str) -> Reply {
   by.put(round, json.object().put("cutoff", cutoff).finish())
 }
+
+pub fn add_model(by: TestClient, id: Str) -> Reply {
+  by.post("/models", json.object().put("id", id).finish())
+}

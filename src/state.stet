@@ -29,9 +29,18 @@ pub fn Round.check_open(self, now: Moment) {
   }
 }
 
+// `team` is the id of the member who registered it.
+pub data Model { team: Text }
+pub data ModelIndexes { team: store.Index<Text> }
+
+pub ModelIndexes is store.Indexes<Text, Model> {
+  fn add_keys(edit self, _id: Text, model: Model) { @team.add(model.team) }
+}
+
 pub type State {
   pub storms: store.Table<Text, Storm> = store.Table(),
   pub rounds: store.Table<RoundKey, Round> = store.Table(),
+  pub models: store.Table<Text, Model, store.InMemory, ModelIndexes> = store.Table(),
 }
 
 pub State is store.Tables
@@ -43,8 +52,9 @@ pub State is saved_state.Stored {
 
   // This runs after every change, whichever route made it. If a rule is broken, nothing is saved.
   fn rules(before: State, after: State, edit tx: Tx) {
-    State { storms, rounds } = after  // A new table won't compile until it's listed here.
+    State { storms, rounds, models } = after  // A new table won't compile until it's listed here.
     by_analyst = tx.role >= Int(Role.analyst)
+    by_team = tx.role == Int(Role.team)
 
     storms_added = storms.all_changes(before.storms, (_, was, _) => by_analyst and was is none)
     tx.guard_rule("a storm is added by an analyst, and then stays", storms_added)
@@ -59,5 +69,12 @@ pub State is saved_state.Stored {
     })
 
     tx.guard_rule("an analyst sets a storm's cutoffs, and only in the future", rounds_set)
+
+    models_owned = models.all_changes(before.models, (_, was, now) => {
+      by_team and was is none and now is some(model) and model.team == tx.user_id
+    })
+
+    kept_models_owned = tx.keeps_rule("a model stays with the team that added it", models_owned)
+    proved require kept_models_owned
   }
 }

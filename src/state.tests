@@ -6,10 +6,12 @@ const cutoff = start + 3h
 const just_in_time = cutoff - 1ms
 
 // Returns whether the rules let this member make this edit, to a storm that has one round.
+// Ann has a model.
 fn is_allowed(who: Str, role: Role, now: Moment, make_edit: fn(edit State)) -> Bool {
   var before = State {}
   before.storms.put("ida", Storm { name: "Ida" })
   before.rounds.put(("ida", start), Round { cutoff })
+  before.models.put("gale", Model { team: "ann" })
   var after = copy before, tx = saved_state.fake_tx(who, now, Int(role))
   make_edit(edit after)
   saved_state.run_rules(before, after, edit tx)
@@ -38,4 +40,15 @@ test may_set_cutoff {
 
 test "a round closes at the very moment of its cutoff" {
   expect Round { cutoff }.is_open(just_in_time) and not Round { cutoff }.is_open(cutoff)
+}
+
+fn may_set_model(who: Str, role: Role, model: Str, team: Str) -> Bool {
+  is_allowed(who, role, start, state => state.models.put(model, Model { team }))
+}
+
+test may_set_model {
+  "bo", :team, "gust", "bo"    => true
+  "bo", :team, "gust", "ann"   => false
+  "bo", :team, "gale", "bo"    => false
+  "bo", :analyst, "gust", "bo" => false
 }
