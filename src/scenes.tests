@@ -46,3 +46,24 @@ pub fn set_cutoff(by: TestClient, round: Str, cutoff: Str) -> Reply {
 pub fn add_model(by: TestClient, id: Str) -> Reply {
   by.post("/models", json.object().put("id", id).finish())
 }
+
+pub const first_round = "/storms/ida/rounds/2027-02-20T06:00:00Z"
+
+pub data Trial { ana: TestClient, ann: TestClient, bo: TestClient }
+
+// Ana opens `first_round` of a past storm, until 10:00. Ann's model is gale, and Bo's is gust.
+pub fn open_trial() -> Trial {
+  (ana, ann, bo) = (analyst("ana"), team("ann"), team("bo"))
+  add_storm(ana, "ida")
+  expect set_cutoff(ana, first_round, "2027-03-01T10:00:00Z").status() == 200
+  expect add_model(ann, "gale").status() == 201 and add_model(bo, "gust").status() == 201
+  Trial { ana, ann, bo }
+}
+
+pub fn point(hours: Int, lat: F64, lon: F64, wind: F64 = 50.0) -> Text {
+  "\{\"hours\":{hours},\"lat\":{lat},\"lon\":{lon},\"wind_kt\":{wind}}"
+}
+
+pub fn submit(by: TestClient, round: Str, model: Str, points: [Text]) -> Reply {
+  by.put("{round}/forecasts/{model}", "\{\"points\":[{points.join(",")}]}")
+}

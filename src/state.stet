@@ -1,8 +1,12 @@
 // The stored data, and the rules that every change follows.
+part seal
+
 import error
+import server/http
 import server/saved_state { Tx }
 import server/store
 import ./roles { Role }
+import ./tracks { Forecast }
 
 const slug_characters = ascii_set("abcdefghijklmnopqrstuvwxyz0123456789-_")
 
@@ -37,10 +41,14 @@ pub ModelIndexes is store.Indexes<Text, Model> {
   fn add_keys(edit self, _id: Text, model: Model) { @team.add(model.team) }
 }
 
+// A round's key, and a model's id.
+pub type ForecastKey = (Text, Moment, Text)
+
 pub type State {
   pub storms: store.Table<Text, Storm> = store.Table(),
   pub rounds: store.Table<RoundKey, Round> = store.Table(),
   pub models: store.Table<Text, Model, store.InMemory, ModelIndexes> = store.Table(),
+  forecasts: store.Table<ForecastKey, Forecast> = store.Table(),
 }
 
 pub State is store.Tables
@@ -52,7 +60,8 @@ pub State is saved_state.Stored {
 
   // This runs after every change, whichever route made it. If a rule is broken, nothing is saved.
   fn rules(before: State, after: State, edit tx: Tx) {
-    State { storms, rounds, models } = after  // A new table won't compile until it's listed here.
+    // A new table won't compile until it's listed here.
+    State { storms, rounds, models, forecasts } = after
     by_analyst = tx.role >= Int(Role.analyst)
     by_team = tx.role == Int(Role.team)
 
@@ -76,5 +85,19 @@ pub State is saved_state.Stored {
 
     kept_models_owned = tx.keeps_rule("a model stays with the team that added it", models_owned)
     proved require kept_models_owned
+
+    own_models = forecasts.all_changes(before.forecasts, ((_, _, id), _, _) => {
+      by_team and before.models.get(id) is some(model) and model.team == tx.user_id
+    })
+
+    kept_own_models = tx.keeps_rule("only a model's team changes its forecasts", own_models)
+    proved require kept_own_models
+
+    in_time = forecasts.all_changes(before.forecasts, ((storm, start, _), _, _) => {
+      before.rounds.get((storm, start)) is some(round) and tx.now < round.cutoff
+    })
+
+    kept_in_time = tx.keeps_rule("a forecast changes only before its cutoff", in_time)
+    proved require kept_in_time
   }
 }

@@ -1,17 +1,24 @@
 // These tests break each rule in `State.rules` on purpose. The routes never do, so nothing else
 // would notice if a rule were weakened.
+import ./globe
 
 const start = Moment.epoch()
 const cutoff = start + 3h
 const just_in_time = cutoff - 1ms
 
+fn forecast_for_hour(hours: tracks.Hours) -> Forecast {
+  fix = tracks.Fix { position: globe.Position { lat: 20, lon: -60 }, wind: 50 }
+  Forecast { points: [tracks.Prediction { hours, fix }] }
+}
+
 // Returns whether the rules let this member make this edit, to a storm that has one round.
-// Ann has a model.
+// Ann has a model, and has entered its forecast.
 fn is_allowed(who: Str, role: Role, now: Moment, make_edit: fn(edit State)) -> Bool {
   var before = State {}
   before.storms.put("ida", Storm { name: "Ida" })
   before.rounds.put(("ida", start), Round { cutoff })
   before.models.put("gale", Model { team: "ann" })
+  before.forecasts.put(("ida", start, "gale"), forecast_for_hour(12))
   var after = copy before, tx = saved_state.fake_tx(who, now, Int(role))
   make_edit(edit after)
   saved_state.run_rules(before, after, edit tx)
@@ -51,4 +58,12 @@ test may_set_model {
   "bo", :team, "gust", "ann"   => false
   "bo", :team, "gale", "bo"    => false
   "bo", :analyst, "gust", "bo" => false
+}
+
+test "only a model's team changes its forecast, and only before the cutoff" {
+  (who, role, now) = (each("ann", "bo"), each(Role.all), each(just_in_time, cutoff))
+  key: ForecastKey = ("ida", start, "gale")
+  may = who == "ann" and role == :team and now == just_in_time
+  expect is_allowed(who, role, now, state => state.forecasts.put(key, forecast_for_hour(24))) == may
+  expect is_allowed(who, role, now, state => state.forecasts.remove(key)) == may
 }

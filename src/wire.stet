@@ -1,0 +1,48 @@
+// Positions and strengths as clients send and receive them. Models write more places than we keep,
+// so a number is read as a float, and rounded.
+import error
+import json { Json }
+import ./globe { Degrees, Position }
+import ./tracks { Fix, Forecast, Hours, Knots, Prediction }
+
+pub type SentLatitude = F64 where -90.0 <= it <= 90.0, "must be -90 to 90"
+
+// Both conventions are in use: -180 to 180, and 0 to 360.
+pub type SentLongitude = F64 where -180.0 <= it <= 360.0, "must be -180 to 360"
+pub type SentWind = F64 where 0.0 <= it <= 500.0, "must be 0 to 500"
+
+fn read_fix(lat: SentLatitude, lon: SentLongitude, wind: SentWind) -> Fix {
+  Fix {
+    position: Position { lat: rounded<Degrees>(lat), lon: globe.meridian(rounded<Degrees>(lon)) },
+    wind: rounded<Knots>(wind),
+  }
+}
+
+fn rounded<D: Decimal>(number: F64) -> D {
+  D.from_float(number, :half_even) else panic("a sent number's type limits its range")
+}
+
+pub data SentPoint is Json {
+  hours: Hours,
+  lat: SentLatitude,
+  lon: SentLongitude,
+  wind_kt: SentWind,
+}
+
+pub type SentPoints = List<SentPoint> where not it.is_empty(), "can't be empty"
+pub data SentForecast is Json { points: SentPoints }
+
+pub fn SentForecast.read(self) -> Forecast {
+  points = @points.map(sent => {
+    Prediction { hours: sent.hours, fix: read_fix(sent.lat, sent.lon, sent.wind_kt) }
+  })
+
+  error.check_field("points", Forecast.from_points(points), "has two points for the same hours")
+}
+
+pub data PointReply is Json { hours: Int, lat: Degrees, lon: Degrees, wind_kt: Knots }
+
+pub fn describe_point(point: Prediction) -> PointReply {
+  Fix { position, wind } = point.fix
+  PointReply { hours: point.hours, lat: position.lat, lon: position.lon, wind_kt: wind }
+}
