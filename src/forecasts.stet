@@ -3,12 +3,14 @@ import error
 import json { Json }
 import server/http { Request, Response }
 import server/verbs { Verbs }
+import ./paging { Page, Wanted }
 import ./roles { Admitted }
-import ./state { database }
+import ./state { database, ForecastKey }
 import ./tracks { Forecast }
 import ./wire { PointReply, SentForecast }
 
 pub fn add_routes(edit router: http.Router<Text>) {
+  router.read("GET /storms/:storm/rounds/:start/forecasts", list)
   router.write("PUT /storms/:storm/rounds/:start/forecasts/:model", enter)
   router.read("GET /storms/:storm/rounds/:start/forecasts/:model", show)
 }
@@ -46,8 +48,25 @@ fn show(
       fail error.not_found()
     }
 
-    if not state.is_team_of(member.caller.id, model) { fail sealed() }
-    describe(model, error.found(state.forecast_for(member.caller, (storm, start, model))))
+    key: ForecastKey = (storm, start, model)
+    if not state.may_read(member.caller.id, key) { fail sealed() }
+    describe(model, error.found(state.forecast_for(member.caller, key)))
+  })
+}
+
+fn list(
+  _: Admitted,
+  request: Request,
+  storm: Str,
+  start: Moment,
+  wanted: Wanted,
+) -> Page<ForecastReply> {
+  database.read(request, state => {
+    if not state.rounds.has((storm, start)) { fail error.not_found() }
+    if not state.tracks.has(storm) { fail sealed() }
+    paging.reply(state.models.all().page(wanted.from, wanted.limit, (model, _) => {
+      describe(model, try state.opened_forecast((storm, start, model)))
+    }))
   })
 }
 

@@ -17,6 +17,11 @@ pub type Admitted = verbs.HasRole<Text, 1>
 // An analyst or an admin.
 pub type Analyst = verbs.HasRole<Text, 2>
 
+// A route that takes an `Analyst` has already tested this, but a proof about its change can't tell.
+pub fn check_analyst(role: Int) {
+  if role < Int(Role.analyst) { fail error.forbidden() }
+}
+
 // A higher role doesn't include this one, since whoever posts the observed track mustn't compete.
 pub fn check_team(role: Int) {
   if role != Int(Role.team) {

@@ -67,3 +67,12 @@ pub fn point(hours: Int, lat: F64, lon: F64, wind: F64 = 50.0) -> Text {
 pub fn submit(by: TestClient, round: Str, model: Str, points: [Text]) -> Reply {
   by.put("{round}/forecasts/{model}", "\{\"points\":[{points.join(",")}]}")
 }
+
+// `time` is a day and an hour in February 2027, such as "20T06".
+pub fn fix(time: Str, lat: F64, lon: F64, wind: F64 = 50.0) -> Text {
+  "\{\"time\":\"2027-02-{time}:00:00Z\",\"lat\":{lat},\"lon\":{lon},\"wind_kt\":{wind}}"
+}
+
+pub fn post_fixes(by: TestClient, storm: Str, fixes: [Text]) -> Reply {
+  by.put("/storms/{storm}/track", "\{\"fixes\":[{fixes.join(",")}]}")
+}

@@ -2,15 +2,34 @@
 // read a sealed forecast, or even tell that there is one.
 part of state
 
-// Returns the forecast only if it's the caller's own.
+// Returns the forecast only if it's the caller's own, or its storm is opened.
 pub fn State.forecast_for(self, caller: http.SignedIn<Text>, key: ForecastKey) -> Forecast? {
-  claim result == if @models.row(key.2)?.team == caller.id { @forecasts.row(key) } else { none }
+  claim result
+    == if @models.row(key.2)?.team == caller.id or @tracks.row(key.0) is not none {
+      @forecasts.row(key)
+    } else {
+      none
+    }
 
-  if @is_team_of(caller.id, key.2) { @forecasts.get(key) } else { none }
+  if @may_read(caller.id, key) { @forecasts.get(key) } else { none }
 }
 
-pub fn State.is_team_of(self, member: Str, model: Str) -> Bool {
-  @models.get(model) is some(found) and found.team == member
+pub fn State.may_read(self, member: Str, key: ForecastKey) -> Bool {
+  (storm, _, model) = key
+  @tracks.has(storm) or (@models.get(model) is some(found) and found.team == member)
+}
+
+// Returns the forecast only if its storm is opened.
+pub fn State.opened_forecast(self, key: ForecastKey) -> Forecast? {
+  claim result == if @tracks.row(key.0) is not none { @forecasts.row(key) } else { none }
+
+  if @tracks.has(key.0) { @forecasts.get(key) } else { none }
+}
+
+pub fn State.check_not_opened(self, storm: Str) {
+  if @tracks.has(storm) {
+    fail error.conflict("the storm's observed track has been posted", code: "storm_opened")
+  }
 }
 
 // Saves a forecast, in place of any earlier one for the same round and model.
@@ -22,6 +41,7 @@ pub fn State.enter_forecast(edit self, tx: Tx, key: ForecastKey, take forecast: 
     fail error.forbidden("that model is another team's", code: "not_your_model")
   }
 
+  @check_not_opened(storm)
   round.check_open(tx.now)
   @forecasts.put(key, forecast)
 }

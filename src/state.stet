@@ -6,7 +6,7 @@ import server/http
 import server/saved_state { Tx }
 import server/store
 import ./roles { Role }
-import ./tracks { Forecast }
+import ./tracks { Forecast, Track }
 
 const slug_characters = ascii_set("abcdefghijklmnopqrstuvwxyz0123456789-_")
 
@@ -49,6 +49,7 @@ pub type State {
   pub rounds: store.Table<RoundKey, Round> = store.Table(),
   pub models: store.Table<Text, Model, store.InMemory, ModelIndexes> = store.Table(),
   forecasts: store.Table<ForecastKey, Forecast> = store.Table(),
+  pub tracks: store.Table<Text, Track> = store.Table(),  // A storm that has one is opened.
 }
 
 pub State is store.Tables
@@ -61,7 +62,7 @@ pub State is saved_state.Stored {
   // This runs after every change, whichever route made it. If a rule is broken, nothing is saved.
   fn rules(before: State, after: State, edit tx: Tx) {
     // A new table won't compile until it's listed here.
-    State { storms, rounds, models, forecasts } = after
+    State { storms, rounds, models, forecasts, tracks: observed } = after
     by_analyst = tx.role >= Int(Role.analyst)
     by_team = tx.role == Int(Role.team)
 
@@ -99,5 +100,27 @@ pub State is saved_state.Stored {
 
     kept_in_time = tx.keeps_rule("a forecast changes only before its cutoff", in_time)
     proved require kept_in_time
+
+    tracks_posted = observed.all_changes(before.tracks, (storm, _, now) => {
+      by_analyst and storms.has(storm) and now is not none
+    })
+
+    kept_tracks_posted = tx.keeps_rule("an analyst posts a track, and it stays", tracks_posted)
+    proved require kept_tracks_posted
+
+    after_cutoffs = observed.all_changes(before.tracks, (storm, was, _) => {
+      was is not none or rounds.all().under(storm).values().all(round => round.cutoff <= tx.now)
+    })
+
+    kept_after_cutoffs = tx.keeps_rule("a storm opens only after its last cutoff", after_cutoffs)
+    proved require kept_after_cutoffs
+
+    // This doesn't depend on the clock, which can be set back.
+    frozen = forecasts.all_changes(
+      before.forecasts,
+      ((storm, _, _), _, _) => not observed.has(storm),
+    ) and rounds.all_changes(before.rounds, ((storm, _), _, _) => not observed.has(storm))
+    kept_frozen = tx.keeps_rule("an opened storm's rounds and forecasts never change", frozen)
+    proved require kept_frozen
   }
 }

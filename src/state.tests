@@ -13,12 +13,19 @@ fn forecast_for_hour(hours: tracks.Hours) -> Forecast {
 
 // Returns whether the rules let this member make this edit, to a storm that has one round.
 // Ann has a model, and has entered its forecast.
-fn is_allowed(who: Str, role: Role, now: Moment, make_edit: fn(edit State)) -> Bool {
+fn is_allowed(
+  who: Str,
+  role: Role,
+  now: Moment,
+  is_opened: Bool = false,
+  make_edit: fn(edit State),
+) -> Bool {
   var before = State {}
   before.storms.put("ida", Storm { name: "Ida" })
   before.rounds.put(("ida", start), Round { cutoff })
   before.models.put("gale", Model { team: "ann" })
   before.forecasts.put(("ida", start, "gale"), forecast_for_hour(12))
+  if is_opened { before.tracks.put("ida", Track { fixes: [] }) }
   var after = copy before, tx = saved_state.fake_tx(who, now, Int(role))
   make_edit(edit after)
   saved_state.run_rules(before, after, edit tx)
@@ -66,4 +73,21 @@ test "only a model's team changes its forecast, and only before the cutoff" {
   may = who == "ann" and role == :team and now == just_in_time
   expect is_allowed(who, role, now, state => state.forecasts.put(key, forecast_for_hour(24))) == may
   expect is_allowed(who, role, now, state => state.forecasts.remove(key)) == may
+}
+
+test "an analyst opens a storm after its last cutoff, and it stays opened" {
+  (role, now, storm) = (each(Role.all), each(just_in_time, cutoff), each("ida", "jo"))
+  may = (role == :analyst or role == :admin) and now == cutoff and storm == "ida"
+  expect is_allowed("ana", role, now, state => state.tracks.put(storm, Track { fixes: [] })) == may
+  expect not is_allowed("ana", role, now, is_opened: true, state => state.tracks.remove("ida"))
+}
+
+test "an opened storm's rounds and forecasts never change" {
+  expect not is_allowed("ann", :team, start, is_opened: true, state => {
+    state.forecasts.put(("ida", start, "gale"), forecast_for_hour(24))
+  })
+
+  expect not is_allowed("ana", :analyst, start, is_opened: true, state => {
+    state.rounds.put(("ida", start + 6h), Round { cutoff })
+  })
 }

@@ -1,4 +1,4 @@
-// The routes for storms and their rounds.
+// The routes for storms, their rounds and their observed tracks.
 import error
 import json { Json }
 import server/http { Created, Request, Response }
@@ -6,6 +6,7 @@ import server/verbs { Verbs }
 import ./paging { Page, Wanted }
 import ./roles { Admitted, Analyst }
 import ./state { database, Round, Slug, Storm, StormName }
+import ./wire { SentTrack, TrackReply }
 
 const max_rounds_per_storm = 1000
 
@@ -14,14 +15,17 @@ pub fn add_routes(edit router: http.Router<Text>) {
   router.write("POST /storms", create)
   router.read("GET /storms/:storm/rounds", list_rounds)
   router.write("PUT /storms/:storm/rounds/:start", set_round)
+  router.read("GET /storms/:storm/track", show_track)
+  router.write("PUT /storms/:storm/track", post_track)
 }
 
-data StormReply is Json { id: Text, name: Text }
+data StormReply is Json { id: Text, name: Text, opened: Bool }
 
 fn list(_: Admitted, request: Request, wanted: Wanted) -> Page<StormReply> {
   database.read(request, state => {
-    paging.reply(state.storms.all()
-      .page(wanted.from, wanted.limit, (id, storm) => { StormReply { id, name: storm.name } }))
+    paging.reply(state.storms.all().page(wanted.from, wanted.limit, (id, storm) => {
+      StormReply { id, name: storm.name, opened: state.tracks.has(id) }
+    }))
   })
 }
 
@@ -31,7 +35,7 @@ fn create(analyst: Analyst, request: Request, new: NewStorm) -> Response {
   database.write(request, analyst.caller, (state, _) => {
     if state.storms.has(new.id) { fail error.conflict("a storm has that id", code: "taken") }
     state.storms.insert(new.id, Storm { name: new.name })
-    Created(StormReply { id: new.id, name: new.name }).respond()
+    Created(StormReply { id: new.id, name: new.name, opened: false }).respond()
   })
 }
 
@@ -59,6 +63,7 @@ fn set_round(
 ) -> Response {
   database.write(request, analyst.caller, (state, tx) => {
     if not state.storms.has(storm) { fail error.not_found() }
+    state.check_not_opened(storm)
     if state.rounds.get((storm, start)) is some(round) {
       round.check_open(tx.now)
     } else if state.rounds.count_under(storm) >= max_rounds_per_storm {
@@ -68,5 +73,27 @@ fn set_round(
     error.check(tx.now < new.cutoff, "a cutoff has to be in the future", code: "cutoff_in_past")
     state.rounds.put((storm, start), Round { cutoff: new.cutoff })
     http.json_of(200, RoundReply { start, cutoff: new.cutoff })
+  })
+}
+
+fn show_track(_: Admitted, request: Request, storm: Str) -> TrackReply {
+  database.read(request, state => wire.describe_track(error.found(state.tracks.get(storm))))
+}
+
+// Opens the storm's forecasts for good, or corrects a track that was already posted.
+fn post_track(analyst: Analyst, request: Request, storm: Str, sent: SentTrack) -> Response {
+  track = sent.read()
+  database.write(request, analyst.caller, (state, tx) => {
+    roles.check_analyst(tx.role)
+    if not state.storms.has(storm) { fail error.not_found() }
+    rounds = state.rounds.all().under(storm).values()
+    if not state.tracks.has(storm) and rounds.any(round => round.is_open(tx.now)) {
+      fail error.conflict("a round's cutoff hasn't passed yet", code: "round_open")
+    }
+
+    has_happened = track.fixes.all(seen => seen.time <= tx.now)
+    error.check(has_happened, "an observed fix can't be in the future", code: "fix_in_future")
+    state.tracks.put(storm, track)
+    http.json_of(200, wire.describe_track(track))
   })
 }

@@ -1,5 +1,9 @@
-import server/scenarios { anonymous, hour, kill, start, wait }
-import ./scenes { add_storm, analyst, set_cutoff, signed_in, team, with_server }
+import tasks
+import server/scenarios { anonymous, hour, kill, move_clock, start, wait }
+import ./scenes {
+  Trial, add_storm, analyst, first_round, fix, open_trial, point, post_fixes, set_cutoff, signed_in,
+  submit, team, with_server,
+}
 
 with scenarios
 
@@ -28,7 +32,7 @@ test "storms are listed a page at a time" {
     ana = analyst("ana")
     for id in ["jo", "ida"] { add_storm(ana, id) }
     first = ana.get("/storms?limit=1")
-    expect first.json_at("items") == `[{"id":"ida","name":"ida"}]`
+    expect first.json_at("items") == `[{"id":"ida","name":"ida","opened":false}]`
     expect ana.get("/storms?from={first.text_at("next")}").text_at("items.0.id") == "jo"
   })
 }
@@ -52,5 +56,70 @@ test "a cutoff can move until it has passed" {
     expect set_cutoff(ana, morning, "2027-03-01T12:00:00Z").text_at("error") == "cutoff_passed"
     expect ann.get("/storms/ida/rounds").json_at("items")
       == `[{"start":"2027-03-01T06:00:00.000Z","cutoff":"2027-03-01T10:00:00.000Z"}]`
+  })
+}
+
+test "an analyst's track opens the forecasts, once the last cutoff has passed" {
+  with_server(() => {
+    Trial { ana, ann, bo } = open_trial()
+    expect set_cutoff(ana, morning, "2027-03-01T11:00:00Z").status() == 200
+    expect submit(ann, first_round, "gale", [point(12, 20.0, -60.0)]).status() == 200
+    fixes = [fix("20T18", 21.0, -60.0), fix("20T06", 20.0, -60.0)]
+
+    wait(hour)
+    expect post_fixes(ana, "ida", fixes).text_at("error") == "round_open"
+    wait(hour)
+    expect post_fixes(bo, "ida", fixes).status() == 403
+    expect bo.get("{first_round}/forecasts").text_at("error") == "sealed"
+    expect bo.get("/storms/ida/track").status() == 404
+
+    expect post_fixes(ana, "ida", fixes).status() == 200
+    expect bo.get("/storms").json_at("items.0.opened") == "true"
+    expect bo.get("/storms/ida/track").text_at("fixes.0.time") == "2027-02-20T06:00:00.000Z"
+    expect bo.get("{first_round}/forecasts/gale").int_at("points.0.hours") == 12
+    expect bo.get("{first_round}/forecasts").int_at("items.size") == 1
+  })
+}
+
+test "an opened storm takes no forecast or round, even if the clock is set back" {
+  with_server(() => {
+    Trial { ana, ann, .. } = open_trial()
+    wait(hour)
+    expect post_fixes(ana, "ida", [fix("20T18", 21.0, -60.0)]).status() == 200
+
+    move_clock(-30m)
+    late = submit(ann, first_round, "gale", [point(12, 21.0, -60.0)])
+    expect late.text_at("error") == "storm_opened"
+    expect set_cutoff(ana, morning, "2027-03-01T12:00:00Z").text_at("error") == "storm_opened"
+    expect post_fixes(ana, "ida", [fix("20T18", 22.0, -60.0)]).status() == 200
+  })
+}
+
+test "a track that can't have been observed is refused" {
+  with_server(() => {
+    ana = analyst("ana")
+    add_storm(ana, "ida")
+    seen = fix("20T06", 20.0, -60.0)
+    expect post_fixes(ana, "jo", [seen]).status() == 404
+    expect post_fixes(ana, "ida", []).text_at("field") == "fixes"
+    expect post_fixes(ana, "ida", [seen, seen]).text_at("field") == "fixes"
+    expect post_fixes(ana, "ida", [seen.replace("2027", "2028")]).text_at("error")
+      == "fix_in_future"
+  })
+}
+
+test "when a round and a track are sent at the same time, only one is saved" {
+  with_server(() => {
+    ana = analyst("ana")
+    add_storm(ana, "ida")
+    statuses = simulate(only: [], () => tasks.map_index(2, i => {
+      if i == 0 {
+        return set_cutoff(ana, morning, "2027-03-01T12:00:00Z").status()
+      }
+
+      post_fixes(ana, "ida", [fix("20T06", 20.0, -60.0)]).status()
+    }))
+
+    expect statuses.sorted() == [200, 409]
   })
 }

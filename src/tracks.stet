@@ -1,4 +1,4 @@
-// A storm's path and strength, as a model predicts them.
+// A storm's path and strength, as a model predicts them and as they were observed.
 import ./globe { Position }
 
 pub type Knots = Decimal(1)
@@ -20,4 +20,16 @@ pub fn Forecast.from_points(take points: List<Prediction>) -> Forecast? {
   points.sort_by(point => point.hours)
   if points.chunks_by(point => point.hours).any(run => run.size > 1) { return none }
   Forecast { points }
+}
+
+pub data Observation { time: Moment, fix: Fix }
+
+pub data Track { fixes: List<Observation> }
+  where every i in 1..fixes.size { fixes[i - 1].time < fixes[i].time }
+
+// Takes the fixes in any order. Returns none if two are for the same time.
+pub fn Track.from_fixes(take fixes: List<Observation>) -> Track? {
+  fixes.sort_by(seen => seen.time)
+  if fixes.chunks_by(seen => seen.time).any(run => run.size > 1) { return none }
+  Track { fixes }
 }

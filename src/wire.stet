@@ -3,7 +3,7 @@
 import error
 import json { Json }
 import ./globe { Degrees, Position }
-import ./tracks { Fix, Forecast, Hours, Knots, Prediction }
+import ./tracks { Fix, Forecast, Hours, Knots, Observation, Prediction, Track }
 
 pub type SentLatitude = F64 where -90.0 <= it <= 90.0, "must be -90 to 90"
 
@@ -45,4 +45,28 @@ pub data PointReply is Json { hours: Int, lat: Degrees, lon: Degrees, wind_kt: K
 pub fn describe_point(point: Prediction) -> PointReply {
   Fix { position, wind } = point.fix
   PointReply { hours: point.hours, lat: position.lat, lon: position.lon, wind_kt: wind }
+}
+
+pub data SentFix is Json { time: Moment, lat: SentLatitude, lon: SentLongitude, wind_kt: SentWind }
+pub type SentFixes = List<SentFix> where not it.is_empty(), "can't be empty"
+pub data SentTrack is Json { fixes: SentFixes }
+
+pub fn SentTrack.read(self) -> Track {
+  fixes = @fixes.map(sent => {
+    Observation { time: sent.time, fix: read_fix(sent.lat, sent.lon, sent.wind_kt) }
+  })
+
+  error.check_field("fixes", Track.from_fixes(fixes), "has two fixes for the same time")
+}
+
+pub data FixReply is Json { time: Moment, lat: Degrees, lon: Degrees, wind_kt: Knots }
+pub data TrackReply is Json { fixes: List<FixReply> }
+
+pub fn describe_track(track: Track) -> TrackReply {
+  TrackReply {
+    fixes: track.fixes.map(seen => {
+      Fix { position, wind } = seen.fix
+      FixReply { time: seen.time, lat: position.lat, lon: position.lon, wind_kt: wind }
+    }),
+  }
 }
