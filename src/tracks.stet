@@ -33,3 +33,34 @@ pub fn Track.from_fixes(take fixes: List<Observation>) -> Track? {
   if fixes.chunks_by(seen => seen.time).any(run => run.size > 1) { return none }
   Track { fixes }
 }
+
+// Motion is measured over at least this long, so that an extra fix, as at landfall, can't turn the
+// rounding of two close positions into a direction.
+const least_motion_time = 6h
+
+// Returns the last fix that isn't later than `time`.
+fn Track.latest_by(self, time: Moment) -> Observation? {
+  claim (result is none) == @fixes.all(seen => seen.time > time)
+  claim if result is some(found) {
+    @fixes.has(found)
+      and found.time <= time
+      and @fixes.all(seen => seen.time <= found.time or seen.time > time)
+  }
+
+  @fixes.get(@fixes.partition_point(seen => seen.time <= time) - 1)
+}
+
+// A fix, and the earlier one that the storm's motion is measured from, if there is one.
+pub data Sighting { now: Observation, earlier: Observation? }
+
+// Returns none unless there's a fix at exactly this time. A gap isn't filled in, since a model
+// would then be scored against a guess.
+pub fn Track.sighting_at(self, time: Moment) -> Sighting? {
+  claim (result is not none) == @fixes.any(seen => seen.time == time)
+  claim if result is some(found) { @fixes.has(found.now) and found.now.time == time }
+  claim if result?.earlier is some(earlier) { @fixes.has(earlier) and earlier.time <= time - 6h }
+
+  now = try @latest_by(time)
+  if now.time != time { return none }
+  Sighting { now, earlier: @latest_by(time - least_motion_time) }
+}

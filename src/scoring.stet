@@ -1,0 +1,74 @@
+// How far one predicted fix is from the observed one, and in what way.
+import ./globe { Position }
+import ./tracks { Fix, Knots, Sighting, Track }
+
+// To the meter. Misses are whole numbers, so that their totals don't depend on their order.
+pub type Kilometers = Decimal(3)
+
+// `along` is positive if the forecast is ahead of the storm, so it's the error of timing. `cross`
+// is positive if it's to the right of the storm's path, so it's the error of direction.
+pub data Parts { along: Kilometers, cross: Kilometers }
+
+// `parts` is none if the storm had no direction of travel. `wind` is positive if it's too strong.
+pub data Miss { distance: Kilometers, parts: Parts?, wind: Knots }
+
+// An observed fix, and the storm's direction of travel there, as a bearing.
+pub data Truth { fix: Fix, heading: F64? }
+
+fn Truth.new(fix: Fix, came_from: Position?) -> Truth {
+  Truth {
+    fix,
+    heading: if came_from is some(from) { heading_at(fix.position, from) } else { none },
+  }
+}
+
+pub fn truth_at(track: Track, time: Moment) -> Truth? {
+  Sighting { now, earlier } = try track.sighting_at(time)
+  Truth(now.fix, earlier?.fix.position)
+}
+
+// A great circle's bearing changes along its length, so this is measured where the storm is now.
+fn heading_at(here: Position, came_from: Position) -> F64? {
+  onward = here.course_to(came_from).reversed()
+  if onward.meters < 1.0 { none } else { onward.bearing }
+}
+
+pub fn Truth.miss(self, predicted: Fix) -> Miss {
+  claim (result.parts is none) == (@heading is none)
+
+  off = @fix.position.course_to(predicted.position)
+  Miss {
+    distance: kilometers(off.meters),
+    parts: @heading.map(heading => Parts {
+      along: kilometers(off.meters * (off.bearing - heading).cos()),
+      cross: kilometers(off.meters * (off.bearing - heading).sin()),
+    }),
+    wind: predicted.wind - @fix.wind,
+  }
+}
+
+fn kilometers(meters: F64) -> Kilometers {
+  Kilometers.units(meters.round().to_int() else panic("a distance on Earth is finite"))
+}
+
+fn turned(fix: Fix, east: globe.Longitude) -> Fix {
+  Fix { position: fix.position.turned(east), wind: fix.wind }
+}
+
+// A storm and its forecast get the same miss wherever the date line falls.
+pub proof fn a_miss_ignores_the_date_line(
+  came_from: Position,
+  observed: Fix,
+  predicted: Fix,
+  east: globe.Longitude,
+) {
+  claim if Truth(observed, came_from).miss(predicted) returns miss {
+    if Truth(turned(observed, east), came_from.turned(east))
+        .miss(turned(predicted, east)) returns moved {
+      moved == miss
+    }
+  }
+
+  globe.the_date_line_changes_nothing(observed.position, came_from, east)
+  globe.the_date_line_changes_nothing(observed.position, predicted.position, east)
+}
