@@ -38,16 +38,17 @@ pub fn Track.from_fixes(take fixes: List<Observation>) -> Track? {
 // rounding of two close positions into a direction.
 const least_motion_time = 6h
 
-// Returns the last fix that isn't later than `time`.
-fn Track.latest_by(self, time: Moment) -> Observation? {
-  claim (result is none) == @fixes.all(seen => seen.time > time)
+// Returns the last fix that's at least `age` before `time`.
+fn Track.latest(self, time: Moment, age: Duration) -> Observation? {
+  claim (result is none) == @fixes.all(seen => time - seen.time < age)
+  claim if result is some(found) { @fixes.has(found) and time - found.time >= age }
   claim if result is some(found) {
-    @fixes.has(found)
-      and found.time <= time
-      and @fixes.all(seen => seen.time <= found.time or seen.time > time)
+    every seen in @fixes {
+      seen == found or seen.time < found.time or time - seen.time < age
+    }
   }
 
-  @fixes.get(@fixes.partition_point(seen => seen.time <= time) - 1)
+  @fixes.get(@fixes.partition_point(seen => time - seen.time >= age) - 1)
 }
 
 // A fix, and the earlier one that the storm's motion is measured from, if there is one.
@@ -58,9 +59,23 @@ pub data Sighting { now: Observation, earlier: Observation? }
 pub fn Track.sighting_at(self, time: Moment) -> Sighting? {
   claim (result is not none) == @fixes.any(seen => seen.time == time)
   claim if result is some(found) { @fixes.has(found.now) and found.now.time == time }
-  claim if result?.earlier is some(earlier) { @fixes.has(earlier) and earlier.time <= time - 6h }
+  claim if result?.earlier is some(earlier) { @fixes.has(earlier) and time - earlier.time >= 6h }
 
-  now = try @latest_by(time)
+  now = try @latest(time, 0s)
   if now.time != time { return none }
-  Sighting { now, earlier: @latest_by(time - least_motion_time) }
+  Sighting { now, earlier: @latest(time, least_motion_time) }
+}
+
+pub spec fn agree_until(a: Track, b: Track, time: Moment) -> Bool {
+  a.fixes.all(seen => seen.time > time or b.fixes.has(seen))
+    and b.fixes.all(seen => seen.time > time or a.fixes.has(seen))
+}
+
+pub proof fn a_sighting_has_no_hindsight(a: Track, b: Track, time: Moment) {
+  require agree_until(a, b, time)
+
+  claim a.sighting_at(time) == b.sighting_at(time)
+
+  prove a.latest(time, 0s) == b.latest(time, 0s)
+  prove a.latest(time, least_motion_time) == b.latest(time, least_motion_time)
 }
