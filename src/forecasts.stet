@@ -3,11 +3,14 @@ import error
 import json { Json }
 import server/http { Request, Response }
 import server/verbs { Verbs }
+import ./baseline
+import ./globe { Degrees }
 import ./paging { Page, Wanted }
 import ./roles { Admitted }
+import ./scoring { Kilometers, Miss }
 import ./state { database, ForecastKey }
-import ./tracks { Forecast }
-import ./wire { PointReply, SentForecast }
+import ./tracks { Fix, Forecast, Knots, Prediction, Track }
+import ./wire { SentForecast }
 
 pub fn add_routes(edit router: http.Router<Text>) {
   router.read("GET /storms/:storm/rounds/:start/forecasts", list)
@@ -17,8 +20,52 @@ pub fn add_routes(edit router: http.Router<Text>) {
 
 data ForecastReply is Json { model: Text, points: List<PointReply> }
 
-fn describe(model: Str, forecast: Forecast) -> ForecastReply {
-  ForecastReply { model, points: forecast.points.map(wire.describe_point) }
+// The misses are left out unless the observed track can score this point.
+data PointReply is Json {
+  hours: Int,
+  lat: Degrees,
+  lon: Degrees,
+  wind_kt: Knots,
+  miss: MissReply? = none,
+  baseline_miss: MissReply? = none,
+}
+
+data MissReply {
+  track_km: Kilometers,
+  along_km: Kilometers?,
+  cross_km: Kilometers?,
+  wind_kt: Knots,
+}
+
+MissReply is Json { writes_null = true }
+
+fn describe(model: Str, forecast: Forecast, start: Moment, observed: Track?) -> ForecastReply {
+  ForecastReply {
+    model,
+    points: forecast.points.map(point => describe_point(point, start, observed)),
+  }
+}
+
+fn describe_point(point: Prediction, start: Moment, observed: Track?) -> PointReply {
+  Fix { position, wind } = point.fix
+  unscored = PointReply { hours: point.hours, lat: position.lat, lon: position.lon, wind_kt: wind }
+  track = observed else return unscored
+  truth = scoring.truth_at(track, start + 1h * point.hours) else return unscored
+  continued = baseline.baseline_at(track, start)?.predict(point.hours)
+  PointReply {
+    ..unscored,
+    miss: describe_miss(truth.miss(point.fix)),
+    baseline_miss: continued.map(fix => describe_miss(truth.miss(fix))),
+  }
+}
+
+fn describe_miss(miss: Miss) -> MissReply {
+  MissReply {
+    track_km: miss.distance,
+    along_km: miss.parts?.along,
+    cross_km: miss.parts?.cross,
+    wind_kt: miss.wind,
+  }
 }
 
 fn enter(
@@ -32,7 +79,7 @@ fn enter(
   forecast = sent.read()
   database.write(request, member.caller, (state, tx) => {
     state.enter_forecast(tx, (storm, start, model), forecast)
-    http.json_of(200, describe(model, forecast))
+    http.json_of(200, describe(model, forecast, start, none))
   })
 }
 
@@ -50,7 +97,8 @@ fn show(
 
     key: ForecastKey = (storm, start, model)
     if not state.may_read(member.caller.id, key) { fail sealed() }
-    describe(model, error.found(state.forecast_for(member.caller, key)))
+    forecast = error.found(state.forecast_for(member.caller, key))
+    describe(model, forecast, start, state.tracks.get(storm))
   })
 }
 
@@ -63,9 +111,9 @@ fn list(
 ) -> Page<ForecastReply> {
   database.read(request, state => {
     if not state.rounds.has((storm, start)) { fail error.not_found() }
-    if not state.tracks.has(storm) { fail sealed() }
+    track = state.tracks.get(storm) else fail sealed()
     paging.reply(state.models.all().page(wanted.from, wanted.limit, (model, _) => {
-      describe(model, try state.opened_forecast((storm, start, model)))
+      describe(model, try state.opened_forecast((storm, start, model)), start, track)
     }))
   })
 }

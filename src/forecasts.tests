@@ -1,6 +1,8 @@
 import tasks
 import server/scenarios { TestClient, anonymous, hour, wait }
-import ./scenes { Trial, first_round, open_trial, point, signed_in, submit, with_server }
+import ./scenes {
+  Trial, first_round, fix, open_trial, point, post_fixes, signed_in, submit, with_server,
+}
 
 with scenarios
 
@@ -97,5 +99,31 @@ test "whatever fails, a forecast that was acknowledged is kept" {
         expect client.get("{first_round}/forecasts/{model}").body == replies[i].body
       }
     }
+  })
+}
+
+test "an opened forecast shows each miss beside the baseline's, and follows a corrected track" {
+  with_server(() => {
+    Trial { ana, ann, bo } = open_trial()
+    points = [point(6, 0.0, 179.5, 60.0), point(9, 0.0, 180.0)]
+    expect submit(ann, first_round, "gale", points).status() == 200
+    wait(hour)
+
+    // The storm speeds up as it crosses the date line.
+    fixes = [fix("20T00", 0.0, 177.5), fix("20T06", 0.0, 178.0), fix("20T12", 0.0, -179.5, 70.0)]
+    expect post_fixes(ana, "ida", fixes).status() == 200
+    opened = bo.get("{first_round}/forecasts/gale")
+    expect opened.json_at("points.0.miss")
+      == `{"track_km":111.195,"along_km":-111.195,"cross_km":0.000,"wind_kt":-10.0}`
+    expect opened.json_at("points.0.baseline_miss")
+      == `{"track_km":222.390,"along_km":-222.390,"cross_km":0.000,"wind_kt":-20.0}`
+    expect opened.json_at("points.1") == `{"hours":9,"lat":0.0000,"lon":180.0000,"wind_kt":50.0}`
+    expect bo.get("{first_round}/forecasts").json_at("items.0") == opened.body
+
+    expect post_fixes(ana, "ida", [fix("20T12", 0.0, 179.5, 60.0)]).status() == 200
+    corrected = bo.get("{first_round}/forecasts/gale")
+    expect corrected.json_at("points.0.miss")
+      == `{"track_km":0.000,"along_km":null,"cross_km":null,"wind_kt":0.0}`
+    expect not corrected.contains("baseline_miss")
   })
 }

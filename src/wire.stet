@@ -40,13 +40,6 @@ pub fn SentForecast.read(self) -> Forecast {
   error.check_field("points", Forecast.from_points(points), "has two points for the same hours")
 }
 
-pub data PointReply is Json { hours: Int, lat: Degrees, lon: Degrees, wind_kt: Knots }
-
-pub fn describe_point(point: Prediction) -> PointReply {
-  Fix { position, wind } = point.fix
-  PointReply { hours: point.hours, lat: position.lat, lon: position.lon, wind_kt: wind }
-}
-
 pub data SentFix is Json { time: Moment, lat: SentLatitude, lon: SentLongitude, wind_kt: SentWind }
 pub type SentFixes = List<SentFix> where not it.is_empty(), "can't be empty"
 pub data SentTrack is Json { fixes: SentFixes }
