@@ -15,12 +15,14 @@ import ./models
 import ./roles { Role }
 import ./state { database }
 import ./storms
+import ./tables
 
 fn add_routes(edit router: http.Router<Text>) {
   accounts.add_routes(edit router)
   models.add_routes(edit router)
   storms.add_routes(edit router)
   forecasts.add_routes(edit router)
+  tables.add_routes(edit router)
   router.health("/healthz", () => true)
 }
 

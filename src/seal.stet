@@ -26,6 +26,14 @@ pub fn State.opened_forecast(self, key: ForecastKey) -> Forecast? {
   if @tracks.has(key.0) { @forecasts.get(key) } else { none }
 }
 
+// Returns the models that forecast this storm, once it's opened.
+pub fn State.opened_models(self, storm: Str) -> Set<Text> {
+  claim if @tracks.row(storm) is none { result.is_empty() }
+
+  if not @tracks.has(storm) { return Set() }
+  Set.of(@forecasts.all().under(storm).keys().map(((_, _, model)) => model))
+}
+
 pub fn State.check_not_opened(self, storm: Str) {
   if @tracks.has(storm) {
     fail error.conflict("the storm's observed track has been posted", code: "storm_opened")

@@ -1,0 +1,75 @@
+import server/scenarios { TestClient, hour, wait }
+import ./scenes {
+  Trial, add_storm, first_round, fix, open_trial, point, post_fixes, set_cutoff, submit,
+  with_server,
+}
+
+with scenarios
+
+const jo_round = "/storms/jo/rounds/2027-02-20T06:00:00Z"
+
+// Ida and Jo take the same track west along the equator. At 12 hours, gust is closer than gale on
+// Ida, and skips Jo, where gale does very badly. Only gale forecasts 24 hours.
+fn play_two_storms() -> TestClient {
+  Trial { ana, ann, bo } = open_trial()
+  add_storm(ana, "jo")
+  expect set_cutoff(ana, jo_round, "2027-03-01T10:00:00Z").status() == 200
+  gale = [point(12, 0.0, -62.0, 58.0), point(24, 0.0, -66.0), point(36, 0.0, -70.0)]
+  expect submit(ann, first_round, "gale", gale).status() == 200
+  expect submit(bo, first_round, "gust", [point(12, -1.0, -64.0, 75.0)]).status() == 200
+  expect submit(ann, jo_round, "gale", [point(12, 0.0, -54.0)]).status() == 200
+
+  wait(hour)
+  expect bo.get("/tables").body == `{"models":[],"tables":[]}`
+  fixes = [
+    fix("20T00", 0.0, -60.0),
+    fix("20T06", 0.0, -60.0),
+    fix("20T18", 0.0, -64.0, 60.0),
+    fix("21T06", 0.0, -66.0),
+  ]
+
+  for storm in ["ida", "jo"] { expect post_fixes(ana, storm, fixes).status() == 200 }
+  bo
+}
+
+test "a table ranks the models on the cases that they share, against the baseline" {
+  with_server(() => {
+    reply = play_two_storms().get("/tables")
+    expect reply.int_at("tables.0.hours") == 12 and reply.int_at("tables.0.cases") == 1
+    expect reply.json_at("tables.0.skipped_by") == `{"gust":1}`
+    expect reply.json_at("tables.0.baseline.track_km") == "444.780"
+
+    expect reply.json_at("tables.0.rows.0")
+      == `{"model":"gust","rank":1,"wind_rank":2,"track_skill_percent":75.0,`
+        + `"wind_skill_percent":-50.0,"means":{"track_km":111.195,"along_km":0.000,`
+        + `"cross_km":111.195,"wind_kt":15.0,"along_bias_km":0.000,"cross_bias_km":-111.195,`
+        + `"wind_bias_kt":15.0}}`
+    expect reply.text_at("tables.0.rows.1.model") == "gale"
+    expect reply.json_at("tables.0.rows.1.means.along_bias_km") == "-222.390"
+  })
+}
+
+test "a table with no cases says why, and ranks nobody" {
+  with_server(() => {
+    reply = play_two_storms().get("/tables?hours=36&hours=24")
+    expect reply.json_at("tables.0")
+      == `{"hours":24,"cases":0,"cases_with_direction":0,"cases_skipped":1,"cases_unobserved":0,`
+        + `"skipped_by":{"gust":1},"baseline":null,"rows":[]}`
+    expect reply.int_at("tables.1.cases_unobserved") == 1
+  })
+}
+
+test "the caller can choose the models and the storms, and a repeat counts once" {
+  with_server(() => {
+    bo = play_two_storms()
+    alone = bo.get("/tables?model=gale&model=gale")
+    expect alone.int_at("tables.0.cases") == 2 and alone.int_at("tables.0.rows.size") == 1
+    expect alone.json_at("tables.0.rows.0.means.track_km") == "667.170"
+    expect alone.json_at("tables.1.rows.0.wind_skill_percent") == "null"
+
+    jo = bo.get("/tables?storm=jo&storm=jo")
+    expect jo.json_at("models") == `["gale"]` and jo.int_at("tables.0.cases") == 1
+    expect bo.get("/tables?storm=kim").status() == 404
+    expect bo.get("/tables?model=breeze").status() == 404
+  })
+}
