@@ -4,6 +4,7 @@ import json { Json }
 import server/http { Request }
 import server/verbs { Verbs }
 import ./comparison { Comparison }
+import ./habits { Habit }
 import ./roles { Admitted }
 import ./scoring { Kilometers }
 import ./standings { Range, Selection }
@@ -41,6 +42,7 @@ data Row {
   wind_rank: Int,
   track_skill_percent: Percent?,
   wind_skill_percent: Percent?,
+  habits: List<Habit>,
   means: Means,
 }
 
@@ -106,6 +108,7 @@ fn rows_for(compared: Comparison, models: [Text]) -> List<Row> {
       tallies[i].wind.absolute.units,
       compared.baseline.wind.absolute.units,
     ),
+    habits: habits.shown_by(tallies[i]),
     means: means_of(tallies[i]),
   })
 

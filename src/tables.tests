@@ -41,7 +41,7 @@ test "a table ranks the models on the cases that they share, against the baselin
 
     expect reply.json_at("tables.0.rows.0")
       == `{"model":"gust","rank":1,"wind_rank":2,"track_skill_percent":75.0,`
-        + `"wind_skill_percent":-50.0,"means":{"track_km":111.195,"along_km":0.000,`
+        + `"wind_skill_percent":-50.0,"habits":[],"means":{"track_km":111.195,"along_km":0.000,`
         + `"cross_km":111.195,"wind_kt":15.0,"along_bias_km":0.000,"cross_bias_km":-111.195,`
         + `"wind_bias_kt":15.0}}`
     expect reply.text_at("tables.0.rows.1.model") == "gale"
@@ -71,5 +71,25 @@ test "the caller can choose the models and the storms, and a repeat counts once"
     expect jo.json_at("models") == `["gale"]` and jo.int_at("tables.0.cases") == 1
     expect bo.get("/tables?storm=kim").status() == 404
     expect bo.get("/tables?model=breeze").status() == 404
+  })
+}
+
+test "ten rounds of lagging to the south show that a model runs slow and veers left" {
+  with_server(() => {
+    Trial { ana, ann, .. } = open_trial()
+
+    // The storm goes two degrees west each day.
+    for day in 10..20 {
+      round = "/storms/ida/rounds/2027-02-{day}T00:00:00Z"
+      expect set_cutoff(ana, round, "2027-03-01T10:00:00Z").status() == 200
+      expect submit(ann, round, "gale", [point(24, -0.5, F64(-2 * day - 1))]).status() == 200
+    }
+
+    wait(hour)
+    fixes = List.filled_by(12, i => fix("{(9 + i).zero_pad(2)}T00", 0.0, F64(-2 * (9 + i))))
+    expect post_fixes(ana, "ida", fixes).status() == 200
+    reply = ann.get("/tables")
+    expect reply.int_at("tables.0.cases") == 10
+    expect reply.json_at("tables.0.rows.0.habits") == `["runs_slow","veers_left"]`
   })
 }

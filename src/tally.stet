@@ -3,11 +3,28 @@ import ./scoring { Kilometers, Miss }
 import ./tracks { Knots }
 
 // The totals of one kind of error that has a sign. Opposite errors cancel in `signed`, which gives
-// the bias, and add up in `absolute`.
-pub data Errors<D: Decimal> { count: Int = 0, signed: D = D.units(0), absolute: D = D.units(0) }
+// the bias, and add up in `absolute`. `above` and `below` count the clear errors of each sign.
+pub data Errors<D: Decimal> {
+  count: Int = 0,
+  signed: D = D.units(0),
+  absolute: D = D.units(0),
+  above: Int = 0,
+  below: Int = 0,
+}
 
-fn Errors.plus<D: Decimal>(self, error: D) -> Errors<D> {
-  Errors { count: @count + 1, signed: @signed + error, absolute: @absolute + error.abs() }
+// An observed track is only given to about a tenth of a degree and 5 kt. An error that's smaller
+// than these is no evidence of a habit.
+const clear_distance: Kilometers = 10
+const clear_wind: Knots = 2.5
+
+fn Errors.plus<D: Decimal>(self, error: D, clear: D) -> Errors<D> {
+  Errors {
+    count: @count + 1,
+    signed: @signed + error,
+    absolute: @absolute + error.abs(),
+    above: @above + if error >= clear { 1 } else { 0 },
+    below: @below + if error <= -clear { 1 } else { 0 },
+  }
 }
 
 pub fn Errors.bias<D: Decimal>(self) -> D? { mean(@signed, @count) }
@@ -32,8 +49,16 @@ pub fn Tally.plus(self, miss: Miss) -> Tally {
   Tally {
     cases: @cases + 1,
     distance: @distance + miss.distance,
-    along: if miss.parts is some(parts) { @along.plus(parts.along) } else { @along },
-    cross: if miss.parts is some(parts) { @cross.plus(parts.cross) } else { @cross },
-    wind: @wind.plus(miss.wind),
+    along: if miss.parts is some(parts) {
+      @along.plus(parts.along, clear_distance)
+    } else {
+      @along
+    },
+    cross: if miss.parts is some(parts) {
+      @cross.plus(parts.cross, clear_distance)
+    } else {
+      @cross
+    },
+    wind: @wind.plus(miss.wind, clear_wind),
   }
 }
