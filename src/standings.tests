@@ -1,0 +1,87 @@
+// Checks the search for cases against a plain one, which is written from the spec's words.
+import server/saved_state
+import ./fixtures { at_hour, track_of }
+import ./roles { Role }
+import ./state { Model, Round, Storm, empty_state }
+import ./tracks { Forecast, Prediction }
+
+// There are few of each, so that forecasts often share a case. Time goes in steps of six hours.
+type Few = Int where 0 <= it <= 1
+type Step = Int where 0 <= it <= 5
+
+// Every model forecasts every case, and every step is observed, apart from these.
+data Gap { storm: Few, round: Few, model: Few, range: Few }
+data Season { gaps: List<Gap>, unobserved: Step?, sealed: Few?, places: [Fix; 7] }
+
+fn start_hour(round: Int) -> Int { 6 * (1 + round) }
+fn range_hours(range: Int) -> Hours { 6 * (1 + range) }
+
+fn Season.has_forecast(self, storm: Int, round: Int, model: Int, range: Int) -> Bool {
+  not @gaps.has(Gap { storm, round, model, range })
+}
+
+fn Season.predicted(self, storm: Int, round: Int, model: Int, range: Int) -> Fix {
+  @places[(storm + 2 * round + 3 * model + 5 * range) % 7]
+}
+
+fn Season.observed(self, storm: Int, step: Int) -> Fix { @places[storm + step] }
+
+fn Season.stored(self) -> State {
+  var stored = empty_state()
+  tx = saved_state.fake_tx("ann", at_hour(0), Int(Role.team))
+  for model in 0..2 { stored.models.put("m{model}", Model { team: "ann" }) }
+  for storm in 0..2 {
+    stored.storms.put("s{storm}", Storm { name: "Storm" })
+    for round in 0..2 {
+      start = at_hour(start_hour(round))
+      stored.rounds.put(("s{storm}", start), Round { cutoff: start })
+      for model in 0..2 {
+        points = [0, 1].filter(range => @has_forecast(storm, round, model, range)).map(range => {
+          Prediction { hours: range_hours(range), fix: @predicted(storm, round, model, range) }
+        })
+
+        if points.is_empty() { continue }
+        stored.enter_forecast(tx, ("s{storm}", start, "m{model}"), Forecast { points })
+      }
+    }
+
+    steps = [0, 1, 2, 3, 4].filter(step => @unobserved != step)
+    track = track_of(steps.map(step => (6 * step, @observed(storm, step))))
+    if @sealed != storm { stored.tracks.put("s{storm}", track) }
+  }
+
+  stored
+}
+
+// The storms and rounds that both models forecast at this range, and that the track can score.
+fn Season.shared_cases(self, range: Int) -> List<(Int, Int)> {
+  [(0, 0), (0, 1), (1, 0), (1, 1)].filter(((storm, round)) => {
+    start = round + 1
+    has_motion = List.filled_by(start, step => step).any(step => @unobserved != step)
+    @sealed != storm
+      and has_motion
+      and @unobserved != start
+      and @unobserved != start + range + 1
+      and [0, 1].all(model => @has_forecast(storm, round, model, range))
+  })
+}
+
+test "each table has exactly the cases that both models forecast" (season: Season) {
+  found = compile(season.stored(), Selection { models: ["m1", "m0"] })
+  for range in 0..2 {
+    cases = season.shared_cases(range)
+    listed = found.ranges.first_where(it => it.hours == range_hours(range))
+    expect (listed?.comparison.cases else 0) == cases.size
+    compared = listed?.comparison else continue
+
+    for model in 0..2 {
+      meters = cases.sum(((storm, round)) => {
+        observed = season.observed(storm, round + range + 2).position
+        observed.course_to(season.predicted(storm, round, model, range).position).meters
+      })
+
+      total = F64(compared.entrants[model].tally.distance) * 1000.0
+      expect total.is_near(meters, 0.501 * F64(cases.size))  // Each miss is rounded to a meter.
+    }
+  }
+}
