@@ -1,0 +1,191 @@
+#!/usr/bin/env python3
+"""Plays a season through the built server, kills it, and compares its tables with ones that are
+worked out here by vectors. Then it sends the largest forecast and a track of nearly 1 MiB.
+
+To time a larger season, pass the numbers of storms, rounds in each, and models."""
+import http.client
+import json
+import math
+import os
+import random
+import subprocess
+import sys
+import time
+from datetime import datetime, timedelta, timezone
+
+STORMS, ROUNDS, MODELS = map(int, sys.argv[1:]) if sys.argv[1:] else (6, 12, 5)
+RANGES = range(6, 121, 6)
+RADIUS_KM = 6371
+rng = random.Random(1)
+
+
+def start_server():
+    settings = dict(os.environ, ADMIN_NAME="root", ADMIN_PASSWORD="root password")
+    server = subprocess.Popen([os.environ["PROGRAM"]], env=settings, stdout=subprocess.PIPE)
+    assert server.stdout.readline(), "the server didn't start"
+    return server
+
+
+def call(token, method, path, body=None):
+    connection = http.client.HTTPConnection("127.0.0.1", int(os.environ["PORT"]), timeout=60)
+    headers = {"content-type": "application/json"}
+    if token:
+        headers["authorization"] = f"Bearer {token}"
+    connection.request(method, path, body and json.dumps(body), headers)
+    reply = connection.getresponse()
+    text = reply.read()
+    connection.close()
+    assert reply.status < 300, (method, path, reply.status, text)
+    return json.loads(text)
+
+
+def timed_get(token, path):
+    began = time.monotonic()
+    reply = call(token, "GET", path)
+    print(f"GET {path}: {time.monotonic() - began:.2f} s")
+    return reply
+
+
+def at_hour(hour):
+    return (datetime(2025, 9, 1) + timedelta(hours=hour)).isoformat() + "Z"
+
+
+def set_cutoff(token, storm, hour, seconds):
+    cutoff = datetime.now(timezone.utc) + timedelta(seconds=seconds)
+    call(token, "PUT", f"/storms/{storm}/rounds/{at_hour(hour)}", {"cutoff": cutoff.isoformat()})
+
+
+def fix(lat, lon, wind):
+    return {"lat": round(lat, 4), "lon": round((lon + 180) % 360 - 180, 4), "wind_kt": round(wind)}
+
+
+def vector(place):
+    lat, lon = math.radians(place["lat"]), math.radians(place["lon"])
+    return (math.cos(lat) * math.cos(lon), math.cos(lat) * math.sin(lon), math.sin(lat))
+
+
+def dot(a, b):
+    return sum(x * y for x, y in zip(a, b))
+
+
+def cross(a, b):
+    return tuple(a[i - 2] * b[i - 1] - a[i - 1] * b[i - 2] for i in range(3))
+
+
+def angle(a, b):
+    return math.atan2(math.hypot(*cross(a, b)), dot(a, b))
+
+
+def axes(track, hour):
+    """Returns the unit vectors that point up, ahead and to the right of the storm."""
+    up = vector(track[hour])
+    right = cross(up, vector(track[hour - 6]))
+    right = tuple(x / math.hypot(*right) for x in right)
+    return up, cross(up, right), right
+
+
+def miss(track, hour, place, wind):
+    up, ahead, right = axes(track, hour)
+    km, side = angle(up, place) * RADIUS_KM, math.atan2(dot(place, right), dot(place, ahead))
+    return km, km * math.cos(side), km * math.sin(side), wind - track[hour]["wind_kt"]
+
+
+def baseline_miss(track, start, hours):
+    up, ahead, _ = axes(track, start)
+    turn = angle(up, vector(track[start - 6])) * hours / 6
+    place = tuple(u * math.cos(turn) + a * math.sin(turn) for u, a in zip(up, ahead))
+    return miss(track, start + hours, place, track[start]["wind_kt"])
+
+
+def check_means(got, misses):
+    for i, (name, unit) in enumerate([("track", "km"), ("along", "km"), ("cross", "km"), ("wind", "kt")]):
+        wanted = {f"{name}_{unit}": sum(abs(m[i]) for m in misses) / len(misses)}
+        if name != "track":
+            wanted[f"{name}_bias_{unit}"] = sum(m[i] for m in misses) / len(misses)
+        for key, mean in wanted.items():
+            # The server keeps a position to about 10 m, and rounds a wind's mean to 0.1 kt.
+            assert abs(got[key] - mean) <= (0.01 if unit == "km" else 0.0501), (key, got, mean)
+
+
+def play_storm(root, team, storm, cases):
+    """Adds the cases that every model forecasts to `cases`, and returns the observed track."""
+    call(root, "POST", "/storms", {"id": storm, "name": storm})
+    lat, lon, track = rng.uniform(-30, 30), rng.uniform(165, 179), {}
+    for hour in range(-6, 6 * ROUNDS + 120, 6):  # Each storm crosses the date line.
+        lat, lon = lat + rng.uniform(-0.4, 0.8), lon + rng.uniform(0.3, 1.2)
+        track[hour] = fix(lat, lon, rng.uniform(30, 140))
+
+    for start in range(0, 6 * ROUNDS, 6):
+        set_cutoff(root, storm, start, 3600)
+        misses = {hours: {} for hours in RANGES}
+        for number in range(MODELS):
+            points = []
+            for hours in RANGES:
+                if rng.random() < 0.2 / MODELS:
+                    continue
+                seen = track[start + hours]
+                guess = fix(seen["lat"] + rng.gauss(0, 1), seen["lon"] + rng.gauss(-number / 9, 1), 80)
+                points.append(dict(guess, hours=hours))
+                misses[hours][f"m{number}"] = miss(track, start + hours, vector(guess), 80)
+            path = f"/storms/{storm}/rounds/{at_hour(start)}/forecasts/m{number}"
+            call(team, "PUT", path, {"points": points})
+        set_cutoff(root, storm, start, 3)
+        for hours in RANGES:
+            if len(misses[hours]) == MODELS:
+                cases[hours].append(dict(misses[hours], baseline=baseline_miss(track, start, hours)))
+    return track
+
+
+def post_track(root, storm, track):
+    fixes = [dict(seen, time=at_hour(hour)) for hour, seen in track.items()]
+    call(root, "PUT", f"/storms/{storm}/track", {"fixes": fixes})
+
+
+def check_largest_inputs(root, team):
+    call(root, "POST", "/storms", {"id": "long", "name": "n" * 200})
+    set_cutoff(root, "long", 0, 3600)
+    path = f"/storms/long/rounds/{at_hour(0)}/forecasts"
+    points = [dict(fix(10, hours / 2, 500), hours=hours) for hours in range(1, 721)]
+    for number in range(MODELS):
+        call(team, "PUT", f"{path}/m{number}", {"points": points})
+    set_cutoff(root, "long", 0, 3)
+    time.sleep(3.1)
+    post_track(root, "long", {hour: fix(11, hour / 2, 0) for hour in range(-12_000, 721)})
+    assert all("miss" in point for point in timed_get(team, path)["items"][0]["points"])
+    assert [table["cases"] for table in timed_get(team, "/tables?storm=long")["tables"]] == [1] * 720
+
+
+server = start_server()
+try:
+    root = call(None, "POST", "/login", {"name": "root", "password": "root password"})["token"]
+    joined = call(None, "POST", "/join", {"name": "ann", "password": "a long password"})
+    team = joined["token"]
+    call(root, "PUT", f"/members/{joined['id']}/role", {"role": "team"})
+    for number in range(MODELS):
+        call(team, "POST", "/models", {"id": f"m{number}"})
+
+    cases = {hours: [] for hours in RANGES}
+    tracks = {f"s{n}": play_storm(root, team, f"s{n}", cases) for n in range(STORMS)}
+    time.sleep(3.1)
+    for storm, track in tracks.items():
+        post_track(root, storm, track)
+
+    server.kill()
+    server.wait()
+    server = start_server()
+    tables = timed_get(team, "/tables")["tables"]
+    assert [table["hours"] for table in tables] == list(RANGES)
+    for table in tables:
+        shared = cases[table["hours"]]
+        assert table["cases"] == len(shared) == STORMS * ROUNDS - table["cases_skipped"]
+        check_means(table["baseline"], [case["baseline"] for case in shared])
+        for row in table["rows"]:
+            check_means(row["means"], [case[row["model"]] for case in shared])
+        means = [row["means"]["track_km"] for row in table["rows"]]
+        assert len(means) == MODELS and means == sorted(means)
+
+    check_largest_inputs(root, team)
+    server.terminate()
+    assert server.wait(30) == 0, "the server didn't stop cleanly"
+finally:
+    server.kill()
