@@ -74,6 +74,7 @@ pub fn Comparison.add(edit self, truth: Truth, continued: Fix, predicted: [Fix?]
 // Returns each total's place, with the smallest first. Equal totals share a place, as in 1, 1, 3.
 pub fn ranks(totals: [Int]) -> List<Int> {
   claim result.size == totals.size
+  claim every i in 0..totals.size { result[i] == 1 + totals.count(other => other < totals[i]) }
   claim every i in 0..totals.size {
     every j in 0..totals.size { (result[i] < result[j]) == (totals[i] < totals[j]) }
   }

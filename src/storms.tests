@@ -123,3 +123,16 @@ test "when a round and a track are sent at the same time, only one is saved" {
     expect statuses.sorted() == [200, 409]
   })
 }
+
+test "a storm has at most 1,000 rounds, whose cutoffs can still move" {
+  with_server(() => {
+    ana = open_trial().ana
+    for i in 1..1000 {
+      round = "/storms/ida/rounds/{Moment.epoch() + 6h * i}"
+      expect set_cutoff(ana, round, "2027-03-01T10:00:00Z").status() == 200
+    }
+
+    expect set_cutoff(ana, morning, "2027-03-01T10:00:00Z").text_at("error") == "too_many_rounds"
+    expect set_cutoff(ana, first_round, "2027-03-01T11:00:00Z").status() == 200
+  })
+}
