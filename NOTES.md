@@ -23,3 +23,23 @@
 5. A table's number of cases is exactly the number that its figures come from.
 6. Crossing the date line never adds distance to an error.
 7. The baseline knows nothing about where the storm went after the forecast's start.
+
+## Other rules
+- A forecast that's saved at the very moment of its cutoff is late. Cutoffs go by the server's clock,
+  so setting that back reopens a round, though never one of an opened storm.
+- A forecast can be replaced but not withdrawn. Nothing is ever deleted: no account, model, storm or
+  round. A round that nobody enters affects no table.
+- A storm takes no new round once its track is posted, so post it when the storm is over. A corrected
+  track replaces the whole of the old one, and changes the scores at once.
+- An observed fix can't be in the future. A gap in a track is never filled in.
+- Points and fixes may come in any order, but two for the same time are refused.
+- Positions are rounded to 0.0001°, winds to 0.1 kt and misses to a meter, on a sphere of radius
+  6,371 km. A longitude is shown as over -180 and up to 180.
+- Ranks go by exact totals, so two means that print alike can have different ranks. Tied rows are in
+  the order of their models' ids. The baseline has no rank.
+- A sealed storm adds nothing to the tables, even if it's named in `storm=`.
+- A model belongs to one account for good. Nobody can reset a forgotten password, since that would
+  let an admin read the team's sealed forecasts. An admin can't change an admin's role.
+- A storm's or a model's id has 1 to 64 lower-case letters, digits, hyphens or underscores, and a
+  storm's name has up to 200 bytes. A range is 1 to 720 whole hours, and a wind is 0 to 500 kt. A
+  team may have 100 models, a storm 1,000 rounds, a page 200 items and a request's body 1 MiB.

@@ -1,4 +1,116 @@
 # Storm Track Forecast Trials
 
-An HTTP service that seals rival models' predicted storm paths, and scores them against the observed
-track.
+An HTTP service that seals rival models' predicted storm paths until an analyst posts the observed
+track. It then measures each miss along and across the storm's direction of travel, and ranks the
+models at each forecast range against a baseline that continues the recent motion.
+
+## Running it
+
+    stet build
+    ADMIN_NAME=root ADMIN_PASSWORD='a long password' tmp/main
+
+It listens on `HOST`:`PORT` (127.0.0.1:8080), and keeps its data in the folder `DATA` (data).
+
+This plays a whole trial, with a cutoff five seconds away. It needs curl and python3.
+
+```sh
+api() { curl -s -X "$1" "127.0.0.1:8080$2" -H "Authorization: Bearer $token" ${3:+--json "$3"}; echo; }
+field() { python3 -c "import json, sys; print(json.load(sys.stdin)['$1'])"; }
+admin=$(curl -s 127.0.0.1:8080/login --json '{"name":"root","password":"a long password"}' | field token)
+joined=$(curl -s 127.0.0.1:8080/join --json '{"name":"ann","password":"another password"}')
+round=/storms/ida/rounds/2025-09-01T06:00:00Z
+cutoff=$(python3 -c 'from time import *; print(strftime("%FT%TZ", gmtime(time() + 5)))')
+
+token=$admin
+api PUT "/members/$(echo "$joined" | field id)/role" '{"role":"team"}'
+api POST /storms '{"id":"ida","name":"Ida"}'
+api PUT $round "{\"cutoff\":\"$cutoff\"}"
+
+token=$(echo "$joined" | field token)
+api POST /models '{"id":"gale"}'
+api PUT $round/forecasts/gale '{"points":[{"hours":12,"lat":16.5,"lon":179.8,"wind_kt":70}]}'
+
+sleep 6
+token=$admin
+api PUT /storms/ida/track '{"fixes":[
+  {"time":"2025-09-01T00:00:00Z","lat":15.0,"lon":177.5,"wind_kt":55},
+  {"time":"2025-09-01T06:00:00Z","lat":15.2,"lon":178.2,"wind_kt":60},
+  {"time":"2025-09-01T18:00:00Z","lat":16.3,"lon":-179.6,"wind_kt":75}]}'
+api GET /tables
+```
+
+## The API
+
+Anyone can join, and is `waiting` until an admin makes them a `team` or an `analyst`. Those and admins
+are *admitted*. An admin can do all that an analyst can, and neither can compete.
+
+| Route | Who | Body |
+|-|-|-|
+| `POST /join`, `POST /login` | anyone | `{name, password}`. The reply has a bearer `token` |
+| `POST /logout` | signed in | |
+| `POST /password` | signed in | `{password, new_password}` |
+| `GET /members` | admin | |
+| `PUT /members/:id/role` | admin | `{role}` |
+| `POST /models` | team | `{id}` |
+| `POST /storms` | analyst | `{id, name}` |
+| `PUT /storms/:storm/rounds/:start` | analyst | `{cutoff}`. Adds a round, or moves a cutoff that hasn't passed |
+| `PUT /storms/:storm/rounds/:start/forecasts/:model` | the model's team | `{points: [{hours, lat, lon, wind_kt}]}`. It can be replaced until the cutoff |
+| `PUT /storms/:storm/track` | analyst | `{fixes: [{time, lat, lon, wind_kt}]}`. After the last cutoff, this *opens* the storm for good. Send it again to correct it |
+| `GET /models`, `/storms`, `/storms/:storm/rounds`, `/storms/:storm/track` | admitted | |
+| `GET /storms/:storm/rounds/:start/forecasts` | admitted, once opened | Each point has its `miss` and the `baseline_miss` |
+| `GET /storms/:storm/rounds/:start/forecasts/:model` | the same, or its team at any time | |
+| `GET /tables?model=…&storm=…&hours=…` | admitted | Each filter is optional, and can be repeated |
+| `GET /healthz` | anyone | |
+
+Times are RFC 3339, and a point's `hours` count from its round's `:start`. North and east are
+positive, and a longitude may be -180 to 360. A list is `{items, next}`, and takes `limit` and
+`from`, which is the last page's `next`. A refusal is `{error, message}`.
+
+## Reading the tables
+
+There's a table for each range. A *case* is one round of one storm. It counts only if every model in
+`models` forecast it, and the track can score it. By default those are all the models with an opened
+forecast in the chosen storms, so use `model=` to leave out one that seldom takes part.
+
+| Field | Meaning |
+|-|-|
+| `cases` | The number of cases behind every figure, apart from those along and across the track |
+| `cases_with_direction` | The number behind those. A storm that stood still has no direction |
+| `cases_skipped`, `skipped_by` | Cases left out because only some models forecast them, and how many each missed |
+| `cases_unobserved` | Cases left out because the track has no fix at exactly that time, or gives no baseline |
+| `rank`, `wind_rank` | By mean track error, and by mean wind error. Ties share a rank |
+| `track_km`, `along_km`, `cross_km`, `wind_kt` | The mean sizes of the errors. Distances follow great circles |
+| `along_bias_km` | Timing: positive is fast, and negative is slow |
+| `cross_bias_km` | Direction: positive is right of the storm's path, and negative is left |
+| `wind_bias_kt` | Positive is too strong |
+| `track_skill_percent`, `wind_skill_percent` | How much of the baseline's error the model avoids. Null if the baseline had none |
+| `habits` | `runs_slow`, `runs_fast`, `veers_left`, `veers_right`, `too_weak` or `too_strong` |
+
+The storm's motion at a fix is measured from the last fix that's at least six hours earlier. The
+baseline continues the motion at the round's start along a great circle, at the same wind. A habit
+takes at least ten cases, three quarters of them off by 10 km or 2.5 kt or more in the same way, and
+a bias that agrees.
+
+## What's proved, and what's tested
+
+Proved, trusting the server library's sign-in and store:
+- No route can add, change or remove a forecast except for the model's own team, before the cutoff
+  by the server's clock. A cutoff that has passed never moves, and a model never changes teams.
+- Only an analyst or an admin opens a storm, and only after all of its cutoffs. It then stays opened,
+  and its rounds and forecasts never change.
+- The functions that read stored forecasts give nothing of a sealed one to anyone but its team. That
+  no reply gives away that one exists is only tested.
+- A case is added to the totals of every model and the baseline, or, if any model skipped it, to none.
+  Each total has exactly as many cases as its count says. Finding the cases in the store, and
+  turning the totals into a reply, are only tested.
+- Longitudes are compared the short way around, and moving a storm and its forecast east together
+  leaves the miss exactly the same, wherever the date line then falls.
+- The baseline is the same for any two tracks that agree up to the round's start.
+
+Checked on every change, but not proved: only an analyst or an admin adds a storm or sets a cutoff,
+and a new cutoff is in the future.
+
+Only tested: the trigonometry, means, skill and habits, each role's access to each route, and that an
+acknowledged forecast survives a crash or a power failure. test/season.py compares the built server's
+tables with an independent calculation. With 100 storms of 40 rounds, 30 models and 20 ranges, the
+tables took half a second, and the server about 120 MB.
