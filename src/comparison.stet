@@ -4,13 +4,13 @@ import ./tally { Tally }
 import ./tracks { Fix }
 
 // `skipped` counts the cases that were left out because this model didn't forecast them.
-pub data Entrant { tally: Tally = Tally {}, skipped: Int = 0 }
+pub data Entrant { tally: Tally = Tally(), skipped: Int = 0 }
 
 pub type Comparison {
   pub readonly cases: Int = 0,
   pub readonly cases_with_direction: Int = 0,
   pub readonly cases_skipped: Int = 0,
-  pub readonly baseline: Tally = Tally {},
+  pub readonly baseline: Tally = Tally(),
   pub readonly entrants: List<Entrant>,
 }
   // Every figure comes from exactly as many cases as the comparison states.

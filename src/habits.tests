@@ -7,7 +7,7 @@ fn miss(along: Kilometers = 0, cross: Kilometers = 0, wind: Knots = 0) -> Miss {
 
 // Each miss comes with the number of times that it was made.
 fn habits_after(misses: [(Int, Miss)]) -> List<Habit> {
-  var totals = Tally {}
+  var totals = Tally()
   for (times, made) in misses {
     for _ in 0..times { totals = totals.plus(made) }
   }

@@ -35,6 +35,7 @@ fn heading_at(here: Position, came_from: Position) -> F64? {
 
 pub fn Truth.miss(self, predicted: Fix) -> Miss {
   claim (result.parts is none) == (@heading is none)
+  claim result.wind == predicted.wind - @fix.wind
 
   off = @fix.position.course_to(predicted.position)
   Miss {

@@ -35,16 +35,44 @@ pub fn mean<D: Decimal>(total: D, count: Int) -> D? {
   if count > 0 { total.div(count, :half_even) } else { none }
 }
 
-pub data Tally {
-  cases: Int = 0,
-  distance: Kilometers = 0,
-  along: Errors<Kilometers> = Errors {},
-  cross: Errors<Kilometers> = Errors {},
-  wind: Errors<Knots> = Errors {},
+// Only proofs keep `misses`, which are the ones that have been added.
+pub type Tally {
+  pub readonly cases: Int = 0,
+  pub readonly distance: Kilometers = 0,
+  pub readonly along: Errors<Kilometers> = Errors {},
+  pub readonly cross: Errors<Kilometers> = Errors {},
+  pub readonly wind: Errors<Knots> = Errors {},
+  pub readonly misses: ProofOnly<List<Miss>> = proof_only([]),
 }
+  // Each total comes from every miss, and from just its own kind of error.
+  claim @cases == @misses.size and @distance.units == @misses.sum(miss => miss.distance.units)
+  claim adds_up(@along, along_meters(@misses), 10_000)
+  claim adds_up(@cross, cross_meters(@misses), 10_000)
+  claim adds_up(@wind, wind_tenths(@misses), 25)
+
+pub spec fn along_meters(misses: [Miss]) -> [Int] {
+  misses.flat_map(miss => if miss.parts is some(parts) { [parts.along.units] } else { [] })
+}
+
+pub spec fn cross_meters(misses: [Miss]) -> [Int] {
+  misses.flat_map(miss => if miss.parts is some(parts) { [parts.cross.units] } else { [] })
+}
+
+pub spec fn wind_tenths(misses: [Miss]) -> [Int] { misses.map(miss => miss.wind.units) }
+
+spec fn adds_up<D: Decimal>(totals: Errors<D>, errors: [Int], clear: Int) -> Bool {
+  totals.count == errors.size
+    and totals.signed.units == errors.sum()
+    and totals.absolute.units == errors.sum(error => error.abs())
+    and totals.above == errors.count(error => error >= clear)
+    and totals.below == errors.count(error => error <= -clear)
+}
+
+pub fn Tally.new() -> Tally { Tally {} }
 
 pub fn Tally.plus(self, miss: Miss) -> Tally {
   claim result.cases == @cases + 1 and result.distance == @distance + miss.distance
+  claim result.misses == @misses + [miss]
 
   Tally {
     cases: @cases + 1,
@@ -60,5 +88,6 @@ pub fn Tally.plus(self, miss: Miss) -> Tally {
       @cross
     },
     wind: @wind.plus(miss.wind, clear_wind),
+    misses: proof_only(@misses + [miss]),
   }
 }
