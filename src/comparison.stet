@@ -26,6 +26,10 @@ spec fn has_counts(tally: Tally, cases: Int, with_direction: Int) -> Bool {
 
 pub fn Comparison.new(model_count: Size) -> Comparison {
   claim result.cases == 0 and result.entrants.size == model_count
+  claim result.cases_skipped == 0 and result.baseline.misses.is_empty()
+  claim every entrant in result.entrants {
+    entrant.skipped == 0 and entrant.tally.misses.is_empty()
+  }
 
   Comparison { entrants: List.filled(model_count, Entrant {}) }
 }
@@ -50,6 +54,12 @@ pub fn Comparison.add(edit self, truth: Truth, continued: Fix, predicted: [Fix?]
     @cases == old @cases
       and @baseline == old @baseline
       and every i in 0..predicted.size { @entrants[i].tally == (old @entrants)[i].tally }
+  }
+
+  // It's counted as skipped once, and against just the models that didn't forecast it.
+  claim @cases_skipped == old @cases_skipped + if predicted.any(fix => fix is none) { 1 } else { 0 }
+  claim every i in 0..predicted.size {
+    @entrants[i].skipped == (old @entrants)[i].skipped + if predicted[i] is none { 1 } else { 0 }
   }
 
   is_shared = predicted.all(fix => fix is not none)
