@@ -26,9 +26,19 @@ pub fn State.opened_forecast(self, key: ForecastKey) -> Forecast? {
   if @tracks.has(key.0) { @forecasts.get(key) } else { none }
 }
 
+// What `opened_forecast` returns, for other modules' claims.
+pub spec fn State.opened_row(self, key: ForecastKey) -> Forecast? {
+  if @tracks.row(key.0) is not none { @forecasts.row(key) } else { none }
+}
+
+pub spec fn State.has_opened_entry(self, storm: Text, model: Text) -> Bool {
+  any start: Moment { @opened_row((storm, start, model)) is not none }
+}
+
 // Returns the models that forecast this storm, once it's opened.
 pub fn State.opened_models(self, storm: Str) -> Set<Text> {
   claim if @tracks.row(storm) is none { result.is_empty() }
+  claim every model: Text { result.has(model) == @has_opened_entry(storm, model) }
 
   if not @tracks.has(storm) { return Set() }
   Set.of(@forecasts.all().under(storm).keys().map(((_, _, model)) => model))
@@ -42,6 +52,17 @@ pub fn State.check_not_opened(self, storm: Str) {
 
 // Saves a forecast, in place of any earlier one for the same round and model.
 pub fn State.enter_forecast(edit self, tx: Tx, key: ForecastKey, take forecast: Forecast) {
+  // A team's forecast that comes in time is always taken, and is saved just as it is.
+  claim succeeds
+    == (tx.role == Int(Role.team)
+      and (old self).models.row(key.2)?.team == tx.user_id
+      and (old self).tracks.row(key.0) is none
+      and (old self).rounds.row((key.0, key.1)) is some(entered)
+      and tx.now < entered.cutoff)
+  claim if succeeds {
+    @forecasts.row(key) == old forecast and @forecasts.differs_only_at(old @forecasts, key)
+  }
+
   (storm, start, model) = key
   roles.check_team(tx.role)
   round = error.found(@rounds.get((storm, start)))

@@ -17,6 +17,8 @@ pub data Forecast { points: List<Prediction> }
 
 // Takes the points in any order. Returns none if two are for the same range.
 pub fn Forecast.from_points(take points: List<Prediction>) -> Forecast? {
+  claim if result is some(forecast) { is_permutation(forecast.points, old points) }
+
   points.sort_by(point => point.hours)
   if points.chunks_by(point => point.hours).any(run => run.size > 1) { return none }
   Forecast { points }
@@ -29,6 +31,8 @@ pub data Track { fixes: List<Observation> }
 
 // Takes the fixes in any order. Returns none if two are for the same time.
 pub fn Track.from_fixes(take fixes: List<Observation>) -> Track? {
+  claim if result is some(track) { is_permutation(track.fixes, old fixes) }
+
   fixes.sort_by(seen => seen.time)
   if fixes.chunks_by(seen => seen.time).any(run => run.size > 1) { return none }
   Track { fixes }
