@@ -7,6 +7,10 @@ pub data Baseline { now: Observation, earlier: Observation } where earlier.time 
 
 // Returns none if the track doesn't show how the storm was moving at `start`.
 pub fn baseline_at(track: Track, start: Moment) -> Baseline? {
+  claim (result is not none)
+    == (track.fixes.any(seen => seen.time == start)
+      and track.fixes.any(seen => start - seen.time >= 6h))
+
   sighting = try track.sighting_at(start)
   Baseline { now: sighting.now, earlier: try sighting.earlier }
 }

@@ -49,6 +49,16 @@ pub fn Comparison.add(edit self, truth: Truth, continued: Fix, predicted: [Fix?]
       }
   }
 
+  claim if predicted.all(fix => fix is not none) {
+    truth.miss(continued) returns _
+      and @baseline.misses == (old @baseline).misses + [truth.miss(continued)]
+      and every i in 0..predicted.size {
+        predicted[i] is some(fix)
+          and truth.miss(fix) returns _
+          and @entrants[i].tally.misses == (old @entrants)[i].tally.misses + [truth.miss(fix)]
+      }
+  }
+
   // However hard it was, and however the others did, a skipped case moves nobody's figures.
   claim if predicted.any(fix => fix is none) {
     @cases == old @cases

@@ -32,6 +32,8 @@ pub spec fn State.opened_row(self, key: ForecastKey) -> Forecast? {
 }
 
 pub spec fn State.has_opened_entry(self, storm: Text, model: Text) -> Bool {
+  opaque
+
   any start: Moment { @opened_row((storm, start, model)) is not none }
 }
 
@@ -41,7 +43,16 @@ pub fn State.opened_models(self, storm: Str) -> Set<Text> {
   claim every model: Text { result.has(model) == @has_opened_entry(storm, model) }
 
   if not @tracks.has(storm) { return Set() }
-  Set.of(@forecasts.all().under(storm).keys().map(((_, _, model)) => model))
+  keys = @forecasts.all().under(storm).keys()
+  prove every key in keys {
+    @opened_row((storm, key.1, key.2)) is not none and @has_opened_entry(storm, key.2)
+  }
+
+  prove every model: Text {
+    if @has_opened_entry(storm, model) { keys.any(key => key.2 == model) }
+  }
+
+  Set.of(keys.map(((_, _, model)) => model))
 }
 
 pub fn State.check_not_opened(self, storm: Str) {

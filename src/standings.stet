@@ -1,75 +1,156 @@
 // Finds the cases in the opened storms, and adds each to the comparison for its range.
-import ./baseline
-import ./comparison { Comparison }
-import ./scoring
-import ./state { State }
+part proofs/standings
+
+import ./cases { Case }
+import ./choice { Selection, are_chosen_models, chosen_models, chosen_rounds }
+import ./ranges { Range }
+import ./state { RoundKey, State }
 import ./tracks { Fix, Hours, Track }
-
-// An empty list means all of them. For models, that's all with an opened forecast in those storms.
-pub data Selection { storms: List<Text> = [], models: List<Text> = [], hours: List<Hours> = [] }
-
-// `cases_unobserved` counts the cases for which the track gives no fix to score, or no baseline.
-pub data Range { hours: Hours, comparison: Comparison, cases_unobserved: Int = 0 }
 
 // Each comparison's entrants are in the order of `models`. There's a range for each number of hours
 // that any of them forecast, shortest first.
 pub data Standings { models: List<Text>, ranges: List<Range> }
 
 pub fn compile(state: State, selection: Selection) -> Standings {
-  storms = if selection.storms.is_empty() {
-    state.tracks.all().keys()
-  } else {
-    distinct(selection.storms)
-  }
+  claim are_chosen_models(result.models, state, selection)
+  claim are_ranges_of(
+    result.ranges,
+    state,
+    result.models,
+    selection.hours,
+    chosen_rounds(state, selection),
+  )
 
-  models = if selection.models.is_empty() {
-    distinct(storms.flat_map(storm => state.opened_models(storm).keys()))
-  } else {
-    distinct(selection.models)
+  models = chosen_models(state, selection)
+  Standings {
+    models,
+    ranges: ranges_of(state, models, selection.hours, chosen_rounds(state, selection)),
   }
+}
 
-  var ranges = Map<Hours, Range>()
-  for storm in storms {
-    track = state.tracks.get(storm) else continue  // It's still sealed.
-    for (_, start) in state.rounds.all().under(storm).keys() {
-      for hours, predicted in predictions_in_round(state, storm, start, models) {
-        if not selection.hours.is_empty() and not selection.hours.has(hours) { continue }
-        edit range =
-          ranges.get_or_insert_by(hours, () => Range { hours, comparison: Comparison(models.size) })
-        range.add(track, start, predicted)
+// There's one range for each wanted number of hours that has a case, and it has just those cases.
+pub spec fn are_ranges_of(
+  listed: [Range],
+  state: State,
+  models: [Text],
+  wanted: [Hours],
+  rounds: [RoundKey],
+) -> Bool {
+  listed.strictly_sorted((a, b) => a.hours < b.hours)
+    and (every range in listed {
+      is_wanted(wanted, range.hours)
+        and not range.added.is_empty()
+        and range.comparison.entrants.size == models.size
+        and range.added == cases.cases_in(state, models, range.hours, rounds)
+    })
+    and every hours: Hours {
+      if is_wanted(wanted, hours) and not cases.cases_in(state, models, hours, rounds).is_empty() {
+        listed.any(range => range.hours == hours)
       }
+    }
+}
+
+pub spec fn is_wanted(wanted: [Hours], hours: Hours) -> Bool {
+  wanted.is_empty() or wanted.has(hours)
+}
+
+fn ranges_of(state: State, models: [Text], wanted: [Hours], rounds: [RoundKey]) -> List<Range> {
+  claim are_ranges_of(result, state, models, wanted, rounds)
+
+  var by_hours = Map<Hours, Range>()
+  for at, round in rounds {
+    invariant is_filed(by_hours, wanted, models.size)
+    invariant every hours: Hours {
+      if is_wanted(wanted, hours) {
+        added_to(by_hours, hours) == cases.cases_in(state, models, hours, rounds[..at])
+      }
+    }
+
+    _ = state.tracks.read(
+      round.0,
+      track => add_round(edit by_hours, state, models, wanted, round, track),
+    )
+  }
+
+  by_hours.values().sorted_by(range => range.hours)
+}
+
+fn add_round(
+  edit by_hours: Map<Hours, Range>,
+  state: State,
+  models: [Text],
+  wanted: [Hours],
+  round: RoundKey,
+  track: Track,
+) {
+  proved require state.tracks.row(round.0) == track
+  proved require is_filed(by_hours, wanted, models.size)
+  claim is_filed(by_hours, wanted, models.size)
+  claim every hours: Hours {
+    if is_wanted(wanted, hours) {
+      added_to(by_hours, hours)
+        == added_to(old by_hours, hours) + cases.case_at(state, models, hours, round)
     }
   }
 
-  Standings { models, ranges: ranges.values().sorted_by(range => range.hours) }
+  predictions = predictions_in_round(state, round, models)
+  prove every hours: Hours {
+    cases.case_at(state, models, hours, round)
+      == if predictions.get(hours) is some(predicted) {
+        [Case { track, start: round.1, hours, predicted }]
+      } else {
+        []
+      }
+  } by {
+    the_case_at(predictions.get(hours), state, models, hours, round, track)
+  }
+
+  for hours, predicted in predictions {
+    invariant is_filed(by_hours, wanted, models.size)
+    invariant every other: Hours {
+      if is_wanted(wanted, other) {
+        added_to(by_hours, other)
+          == added_to(old by_hours, other)
+            + if _rest.has(other) { [] } else { cases.case_at(state, models, other, round) }
+      }
+    }
+
+    if not wanted.is_empty() and not wanted.has(hours) { continue }
+    edit range = by_hours.get_or_insert_by(hours, () => Range(hours, models.size))
+    range.add(track, round.1, predicted)
+  }
 }
 
-fn distinct(ids: [Text]) -> List<Text> { Set.of(ids).keys().sorted() }
-
 // Returns what each model predicted, for each range that any of them forecast.
-fn predictions_in_round(
-  state: State,
-  storm: Str,
-  start: Moment,
-  models: [Text],
-) -> Map<Hours, List<Fix?>> {
+fn predictions_in_round(state: State, round: RoundKey, models: [Text]) -> Map<Hours, List<Fix?>> {
+  claim every hours: Hours {
+    has_predictions(result.get(hours), state, models, models.size, hours, round)
+  }
+
   var by_hours = Map<Hours, List<Fix?>>()
   for i, model in models {
-    forecast = state.opened_forecast((storm, start, model)) else continue
-    for point in forecast.points {
+    invariant every hours: Hours {
+      has_predictions(by_hours.get(hours), state, models, i, hours, round)
+    }
+
+    forecast = state.opened_forecast((round.0, round.1, model)) else continue
+    for at, point in forecast.points {
+      invariant every hours: Hours {
+        has_predictions(
+          by_hours.get(hours),
+          state,
+          models,
+          if forecast.points[..at].any(it => it.hours == hours) { i + 1 } else { i },
+          hours,
+          round,
+        )
+      }
+
+      prove cases.predicted(state, model, point.hours, round) == point.fix
       edit predicted = by_hours.get_or_insert_by(point.hours, () => List.filled(models.size, none))
       predicted[i] = point.fix
     }
   }
 
   by_hours
-}
-
-fn Range.add(edit self, track: Track, start: Moment, predicted: [Fix?]) {
-  if scoring.truth_at(track, start + 1h * @hours) is some(truth)
-      and baseline.baseline_at(track, start) is some(recent) {
-    @comparison.add(truth, recent.predict(@hours), predicted)
-  } else {
-    @cases_unobserved += 1
-  }
 }

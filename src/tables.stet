@@ -3,11 +3,13 @@ import error
 import json { Json }
 import server/http { Request }
 import server/verbs { Verbs }
+import ./choice { Selection }
 import ./comparison { Comparison }
 import ./habits { Habit }
+import ./ranges { Range }
 import ./roles { Admitted }
 import ./scoring { Kilometers }
-import ./standings { Range, Selection }
+import ./standings
 import ./state { database }
 import ./tally { Tally }
 import ./tracks { Hours, Knots }

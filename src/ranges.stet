@@ -1,0 +1,83 @@
+// Sorts the cases at one forecast range into those that are scored, skipped and unobserved.
+import ./baseline
+import ./cases { Case }
+import ./comparison { Comparison }
+import ./scoring
+import ./tracks { Fix, Hours, Track }
+
+// `cases_unobserved` counts the cases for which the track gives no fix to score, or no baseline.
+// Only proofs keep `added`.
+pub type Range {
+  pub readonly hours: Hours,
+  pub readonly comparison: Comparison,
+  pub readonly cases_unobserved: Int = 0,
+  pub readonly added: ProofOnly<List<Case>> = proof_only([]),
+}
+  // Each case is counted once, and each model's totals are of its own misses in the scored ones.
+  claim @comparison.cases == cases.those(@added, :scored).size
+  claim @comparison.cases_skipped == cases.those(@added, :skipped).size
+  claim @cases_unobserved == cases.those(@added, :unobserved).size
+  claim cases.are_baseline_misses(@comparison.baseline.misses, cases.those(@added, :scored))
+  claim every i, entrant in @comparison.entrants {
+    cases.are_misses_of(entrant.tally.misses, cases.those(@added, :scored), i)
+  }
+  claim every i, entrant in @comparison.entrants {
+    entrant.skipped == cases.count_skipped_by(@added, i)
+  }
+
+pub fn Range.new(hours: Hours, model_count: Size) -> Range {
+  claim result.hours == hours and result.comparison.entrants.size == model_count
+  claim result.added.is_empty()
+
+  Range { hours, comparison: Comparison(model_count) }
+}
+
+pub fn Range.add(edit self, track: Track, start: Moment, predicted: [Fix?]) {
+  proved require predicted.size == @comparison.entrants.size
+  claim @hours == old @hours and @comparison.entrants.size == predicted.size
+  claim @added == old @added + [Case { track, start, hours: @hours, predicted }]
+
+  spec case = Case { track, start, hours: @hours, predicted }
+  spec added = @added + [case]
+  spec scored = cases.those(@added, :scored)
+  spec was = @comparison
+  if scoring.truth_at(track, start + 1h * @hours) is some(truth)
+      and baseline.baseline_at(track, start) is some(recent) {
+    continued = recent.predict(@hours)
+    @comparison.add(truth, continued, predicted)
+    prove case.outcome() == if predicted.any(fix => fix is none) { :skipped } else { :scored }
+    prove if case.outcome() == :scored {
+      cases.are_baseline_misses(@comparison.baseline.misses, scored + [case])
+    } by {
+      prove cases.baseline_miss_on(track, start, @hours) == truth.miss(continued)
+      cases.one_more_baseline_miss(was.baseline.misses, scored, case, truth.miss(continued))
+    }
+
+    prove every i, entrant in @comparison.entrants {
+      if case.outcome() == :scored {
+        cases.are_misses_of(entrant.tally.misses, scored + [case], i)
+      }
+    } by {
+      if predicted[i] is some(fix) {
+        prove cases.miss_on(track, start, @hours, fix) == truth.miss(fix)
+        cases.one_more_miss(was.entrants[i].tally.misses, scored, i, case, truth.miss(fix))
+      }
+    }
+  } else {
+    @cases_unobserved += 1
+    prove case.outcome() == :unobserved
+  }
+
+  prove cases.those(added, :scored)
+    == if case.outcome() == :scored { scored + [case] } else { scored }
+  prove cases.are_baseline_misses(@comparison.baseline.misses, cases.those(added, :scored))
+  prove every i, entrant in @comparison.entrants {
+    cases.are_misses_of(entrant.tally.misses, cases.those(added, :scored), i)
+  }
+
+  prove every i, entrant in @comparison.entrants {
+    entrant.skipped == cases.count_skipped_by(added, i)
+  }
+
+  @added = proof_only(added)
+}
