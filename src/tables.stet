@@ -1,4 +1,6 @@
 // The route for the tables, which rank the models at each forecast range.
+part proofs/tables
+
 import error
 import json { Json }
 import server/http { Request }
@@ -8,9 +10,9 @@ import ./comparison { Comparison }
 import ./habits { Habit }
 import ./ranges { Range }
 import ./roles { Admitted }
-import ./scoring { Kilometers }
+import ./scoring { Kilometers, Miss }
 import ./standings
-import ./state { database }
+import ./state { database, State }
 import ./tally { Tally }
 import ./tracks { Hours, Knots }
 
@@ -36,7 +38,7 @@ data Table {
   rows: List<Row>,
 }
 
-type Percent = Decimal(1)
+type Percent = Decimal(1)  // Its unit is a thousandth.
 
 data Row {
   model: Text,
@@ -63,24 +65,35 @@ Row is Json { writes_null = true }
 Means is Json { writes_null = true }
 
 fn show(_: Admitted, request: Request, wanted: Wanted) -> TablesReply {
-  database.read(request, state => {
-    if not wanted.storm.all(id => state.storms.has(id)) { fail error.not_found("no such storm") }
-    if not wanted.model.all(id => state.models.has(id)) { fail error.not_found("no such model") }
-    selection = Selection { storms: wanted.storm, models: wanted.model, hours: wanted.hours }
-    found = standings.compile(state, selection)
-    TablesReply {
-      models: found.models,
-      tables: found.ranges.map(range => table_for(range, found.models)),
-    }
-  })
+  selection = Selection { storms: wanted.storm, models: wanted.model, hours: wanted.hours }
+  database.read(request, state => reply(state, selection))
+}
+
+fn reply(state: State, selection: Selection) -> TablesReply {
+  claim succeeds
+    == (selection.storms.all(id => state.storms.row(id) is not none)
+      and selection.models.all(id => state.models.row(id) is not none))
+  claim if succeeds { result.shows(standings.compile(state, selection)) }
+
+  if not selection.storms.all(id => state.storms.has(id)) { fail error.not_found("no such storm") }
+  if not selection.models.all(id => state.models.has(id)) { fail error.not_found("no such model") }
+  found = standings.compile(state, selection)
+  TablesReply {
+    models: found.models,
+    tables: found.ranges.map(range => table_for(range, found.models)),
+  }
 }
 
 fn table_for(range: Range, models: [Text]) -> Table {
+  proved require range.comparison.entrants.size == models.size and models.all_distinct(id => id)
   claim result.cases == range.comparison.cases
+  claim result.shows(range, models)
 
   compared = range.comparison
   var skipped_by = Map<Text, Int>()
   for i, entrant in compared.entrants {
+    invariant names_skippers(skipped_by, compared.entrants[..i], models[..i])
+
     if entrant.skipped > 0 { skipped_by[models[i]] = entrant.skipped }
   }
 
@@ -98,6 +111,9 @@ fn table_for(range: Range, models: [Text]) -> Table {
 
 // Every model has the same cases, so their totals are in the same order as their exact means.
 fn rows_for(compared: Comparison, models: [Text]) -> List<Row> {
+  proved require compared.entrants.size == models.size
+  claim are_rows_of(result, compared, models)
+
   tallies = compared.entrants.map(entrant => entrant.tally)
   ranks = comparison.ranks(tallies.map(totals => totals.distance.units))
   wind_ranks = comparison.ranks(tallies.map(totals => totals.wind.absolute.units))
@@ -119,12 +135,18 @@ fn rows_for(compared: Comparison, models: [Text]) -> List<Row> {
 
 // The share of the baseline's error that a model avoids. It's none if the baseline was perfect.
 fn skill(total: Int, baseline_total: Int) -> Percent? {
-  if baseline_total == 0 { return none }
-  Percent.from_ratio(100 * (baseline_total - total), baseline_total, :half_even)
-    else panic("no store holds enough cases to overflow this")
+  claim is_skill(result, total, baseline_total)
+
+  if baseline_total > 0 {
+    Percent.units(1000 * (baseline_total - total)).div(baseline_total, :half_even)
+  } else {
+    none
+  }
 }
 
 fn means_of(totals: Tally) -> Means {
+  claim result.are_of(totals.misses)
+
   Means {
     track_km: tally.mean(totals.distance, totals.cases),
     along_km: totals.along.mean_size(),

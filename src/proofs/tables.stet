@@ -1,0 +1,93 @@
+// What each figure in a table has to be.
+part of tables
+
+spec fn TablesReply.shows(self, found: standings.Standings) -> Bool {
+  @models == found.models
+    and @tables.size == found.ranges.size
+    and every k, table in @tables { table.shows(found.ranges[k], found.models) }
+}
+
+spec fn Table.shows(self, range: Range, models: [Text]) -> Bool {
+  opaque
+
+  compared = range.comparison
+  @hours == range.hours
+    and @cases == compared.baseline.misses.size
+    and @cases_with_direction == tally.along_meters(compared.baseline.misses).size
+    and @cases_skipped == compared.cases_skipped
+    and @cases_unobserved == range.cases_unobserved
+    and names_skippers(@skipped_by, compared.entrants, models)
+    and if @cases == 0 {
+      @baseline is none and @rows.is_empty()
+    } else {
+      @baseline is some(means)
+        and means.are_of(compared.baseline.misses)
+        and are_rows_of(@rows, compared, models)
+    }
+}
+
+spec fn names_skippers(
+  skipped_by: Map<Text, Int>,
+  entrants: [comparison.Entrant],
+  models: [Text],
+) -> Bool {
+  entrants.size == models.size
+    and (every model, _ in skipped_by { models.has(model) })
+    and every i, entrant in entrants {
+      skipped_by.get(models[i]) == if entrant.skipped > 0 { some(entrant.skipped) } else { none }
+    }
+}
+
+// Each model has a row, and the best come first.
+spec fn are_rows_of(rows: [Row], compared: Comparison, models: [Text]) -> Bool {
+  rows.size == models.size
+    and compared.entrants.size == models.size
+    and (every i, model in models {
+      rows.any(row => row.model == model and row.shows(compared.entrants[i].tally, compared))
+    })
+    and every i in 1..rows.size { rows[i - 1].rank <= rows[i].rank }
+}
+
+spec fn Row.shows(self, own: Tally, compared: Comparison) -> Bool {
+  opaque
+
+  @means.are_of(own.misses)
+    and @rank
+      == 1 + compared.entrants.count(other => other.tally.distance.units < own.distance.units)
+    and @wind_rank
+      == 1 + compared.entrants.count(
+        other => other.tally.wind.absolute.units < own.wind.absolute.units
+      )
+    and is_skill(@track_skill_percent, own.distance.units, compared.baseline.distance.units)
+    and is_skill(
+      @wind_skill_percent, own.wind.absolute.units, compared.baseline.wind.absolute.units,
+    )
+    and every habit: Habit { @habits.has(habit) == habits.has_habit(own.misses, habit) }
+}
+
+spec fn Means.are_of(self, misses: [Miss]) -> Bool {
+  opaque
+
+  (along, cross, wind) =
+    (tally.along_meters(misses), tally.cross_meters(misses), tally.wind_tenths(misses))
+  is_rounded(@track_km?.units, misses.sum(miss => miss.distance.units), misses.size)
+    and is_rounded(@along_km?.units, along.sum(error => error.abs()), along.size)
+    and is_rounded(@cross_km?.units, cross.sum(error => error.abs()), cross.size)
+    and is_rounded(@wind_kt?.units, wind.sum(error => error.abs()), wind.size)
+    and is_rounded(@along_bias_km?.units, along.sum(), along.size)
+    and is_rounded(@cross_bias_km?.units, cross.sum(), cross.size)
+    and is_rounded(@wind_bias_kt?.units, wind.sum(), wind.size)
+}
+
+spec fn is_skill(shown: Percent?, total: Int, baseline_total: Int) -> Bool {
+  is_rounded(shown?.units, 1000 * (baseline_total - total), baseline_total)
+}
+
+// `shown` is the quotient to the nearest whole number, or is none if there's nothing to divide by.
+spec fn is_rounded(shown: Int?, dividend: Int, divisor: Int) -> Bool {
+  if shown is some(quotient) {
+    divisor > 0 and 2 * (quotient * divisor - dividend).abs() <= divisor
+  } else {
+    divisor <= 0
+  }
+}
