@@ -1,6 +1,6 @@
 // The forecast that a model has to beat: the storm keeps its recent speed along the same great
 // circle, and keeps its strength.
-import ./globe { Course }
+import ./globe { Course, Longitude }
 import ./tracks { Fix, Hours, Observation, Track }
 
 pub data Baseline { now: Observation, earlier: Observation } where earlier.time < now.time
@@ -16,10 +16,13 @@ pub fn baseline_at(track: Track, start: Moment) -> Baseline? {
 }
 
 pub fn Baseline.predict(self, hours: Hours) -> Fix {
-  Fix { position, wind } = @now.fix
-  recent = position.course_to(@earlier.fix.position).reversed()
+  Fix { position: @now.fix.position.follow(@course(hours)), wind: @now.fix.wind }
+}
+
+fn Baseline.course(self, hours: Hours) -> Course {
+  recent = @now.fix.position.course_to(@earlier.fix.position).reversed()
   scale = (1h * hours).float_seconds() / (@now.time - @earlier.time).float_seconds()
-  Fix { position: position.follow(Course { ..recent, meters: recent.meters * scale }), wind }
+  Course { ..recent, meters: recent.meters * scale }
 }
 
 // Two tracks that only differ after the start have the same baseline.
@@ -29,4 +32,23 @@ pub proof fn the_baseline_has_no_hindsight(a: Track, b: Track, start: Moment) {
   claim baseline_at(a, start) == baseline_at(b, start)
 
   tracks.a_sighting_has_no_hindsight(a, b, start)
+}
+
+// The baseline of a storm that's further east is just that much further east, even if the date line
+// then cuts its recent motion or the path that continues it.
+pub proof fn the_baseline_ignores_the_date_line(
+  recent: Baseline,
+  moved: Baseline,
+  east: Longitude,
+  hours: Hours,
+) {
+  require moved.now == recent.now.turned(east) and moved.earlier == recent.earlier.turned(east)
+
+  claim if recent.predict(hours) returns fix and moved.predict(hours) returns other {
+    other == fix.turned(east)
+  }
+
+  here = recent.now.fix.position
+  globe.the_date_line_changes_nothing(here, recent.earlier.fix.position, east)
+  globe.following_ignores_the_date_line(here, recent.course(hours), east)
 }

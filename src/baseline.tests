@@ -39,3 +39,11 @@ test "there's none without a fix at the start, and one at least six hours before
   expect predicted([(0, fix_at(0, 0)), (6, fix_at(1, 0)), (18, fix_at(3, 0))], 6) is none
   expect predicted([(7, fix_at(0, 0)), (12, fix_at(1, 0)), (18, fix_at(3, 0))], 6) is none
 }
+
+// The proofs only cover calls that return, and would allow a path that's wrong everywhere.
+test "along the equator, it goes on at the same pace for any range" (lon: Longitude, hours: Hours) {
+  pace = each(-3, 1, 25)
+  before = globe.meridian(lon - globe.Degrees.units(60_000 * pace))
+  expect predicted([(6, fix_at(0, before)), (12, fix_at(0, lon))], hours)
+    == fix_at(0, globe.meridian(lon + globe.Degrees.units(10_000 * pace * hours)))
+}

@@ -1,6 +1,7 @@
 // What a case is and how it's scored, in the spec's words. Only claims use this: standings.stet has
 // the real search.
 import ./baseline
+import ./globe { Longitude }
 import ./scoring { Miss }
 import ./state { RoundKey, State }
 import ./tracks { Fix, Hours, Track }
@@ -90,4 +91,50 @@ pub proof fn one_more_baseline_miss(misses: [Miss], scored: [Case], case: Case, 
   require are_baseline_misses(misses, scored) and are_baseline_misses([miss], [case])
 
   claim are_baseline_misses(misses + [miss], scored + [case])
+}
+
+// Moving a whole track and a forecast east together changes no part of the forecast's miss.
+pub proof fn no_miss_depends_on_the_date_line(
+  track: Track,
+  moved: Track,
+  east: Longitude,
+  start: Moment,
+  hours: Hours,
+  predicted: Fix,
+) {
+  require tracks.is_turned(track, moved, east)
+
+  claim miss_on(moved, start, hours, predicted.turned(east))
+    == miss_on(track, start, hours, predicted)
+
+  tracks.a_sighting_moves_with_its_track(track, moved, east, start + 1h * hours)
+  if track.sighting_at(start + 1h * hours) is some(sighting) {
+    globe.the_date_line_changes_nothing(sighting.now.fix.position, predicted.position, east)
+    if sighting.earlier is some(earlier) {
+      globe.the_date_line_changes_nothing(sighting.now.fix.position, earlier.fix.position, east)
+    }
+  }
+}
+
+// Nor does it change the baseline's.
+pub proof fn no_baseline_miss_depends_on_the_date_line(
+  track: Track,
+  moved: Track,
+  east: Longitude,
+  start: Moment,
+  hours: Hours,
+) {
+  require tracks.is_turned(track, moved, east)
+
+  claim if baseline_miss_on(track, start, hours) returns miss
+      and baseline_miss_on(moved, start, hours) returns other {
+    other == miss
+  }
+
+  tracks.a_sighting_moves_with_its_track(track, moved, east, start)
+  if baseline.baseline_at(track, start) is some(recent)
+      and baseline.baseline_at(moved, start) is some(other) {
+    baseline.the_baseline_ignores_the_date_line(recent, other, east, hours)
+    no_miss_depends_on_the_date_line(track, moved, east, start, hours, recent.predict(hours))
+  }
 }

@@ -88,3 +88,10 @@ pub fn Position.turned(self, east: Longitude) -> Position {
 pub proof fn the_date_line_changes_nothing(a: Position, b: Position, east: Longitude) {
   claim identical(a.turned(east).course_to(b.turned(east)), a.course_to(b))
 }
+
+// A course ends just as far east of its start, whether or not it crosses the date line.
+pub proof fn following_ignores_the_date_line(from: Position, course: Course, east: Longitude) {
+  claim if from.follow(course) returns end and from.turned(east).follow(course) returns moved {
+    moved == end.turned(east)
+  }
+}

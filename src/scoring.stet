@@ -52,10 +52,6 @@ fn kilometers(meters: F64) -> Kilometers {
   Kilometers.units(meters.round().to_int() else panic("a distance on Earth is finite"))
 }
 
-fn turned(fix: Fix, east: globe.Longitude) -> Fix {
-  Fix { position: fix.position.turned(east), wind: fix.wind }
-}
-
 // A storm and its forecast get the same miss wherever the date line falls.
 pub proof fn a_miss_ignores_the_date_line(
   came_from: Position,
@@ -64,8 +60,8 @@ pub proof fn a_miss_ignores_the_date_line(
   east: globe.Longitude,
 ) {
   claim if Truth(observed, came_from).miss(predicted) returns miss {
-    if Truth(turned(observed, east), came_from.turned(east))
-        .miss(turned(predicted, east)) returns moved {
+    if Truth(observed.turned(east), came_from.turned(east))
+        .miss(predicted.turned(east)) returns moved {
       moved == miss
     }
   }

@@ -1,5 +1,5 @@
 // A storm's path and strength, as a model predicts them and as they were observed.
-import ./globe { Position }
+import ./globe { Longitude, Position }
 
 pub type Knots = Decimal(1)
 pub type Wind = Knots where 0 <= it <= 500
@@ -82,4 +82,45 @@ pub proof fn a_sighting_has_no_hindsight(a: Track, b: Track, time: Moment) {
 
   prove a.latest(time, 0s) == b.latest(time, 0s)
   prove a.latest(time, least_motion_time) == b.latest(time, least_motion_time)
+}
+
+pub fn Fix.turned(self, east: Longitude) -> Fix {
+  Fix { position: @position.turned(east), wind: @wind }
+}
+
+pub fn Observation.turned(self, east: Longitude) -> Observation {
+  Observation { time: @time, fix: @fix.turned(east) }
+}
+
+// `moved` is the same storm, this much further east.
+pub spec fn is_turned(track: Track, moved: Track, east: Longitude) -> Bool {
+  moved.fixes.size == track.fixes.size
+    and every i, seen in track.fixes { moved.fixes[i] == seen.turned(east) }
+}
+
+pub proof fn a_sighting_moves_with_its_track(
+  track: Track,
+  moved: Track,
+  east: Longitude,
+  time: Moment,
+) {
+  require is_turned(track, moved, east)
+
+  claim moved.sighting_at(time)?.now == track.sighting_at(time)?.now.turned(east)
+  claim moved.sighting_at(time)?.earlier == track.sighting_at(time)?.earlier?.turned(east)
+
+  the_latest_moves_with_its_track(track, moved, east, time, 0s)
+  the_latest_moves_with_its_track(track, moved, east, time, least_motion_time)
+}
+
+proof fn the_latest_moves_with_its_track(
+  track: Track,
+  moved: Track,
+  east: Longitude,
+  time: Moment,
+  age: Duration,
+) {
+  require is_turned(track, moved, east)
+
+  claim moved.latest(time, age) == track.latest(time, age)?.turned(east)
 }
