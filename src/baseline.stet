@@ -16,6 +16,8 @@ pub fn baseline_at(track: Track, start: Moment) -> Baseline? {
 }
 
 pub fn Baseline.predict(self, hours: Hours) -> Fix {
+  claim result.wind == @now.fix.wind
+
   Fix { position: @now.fix.position.follow(@course(hours)), wind: @now.fix.wind }
 }
 

@@ -138,3 +138,25 @@ pub proof fn no_baseline_miss_depends_on_the_date_line(
     no_miss_depends_on_the_date_line(track, moved, east, start, hours, recent.predict(hours))
   }
 }
+
+// Wherever the baseline's miss is shown, it's the miss of a forecast that could have been made at
+// the start. `known` may stop there, or go on in any way at all.
+pub proof fn no_baseline_miss_has_hindsight(
+  track: Track,
+  known: Track,
+  start: Moment,
+  hours: Hours,
+) {
+  require tracks.agree_until(track, known, start)
+
+  claim if baseline_miss_on(track, start, hours) returns miss {
+    miss
+      == if baseline.baseline_at(known, start) is some(recent) {
+        miss_on(track, start, hours, recent.predict(hours))
+      } else {
+        none
+      }
+  }
+
+  baseline.the_baseline_has_no_hindsight(track, known, start)
+}

@@ -1,9 +1,12 @@
 // The routes that take and show forecasts.
+part proofs/forecasts
+
 import error
 import json { Json }
 import server/http { Request, Response }
 import server/verbs { Verbs }
 import ./baseline
+import ./cases
 import ./globe { Degrees }
 import ./paging { Page, Wanted }
 import ./roles { Admitted }
@@ -40,6 +43,8 @@ data MissReply {
 MissReply is Json { writes_null = true }
 
 fn describe(model: Str, forecast: Forecast, start: Moment, observed: Track?) -> ForecastReply {
+  claim result.shows(model, forecast, start, observed)
+
   ForecastReply {
     model,
     points: forecast.points.map(point => describe_point(point, start, observed)),
@@ -47,6 +52,8 @@ fn describe(model: Str, forecast: Forecast, start: Moment, observed: Track?) -> 
 }
 
 fn describe_point(point: Prediction, start: Moment, observed: Track?) -> PointReply {
+  claim result.shows(point, start, observed)
+
   Fix { position, wind } = point.fix
   unscored = PointReply { hours: point.hours, lat: position.lat, lon: position.lon, wind_kt: wind }
   track = observed else return unscored
