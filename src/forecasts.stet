@@ -11,7 +11,7 @@ import ./globe { Degrees }
 import ./paging { Page, Wanted }
 import ./roles { Admitted }
 import ./scoring { Kilometers, Miss }
-import ./state { database, ForecastKey }
+import ./state { database, ForecastKey, State }
 import ./tracks { Fix, Forecast, Knots, Prediction, Track }
 import ./wire { SentForecast }
 
@@ -21,10 +21,10 @@ pub fn add_routes(edit router: http.Router<Text>) {
   router.read("GET /storms/:storm/rounds/:start/forecasts/:model", show)
 }
 
-data ForecastReply is Json { model: Text, points: List<PointReply> }
+pub data ForecastReply is Json { model: Text, points: List<PointReply> }
 
 // The misses are left out unless the observed track can score this point.
-data PointReply is Json {
+pub data PointReply is Json {
   hours: Int,
   lat: Degrees,
   lon: Degrees,
@@ -33,7 +33,7 @@ data PointReply is Json {
   baseline_miss: MissReply? = none,
 }
 
-data MissReply {
+pub data MissReply {
   track_km: Kilometers,
   along_km: Kilometers?,
   cross_km: Kilometers?,
@@ -97,16 +97,27 @@ fn show(
   start: Moment,
   model: Str,
 ) -> ForecastReply {
-  database.read(request, state => {
-    if not state.rounds.has((storm, start)) or not state.models.has(model) {
-      fail error.not_found()
-    }
+  database.read(request, state => forecast_reply(state, member.caller, (storm, start, model)))
+}
 
-    key: ForecastKey = (storm, start, model)
-    if not state.may_read(member.caller.id, key) { fail sealed() }
-    forecast = error.found(state.forecast_for(member.caller, key))
-    describe(model, forecast, start, state.tracks.get(storm))
-  })
+pub fn forecast_reply(
+  state: State,
+  caller: http.SignedIn<Text>,
+  key: ForecastKey,
+) -> ForecastReply {
+  claim succeeds
+    == (state.rounds.row((key.0, key.1)) is not none
+      and state.models.row(key.2) is not none
+      and state.forecast_for(caller, key) is not none)
+  claim if succeeds {
+    state.forecast_for(caller, key) is some(forecast)
+      and result.shows(key.2, forecast, key.1, state.tracks.row(key.0))
+  }
+
+  (storm, start, model) = key
+  if not state.rounds.has((storm, start)) or not state.models.has(model) { fail error.not_found() }
+  if not state.may_read(caller.id, key) { fail sealed() }
+  describe(model, error.found(state.forecast_for(caller, key)), start, state.tracks.get(storm))
 }
 
 fn list(
@@ -116,13 +127,38 @@ fn list(
   start: Moment,
   wanted: Wanted,
 ) -> Page<ForecastReply> {
-  database.read(request, state => {
-    if not state.rounds.has((storm, start)) { fail error.not_found() }
-    track = state.tracks.get(storm) else fail sealed()
-    paging.reply(state.models.all().page(wanted.from, wanted.limit, (model, _) => {
-      describe(model, try state.opened_forecast((storm, start, model)), start, track)
-    }))
+  database.read(request, state => list_reply(state, storm, start, wanted))
+}
+
+pub fn list_reply(state: State, storm: Str, start: Moment, wanted: Wanted) -> Page<ForecastReply> {
+  claim succeeds
+    == (state.rounds.row((storm, start)) is not none and state.tracks.row(storm) is not none)
+  claim if succeeds {
+    every item in result.items { item.is_opened_in(state, storm, start) }
+  }
+
+  if not state.rounds.has((storm, start)) { fail error.not_found() }
+  track = state.tracks.get(storm) else fail sealed()
+  page = state.models.all().page(wanted.from, wanted.limit, (model, _) => {
+    describe_opened(state, (storm, start, model), track)
   })
+
+  prove every item in page.items {
+    any model: Text {
+      identical(describe_opened(state, (storm, start, model), track), some(item))
+    }
+  }
+
+  paging.reply(page)
+}
+
+fn describe_opened(state: State, key: ForecastKey, track: Track) -> ForecastReply? {
+  claim (result is none) == (state.opened_row(key) is none)
+  claim if result is some(item) and state.tracks.row(key.0) == track {
+    item.model == key.2 and item.is_opened_in(state, key.0, key.1)
+  }
+
+  describe(key.2, try state.opened_forecast(key), key.1, track)
 }
 
 fn sealed() -> error.Error {

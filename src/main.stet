@@ -13,6 +13,7 @@ import ./accounts
 import ./forecasts
 import ./models
 import ./roles { Role }
+import ./secrecy
 import ./state { database }
 import ./storms
 import ./tables

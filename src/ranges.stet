@@ -81,3 +81,21 @@ pub fn Range.add(edit self, track: Track, start: Moment, predicted: [Fix?]) {
 
   @added = proof_only(added)
 }
+
+// Nothing but its cases goes into a range's figures.
+pub proof fn cases_decide_a_range(one: Range, other: Range) {
+  require one.hours == other.hours and one.added == other.added
+  require one.comparison.entrants.size == other.comparison.entrants.size
+
+  claim identical(one, other)
+
+  prove one.comparison.baseline.misses == other.comparison.baseline.misses
+  prove identical(one.comparison.baseline, other.comparison.baseline)
+  prove every i, entrant in one.comparison.entrants {
+    identical(entrant, other.comparison.entrants[i])
+  } by {
+    prove entrant.tally.misses == other.comparison.entrants[i].tally.misses
+  }
+
+  prove identical(one.comparison.entrants, other.comparison.entrants)
+}

@@ -85,3 +85,13 @@ pub fn State.enter_forecast(edit self, tx: Tx, key: ForecastKey, take forecast: 
   round.check_open(tx.now)
   @forecasts.put(key, forecast)
 }
+
+// The two states are the same, but for any sealed forecasts that aren't this member's own. Those
+// may be different, or be in just one of them.
+pub spec fn State.differs_only_under_seal(self, other: State, member: Text) -> Bool {
+  identical(other, State { ..self, forecasts: other.forecasts }) and every key: ForecastKey {
+    if @tracks.row(key.0) is not none or @models.row(key.2)?.team == member {
+      @forecasts.row(key) == other.forecasts.row(key)
+    }
+  }
+}

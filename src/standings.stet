@@ -4,7 +4,7 @@ part proofs/standings
 import ./cases { Case }
 import ./choice { Selection, are_chosen_models, chosen_models, chosen_rounds }
 import ./ranges { Range }
-import ./state { RoundKey, State }
+import ./state { ForecastKey, RoundKey, State }
 import ./tracks { Fix, Hours, Track }
 
 // Each comparison's entrants are in the order of `models`. There's a range for each number of hours

@@ -24,10 +24,10 @@ data Wanted is http.Query {
   hours: List<Hours> = [],
 }
 
-data TablesReply is Json { models: List<Text>, tables: List<Table> }
+pub data TablesReply is Json { models: List<Text>, tables: List<Table> }
 
 // With no cases, there's no baseline and there are no rows.
-data Table {
+pub data Table {
   hours: Int,
   cases: Int,
   cases_with_direction: Int,
@@ -38,9 +38,9 @@ data Table {
   rows: List<Row>,
 }
 
-type Percent = Decimal(1)  // Its unit is a thousandth.
+pub type Percent = Decimal(1)  // Its unit is a thousandth.
 
-data Row {
+pub data Row {
   model: Text,
   rank: Int,
   wind_rank: Int,
@@ -50,7 +50,7 @@ data Row {
   means: Means,
 }
 
-data Means {
+pub data Means {
   track_km: Kilometers?,
   along_km: Kilometers?,
   cross_km: Kilometers?,
@@ -69,7 +69,7 @@ fn show(_: Admitted, request: Request, wanted: Wanted) -> TablesReply {
   database.read(request, state => reply(state, selection))
 }
 
-fn reply(state: State, selection: Selection) -> TablesReply {
+pub fn reply(state: State, selection: Selection) -> TablesReply {
   claim succeeds
     == (selection.storms.all(id => state.storms.row(id) is not none)
       and selection.models.all(id => state.models.row(id) is not none))

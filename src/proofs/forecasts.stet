@@ -8,6 +8,8 @@ spec fn ForecastReply.shows(
   start: Moment,
   observed: Track?,
 ) -> Bool {
+  opaque
+
   @model == model
     and @points.size == forecast.points.size
     and every i, point in @points { point.shows(forecast.points[i], start, observed) }
@@ -35,4 +37,11 @@ spec fn shows_miss(shown: MissReply?, miss: Miss?) -> Bool {
     and shown?.along_km == miss?.parts?.along
     and shown?.cross_km == miss?.parts?.cross
     and shown?.wind_kt == miss?.wind
+}
+
+spec fn ForecastReply.is_opened_in(self, state: State, storm: Text, start: Moment) -> Bool {
+  opaque
+
+  state.opened_row((storm, start, @model)) is some(forecast)
+    and @shows(@model, forecast, start, state.tracks.row(storm))
 }

@@ -56,3 +56,88 @@ proof fn the_case_at(
     prove predicted == models.map(model => cases.predicted(state, model, hours, round))
   }
 }
+
+pub proof fn the_standings_keep_the_seal(
+  one: State,
+  other: State,
+  member: Text,
+  selection: Selection,
+) {
+  require one.differs_only_under_seal(other, member)
+
+  claim if compile(one, selection) returns first and compile(other, selection) returns second {
+    identical(first, second)
+  }
+
+  if compile(one, selection) returns first and compile(other, selection) returns second {
+    prove every key: ForecastKey { one.opened_row(key) == other.opened_row(key) }
+    same_models(first.models, second.models, one, other, selection)
+    rounds = chosen_rounds(one, selection)
+    prove identical(rounds, chosen_rounds(other, selection))
+    prove every hours: Hours {
+      cases.cases_in(one, first.models, hours, rounds)
+        == cases.cases_in(other, first.models, hours, rounds)
+    } by {
+      same_cases(one, other, first.models, hours, rounds)
+    }
+
+    prove every range in first.ranges { second.ranges.any(twin => identical(twin, range)) } by {
+      if second.ranges.first_where(twin => twin.hours == range.hours) is some(twin) {
+        ranges.cases_decide_a_range(range, twin)
+      }
+    }
+
+    prove every range in second.ranges { first.ranges.any(twin => identical(twin, range)) } by {
+      if first.ranges.first_where(twin => twin.hours == range.hours) is some(twin) {
+        ranges.cases_decide_a_range(range, twin)
+      }
+    }
+
+    same_members_sorted(first.ranges, second.ranges, (a, b) => a.hours < b.hours)
+  }
+}
+
+spec fn open_alike(one: State, other: State) -> Bool {
+  identical(one.tracks, other.tracks)
+    and every key: ForecastKey { one.opened_row(key) == other.opened_row(key) }
+}
+
+proof fn same_models(
+  first: [Text],
+  second: [Text],
+  one: State,
+  other: State,
+  selection: Selection,
+) {
+  require open_alike(one, other)
+  require are_chosen_models(first, one, selection) and are_chosen_models(second, other, selection)
+
+  claim identical(first, second)
+
+  prove every storm: Text {
+    every model: Text {
+      one.has_opened_entry(storm, model) == other.has_opened_entry(storm, model)
+    }
+  }
+
+  prove every model: Text { first.has(model) == second.has(model) }
+
+  same_members_sorted(first, second, (a, b) => a < b)
+}
+
+proof fn same_cases(one: State, other: State, models: [Text], hours: Hours, rounds: [RoundKey]) {
+  require open_alike(one, other)
+
+  claim cases.cases_in(one, models, hours, rounds) == cases.cases_in(other, models, hours, rounds)
+
+  prove every round in rounds {
+    cases.case_at(one, models, hours, round) == cases.case_at(other, models, hours, round)
+  } by {
+    prove every model in models {
+      cases.predicted(one, model, hours, round) == cases.predicted(other, model, hours, round)
+    }
+
+    prove models.map(model => cases.predicted(one, model, hours, round))
+      == models.map(model => cases.predicted(other, model, hours, round))
+  }
+}
