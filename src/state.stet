@@ -67,7 +67,9 @@ pub State is saved_state.Stored {
     by_team = tx.role == Int(Role.team)
 
     storms_added = storms.all_changes(before.storms, (_, was, _) => by_analyst and was is none)
-    tx.guard_rule("a storm is added by an analyst, and then stays", storms_added)
+    kept_storms_added =
+      tx.keeps_rule("a storm is added by an analyst, and then stays", storms_added)
+    proved require kept_storms_added
 
     // The rules compare times themselves, so that they'd catch a slip in `Round.is_open`.
     cutoffs_final = rounds.all_old_rows(before.rounds, round => tx.now < round.cutoff)
@@ -78,7 +80,9 @@ pub State is saved_state.Stored {
       by_analyst and storms.has(storm) and now is some(round) and tx.now < round.cutoff
     })
 
-    tx.guard_rule("an analyst sets a storm's cutoffs, and only in the future", rounds_set)
+    kept_rounds_set =
+      tx.keeps_rule("an analyst sets a storm's cutoffs, and only in the future", rounds_set)
+    proved require kept_rounds_set
 
     models_owned = models.all_changes(before.models, (_, was, now) => {
       by_team and was is none and now is some(model) and model.team == tx.user_id

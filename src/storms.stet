@@ -32,7 +32,8 @@ fn list(_: Admitted, request: Request, wanted: Wanted) -> Page<StormReply> {
 data NewStorm is Json { id: Slug, name: StormName }
 
 fn create(analyst: Analyst, request: Request, new: NewStorm) -> Response {
-  database.write(request, analyst.caller, (state, _) => {
+  database.write(request, analyst.caller, (state, tx) => {
+    roles.check_analyst(tx.role)
     if state.storms.has(new.id) { fail error.conflict("a storm has that id", code: "taken") }
     state.storms.insert(new.id, Storm { name: new.name })
     Created(StormReply { id: new.id, name: new.name, opened: false }).respond()
@@ -62,6 +63,7 @@ fn set_round(
   new: NewRound,
 ) -> Response {
   database.write(request, analyst.caller, (state, tx) => {
+    roles.check_analyst(tx.role)
     if not state.storms.has(storm) { fail error.not_found() }
     state.check_not_opened(storm)
     if state.rounds.get((storm, start)) is some(round) {
