@@ -53,15 +53,19 @@ fn Season.stored(self) -> State {
   stored
 }
 
+const all_rounds: List<(Int, Int)> = [(0, 0), (0, 1), (1, 0), (1, 1)]
+
+fn Season.can_score(self, round: Int, range: Int) -> Bool {
+  start = round + 1
+  has_motion = List.filled_by(start, step => step).any(step => @unobserved != step)
+  has_motion and @unobserved != start and @unobserved != start + range + 1
+}
+
 // The storms and rounds that both models forecast at this range, and that the track can score.
 fn Season.shared_cases(self, range: Int) -> List<(Int, Int)> {
-  [(0, 0), (0, 1), (1, 0), (1, 1)].filter(((storm, round)) => {
-    start = round + 1
-    has_motion = List.filled_by(start, step => step).any(step => @unobserved != step)
+  all_rounds.filter(((storm, round)) => {
     @sealed != storm
-      and has_motion
-      and @unobserved != start
-      and @unobserved != start + range + 1
+      and @can_score(round, range)
       and [0, 1].all(model => @has_forecast(storm, round, model, range))
   })
 }
@@ -83,5 +87,28 @@ test "each table has exactly the cases that both models forecast" (season: Seaso
       total = F64(compared.entrants[model].tally.distance) * 1000.0
       expect total.is_near(meters, 0.501 * F64(cases.size))  // Each miss is rounded to a meter.
     }
+  }
+}
+
+test "each case that's left out is counted once, with its reason" (season: Season) {
+  found = compile(season.stored(), Selection { models: ["m1", "m0"], storms: ["s1", "s0", "s1"] })
+  for range in 0..2 {
+    var unobserved = 0, skipped = 0, skipped_by = [0, 0]
+    for (storm, round) in all_rounds {
+      absent = [0, 1].filter(model => not season.has_forecast(storm, round, model, range))
+      if season.sealed == storm or absent.size == 2 { continue }
+      if not season.can_score(round, range) {
+        unobserved += 1
+      } else if absent.first() is some(model) {
+        skipped += 1
+        skipped_by[model] += 1
+      }
+    }
+
+    listed = found.ranges.first_where(it => it.hours == range_hours(range))
+    expect (listed is none) == (unobserved + skipped + season.shared_cases(range).size == 0)
+    counted = listed else continue
+    expect counted.cases_unobserved == unobserved and counted.comparison.cases_skipped == skipped
+    expect counted.comparison.entrants.map(entrant => entrant.skipped) == skipped_by
   }
 }

@@ -93,3 +93,39 @@ test "ten rounds of lagging to the south show that a model runs slow and veers l
     expect reply.json_at("tables.0.rows.0.habits") == `["runs_slow","veers_left"]`
   })
 }
+
+// Returns the tables, and the misses beside a forecast. If `east` is 179, Ida crosses the date line
+// before the start, and if it's 178, only her baseline does. `after_start` changes two later fixes
+// that the score has no use for.
+fn scores_of_ida(east: F64, after_start: F64) -> List<Text> {
+  var scores = List<Text>()
+  with_server(() => {
+    Trial { ana, ann, .. } = open_trial()
+    expect submit(ann, first_round, "gale", [point(12, 12.0, east + 0.5, 65.0)]).status() == 200
+    wait(hour)
+    fixes = [
+      fix("20T00", 10.0, east + 0.75),
+      fix("20T06", 10.5, east + 1.25, 55.0),
+      fix("20T09", after_start, east + 1.5, 10.0 * after_start),
+      fix("20T12", 11.0, east + 1.5),
+      fix("20T18", 13.0, east + 1.5, 70.0),
+      fix("21T00", after_start, east),
+    ]
+
+    expect post_fixes(ana, "ida", fixes).status() == 200
+    (shown, ranked) = (ann.get("{first_round}/forecasts/gale"), ann.get("/tables"))
+    expect ranked.json_at("tables.0.baseline.track_km")
+      == shown.json_at("points.0.baseline_miss.track_km")
+    scores = [ranked.body, shown.json_at("points.0.miss"), shown.json_at("points.0.baseline_miss")]
+  })
+
+  scores
+}
+
+test "no figure depends on where the date line falls" {
+  expect scores_of_ida(each(178.0, 179.0, 358.0), 11.0) == scores_of_ida(-60.0, 11.0)
+}
+
+test "no baseline figure depends on other fixes after the start" {
+  expect scores_of_ida(-60.0, 20.0) == scores_of_ida(-60.0, 11.0)
+}
