@@ -56,6 +56,7 @@ fn rounds_of(rounds: store.Table<RoundKey, Round>, storms: [Text]) -> List<Round
 
   var found = List<RoundKey>()
   for at, storm in storms {
+    // No round comes twice, since each storm adds only its own.
     invariant if storms.all_distinct(id => id) { found.all_distinct(round => round) }
     invariant every round: RoundKey {
       found.has(round) == (rounds.row(round) is not none and storms[..at].has(round.0))

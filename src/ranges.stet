@@ -53,6 +53,7 @@ pub fn Range.add(edit self, track: Track, start: Moment, predicted: [Fix?]) {
       cases.one_more_baseline_miss(was.baseline.misses, scored, case, truth.miss(continued))
     }
 
+    // Each model's new miss is that of its own prediction, in this same case.
     prove every i, entrant in @comparison.entrants {
       if case.outcome() == :scored {
         cases.are_misses_of(entrant.tally.misses, scored + [case], i)
@@ -68,9 +69,6 @@ pub fn Range.add(edit self, track: Track, start: Moment, predicted: [Fix?]) {
     prove case.outcome() == :unobserved
   }
 
-  prove cases.those(added, :scored)
-    == if case.outcome() == :scored { scored + [case] } else { scored }
-  prove cases.are_baseline_misses(@comparison.baseline.misses, cases.those(added, :scored))
   prove every i, entrant in @comparison.entrants {
     cases.are_misses_of(entrant.tally.misses, cases.those(added, :scored), i)
   }
@@ -90,12 +88,9 @@ pub proof fn cases_decide_a_range(one: Range, other: Range) {
   claim identical(one, other)
 
   prove one.comparison.baseline.misses == other.comparison.baseline.misses
-  prove identical(one.comparison.baseline, other.comparison.baseline)
   prove every i, entrant in one.comparison.entrants {
     identical(entrant, other.comparison.entrants[i])
   } by {
     prove entrant.tally.misses == other.comparison.entrants[i].tally.misses
   }
-
-  prove identical(one.comparison.entrants, other.comparison.entrants)
 }

@@ -109,6 +109,7 @@ pub proof fn a_sighting_moves_with_its_track(
   claim moved.sighting_at(time)?.now == track.sighting_at(time)?.now.turned(east)
   claim moved.sighting_at(time)?.earlier == track.sighting_at(time)?.earlier?.turned(east)
 
+  // A sighting is made of these two fixes.
   the_latest_moves_with_its_track(track, moved, east, time, 0s)
   the_latest_moves_with_its_track(track, moved, east, time, least_motion_time)
 }

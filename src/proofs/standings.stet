@@ -51,10 +51,6 @@ proof fn the_case_at(
     } else {
       []
     }
-
-  if found is some(predicted) {
-    prove predicted == models.map(model => cases.predicted(state, model, hours, round))
-  }
 }
 
 pub proof fn the_standings_keep_the_seal(
@@ -70,7 +66,6 @@ pub proof fn the_standings_keep_the_seal(
   }
 
   if compile(one, selection) returns first and compile(other, selection) returns second {
-    prove every key: ForecastKey { one.opened_row(key) == other.opened_row(key) }
     same_models(first.models, second.models, one, other, selection)
     rounds = chosen_rounds(one, selection)
     prove identical(rounds, chosen_rounds(other, selection))
@@ -83,12 +78,6 @@ pub proof fn the_standings_keep_the_seal(
 
     prove every range in first.ranges { second.ranges.any(twin => identical(twin, range)) } by {
       if second.ranges.first_where(twin => twin.hours == range.hours) is some(twin) {
-        ranges.cases_decide_a_range(range, twin)
-      }
-    }
-
-    prove every range in second.ranges { first.ranges.any(twin => identical(twin, range)) } by {
-      if first.ranges.first_where(twin => twin.hours == range.hours) is some(twin) {
         ranges.cases_decide_a_range(range, twin)
       }
     }
@@ -119,10 +108,6 @@ proof fn same_models(
       one.has_opened_entry(storm, model) == other.has_opened_entry(storm, model)
     }
   }
-
-  prove every model: Text { first.has(model) == second.has(model) }
-
-  same_members_sorted(first, second, (a, b) => a < b)
 }
 
 proof fn same_cases(one: State, other: State, models: [Text], hours: Hours, rounds: [RoundKey]) {
@@ -132,12 +117,5 @@ proof fn same_cases(one: State, other: State, models: [Text], hours: Hours, roun
 
   prove every round in rounds {
     cases.case_at(one, models, hours, round) == cases.case_at(other, models, hours, round)
-  } by {
-    prove every model in models {
-      cases.predicted(one, model, hours, round) == cases.predicted(other, model, hours, round)
-    }
-
-    prove models.map(model => cases.predicted(one, model, hours, round))
-      == models.map(model => cases.predicted(other, model, hours, round))
   }
 }
