@@ -93,24 +93,54 @@ a bias that agrees.
 
 ## What's proved, and what's tested
 
-Proved, trusting the server library's sign-in and store:
+The proofs trust the server library's sign-in and store. They cover the requests that don't panic:
+that the trigonometry never does is only tested.
+
+**Who may change what.** This is proved for every route, and also checked as each change is saved.
 - No route can add, change or remove a forecast except for the model's own team, before the cutoff
   by the server's clock. A cutoff that has passed never moves, and a model never changes teams.
+- Only an analyst or an admin adds a storm or sets a cutoff, and a new cutoff is in the future.
 - Only an analyst or an admin opens a storm, and only after all of its cutoffs. It then stays opened,
   and its rounds and forecasts never change.
-- The functions that read stored forecasts give nothing of a sealed one to anyone but its team. That
-  no reply gives away that one exists is only tested.
-- A case is added to the totals of every model and the baseline, or, if any model skipped it, to none.
-  Each total has exactly as many cases as its count says. Finding the cases in the store, and
-  turning the totals into a reply, are only tested.
-- Longitudes are compared the short way around, and moving a storm and its forecast east together
-  leaves the miss exactly the same, wherever the date line then falls.
-- The baseline is the same for any two tracks that agree up to the round's start.
 
-Checked on every change, but not proved: only an analyst or an admin adds a storm or sets a cutoff,
-and a new cutoff is in the future.
+It's also proved that the function which enters a forecast takes each one that those rules allow, and
+stores it as it is. Reading it from the request, and the rounding, are only tested.
 
-Only tested: the trigonometry, means, skill and habits, each role's access to each route, and that an
-acknowledged forecast survives a crash or a power failure. test/season.py compares the built server's
-tables with an independent calculation. With 100 storms of 40 rounds, 30 models and 20 ranges, the
-tables took half a second, and the server about 120 MB.
+**The seal.**
+- The functions that read stored forecasts give nothing of a sealed one to anyone but its team. A
+  storm's list of models has just those that entered it, and only once it's opened.
+- The tables, and the reply for a single forecast, are exactly the same whatever sealed forecasts
+  other teams have or haven't entered. So is a refusal of either, or of a round's list.
+- Each item in a round's list is an opened forecast of that round. Which of them are on which page
+  is only tested.
+
+That the other routes and the replies to writes give nothing away is only tested, by sending the same
+requests to a server with sealed forecasts and one without. How long a reply takes is neither proved
+nor tested.
+
+**The tables.**
+- Each round of each chosen, opened storm is looked at once. At each range that one of the models
+  forecast, it's counted in exactly one of `cases`, `cases_skipped` and `cases_unobserved`, as the
+  table above says. `skipped_by` has just the models that missed a skipped case, and how many.
+- Every model and the baseline are scored on exactly the cases in `cases`, and on no others. Those
+  with a direction number `cases_with_direction`.
+- Each model has one row, with the means of its own misses, to the nearest meter or 0.1 kt. Errors
+  along the track, across it and of wind each go to their own means, biases and habits. Ranks and
+  skill come from the exact totals, and the best rank is first. The order of tied rows isn't proved.
+- The misses beside a forecast are measured just as the tables' are.
+
+Measuring one miss is only tested: its distance, and how that's split along and across the track,
+with which signs. So is the path that the baseline follows.
+
+**The date line.** Longitudes are compared the short way around. Moving a whole track and a forecast
+east together leaves the forecast's miss and the baseline's exactly the same, wherever the date line
+then falls.
+
+**No hindsight.** Each baseline miss, in a table or beside a forecast, is the miss of a prediction
+that would be the same for any track that agrees up to the round's start.
+
+The proofs about replies are of the functions that build them. That each route passes those the real
+caller, path and query, and sends the result as JSON, is only tested. So are each role's access to each
+route, and that an acknowledged forecast survives a crash or a power failure. test/season.py compares
+the built server's tables with an independent calculation. With 100 storms of 40 rounds, 30 models and
+20 ranges, the tables took half a second, and the server about 120 MB.
