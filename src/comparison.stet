@@ -49,6 +49,7 @@ pub fn Comparison.add(edit self, truth: Truth, continued: Fix, predicted: [Fix?]
       }
   }
 
+  // The same, in terms of the misses that each tally remembers.
   claim if predicted.all(fix => fix is not none) {
     truth.miss(continued) returns _
       and @baseline.misses == (old @baseline).misses + [truth.miss(continued)]
