@@ -1,8 +1,8 @@
 import tasks
 import server/scenarios { anonymous, hour, kill, move_clock, start, wait }
 import ./scenes {
-  Trial, add_storm, analyst, first_round, fix, open_trial, point, post_fixes, set_cutoff, signed_in,
-  submit, team, with_server,
+  Trial, add_model, add_storm, analyst, first_round, fix, join_as, open_trial, point, post_fixes,
+  role_change, set_cutoff, signed_in, submit, team, with_server,
 }
 
 with scenarios
@@ -92,6 +92,32 @@ test "an opened storm takes no forecast or round, even if the clock is set back"
     expect late.text_at("error") == "storm_opened"
     expect set_cutoff(ana, morning, "2027-03-01T12:00:00Z").text_at("error") == "storm_opened"
     expect post_fixes(ana, "ida", [fix("20T18", 22.0, -60.0)]).status() == 200
+  })
+}
+
+test "a team that's made an analyst can't judge a storm that it entered, but can judge others" {
+  with_server(() => {
+    ana = open_trial().ana
+    cy = join_as("cy", "team")
+    expect add_model(cy.client, "zephyr").status() == 201
+    expect submit(cy.client, first_round, "zephyr", [point(12, 20.0, -60.0)]).status() == 200
+    expect role_change(cy.id, each("analyst", "admin")).send().status() == 200
+
+    // Cy tries to shut the rivals out, and to make the forecast come true, before and after Ana.
+    fixes = [fix("20T18", 20.0, -60.0)]
+    early = set_cutoff(cy.client, first_round, "2027-03-01T09:10:00Z")
+    expect early.status() == 403 and early.text_at("error") == "own_forecast"
+    wait(hour)
+    expect post_fixes(cy.client, "ida", fixes).text_at("error") == "own_forecast"
+    expect post_fixes(ana, "ida", [fix("20T18", 25.0, -60.0)]).status() == 200
+    expect post_fixes(cy.client, "ida", fixes).text_at("error") == "own_forecast"
+
+    // This id is the beginning of Ida's.
+    add_storm(cy.client, "id")
+    other_round = "/storms/id/rounds/2027-02-20T06:00:00Z"
+    expect set_cutoff(cy.client, other_round, "2027-03-01T11:00:00Z").status() == 200
+    wait(hour)
+    expect post_fixes(cy.client, "id", fixes).status() == 200
   })
 }
 
