@@ -55,6 +55,20 @@ pub fn State.opened_models(self, storm: Str) -> Set<Text> {
   Set.of(keys.map(((_, _, model)) => model))
 }
 
+// This sees through the seal, so only ask it about the caller. It reads no other team's forecasts.
+fn State.has_entered(self, member: Str, storm: Str) -> Bool {
+  claim result == any key: ForecastKey {
+    key.0 == storm
+      and @rounds.row((key.0, key.1)) is not none
+      and @models.row(key.2)?.team == member
+      and @forecasts.row(key) is not none
+  }
+
+  own_models = @models.all_with_key(it => it.team, member).keys()
+  rounds = @rounds.all().under(storm).keys()
+  own_models.any(model => rounds.any(((_, start)) => @forecasts.has((storm, start, model))))
+}
+
 pub fn State.check_not_opened(self, storm: Str) {
   if @tracks.has(storm) {
     fail error.conflict("the storm's observed track has been posted", code: "storm_opened")

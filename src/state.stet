@@ -119,6 +119,14 @@ pub State is saved_state.Stored {
     kept_after_cutoffs = tx.keeps_rule("a storm opens only after its last cutoff", after_cutoffs)
     proved require kept_after_cutoffs
 
+    // Roles alone don't keep this, since a team that has entered can be made an analyst.
+    impartial = rounds.all_changes(
+      before.rounds,
+      ((storm, _), _, _) => not before.has_entered(tx.user_id, storm),
+    ) and observed.all_changes(before.tracks, (id, _, _) => not before.has_entered(tx.user_id, id))
+    kept_impartial = tx.keeps_rule("nobody judges a storm that their own model entered", impartial)
+    proved require kept_impartial
+
     // This doesn't depend on the clock, which can be set back.
     frozen = forecasts.all_changes(
       before.forecasts,

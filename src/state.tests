@@ -82,6 +82,22 @@ test "an analyst opens a storm after its last cutoff, and it stays opened" {
   expect not is_allowed("ana", role, now, is_opened: true, state => state.tracks.remove("ida"))
 }
 
+test "nobody judges a storm that their own model entered" {
+  (who, role) = (each("ana", "ann"), each(Role.analyst, Role.admin))
+  may = who != "ann"
+  expect is_allowed(who, role, start, state => {
+    state.rounds.put(("ida", each(start, start + 6h)), Round { cutoff: just_in_time })
+  }) == may
+
+  corrected = Track {
+    fixes: [tracks.Observation { time: start, fix: forecast_for_hour(12).points[0].fix }],
+  }
+
+  expect is_allowed(who, role, cutoff, is_opened: each(false, true), state => {
+    state.tracks.put("ida", corrected)
+  }) == may
+}
+
 test "an opened storm's rounds and forecasts never change" {
   expect not is_allowed("ann", :team, start, is_opened: true, state => {
     state.forecasts.put(("ida", start, "gale"), forecast_for_hour(24))
