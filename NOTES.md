@@ -23,6 +23,8 @@
 5. A table's number of cases is exactly the number that its figures come from.
 6. Crossing the date line never adds distance to an error.
 7. The baseline knows nothing about where the storm went after the forecast's start.
+8. Nobody sets the cutoffs or posts the track of a storm that their own model entered, even if they
+   have since been made an analyst or an admin.
 
 ## Other rules
 - A forecast that's saved at the very moment of its cutoff is late. Cutoffs go by the server's clock,

@@ -42,7 +42,8 @@ api GET /tables
 ## The API
 
 Anyone can join, and is `waiting` until an admin makes them a `team` or an `analyst`. Those and admins
-are *admitted*. An admin can do all that an analyst can, and neither can compete.
+are *admitted*. An admin can do all that an analyst can, and neither can compete. A team that's
+given one of those roles can't set the cutoffs or post the track of a storm that it entered.
 
 | Route | Who | Body |
 |-|-|-|
@@ -102,6 +103,7 @@ that the trigonometry never does is only tested.
 - Only an analyst or an admin adds a storm or sets a cutoff, and a new cutoff is in the future.
 - Only an analyst or an admin opens a storm, and only after all of its cutoffs. It then stays opened,
   and its rounds and forecasts never change.
+- No account sets a cutoff or posts a track for a storm that its own model entered.
 
 It's also proved that the function which enters a forecast takes each one that those rules allow, and
 stores it as it is. Reading it from the request, and the rounding, are only tested.

@@ -69,6 +69,15 @@ fn State.has_entered(self, member: Str, storm: Str) -> Bool {
   own_models.any(model => rounds.any(((_, start)) => @forecasts.has((storm, start, model))))
 }
 
+// Fails unless the caller may set this storm's cutoffs and post its track.
+pub fn State.check_judge(self, tx: Tx, storm: Str) {
+  roles.check_analyst(tx.role)
+  if not @storms.has(storm) { fail error.not_found() }
+  if @has_entered(tx.user_id, storm) {
+    fail error.forbidden("a model of yours has entered that storm", code: "own_forecast")
+  }
+}
+
 pub fn State.check_not_opened(self, storm: Str) {
   if @tracks.has(storm) {
     fail error.conflict("the storm's observed track has been posted", code: "storm_opened")

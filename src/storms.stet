@@ -63,8 +63,7 @@ fn set_round(
   new: NewRound,
 ) -> Response {
   database.write(request, analyst.caller, (state, tx) => {
-    roles.check_analyst(tx.role)
-    if not state.storms.has(storm) { fail error.not_found() }
+    state.check_judge(tx, storm)
     state.check_not_opened(storm)
     if state.rounds.get((storm, start)) is some(round) {
       round.check_open(tx.now)
@@ -86,8 +85,7 @@ fn show_track(_: Admitted, request: Request, storm: Str) -> TrackReply {
 fn post_track(analyst: Analyst, request: Request, storm: Str, sent: SentTrack) -> Response {
   track = sent.read()
   database.write(request, analyst.caller, (state, tx) => {
-    roles.check_analyst(tx.role)
-    if not state.storms.has(storm) { fail error.not_found() }
+    state.check_judge(tx, storm)
     rounds = state.rounds.all().under(storm).values()
     if not state.tracks.has(storm) and rounds.any(round => round.is_open(tx.now)) {
       fail error.conflict("a round's cutoff hasn't passed yet", code: "round_open")
