@@ -162,3 +162,15 @@ test "a storm has at most 1,000 rounds, whose cutoffs can still move" {
     expect set_cutoff(ana, first_round, "2027-03-01T11:00:00Z").status() == 200
   })
 }
+
+test "a time that's outside the years 0 to 9999 in UTC is refused" {
+  with_server(() => {
+    ana = analyst("ana")
+    add_storm(ana, "ida")
+    (too_late, too_early) = ("9999-12-31T23:59:59-05:00", "0000-01-01T00:00:00+01:00")
+    expect set_cutoff(ana, morning, too_late).status() == 400
+    expect set_cutoff(ana, "/storms/ida/rounds/{too_late}", "2027-03-01T10:00:00Z").status() == 404
+    seen = fix("20T06", 20.0, -60.0).replace("2027-02-20T06:00:00Z", too_early)
+    expect post_fixes(ana, "ida", [seen]).text_at("field") == "fixes[0].time"
+  })
+}
