@@ -1,5 +1,6 @@
 import tasks
-import server/scenarios { anonymous, hour, kill, move_clock, start, wait }
+import time
+import server/scenarios { Reply, TestClient, anonymous, hour, kill, move_clock, start, wait }
 import ./scenes {
   Trial, add_model, add_storm, analyst, first_round, fix, join_as, open_trial, point, post_fixes,
   role_change, set_cutoff, signed_in, submit, team, with_server,
@@ -172,5 +173,36 @@ test "a time that's outside the years 0 to 9999 in UTC is refused" {
     expect set_cutoff(ana, "/storms/ida/rounds/{too_late}", "2027-03-01T10:00:00Z").status() == 404
     seen = fix("20T06", 20.0, -60.0).replace("2027-02-20T06:00:00Z", too_early)
     expect post_fixes(ana, "ida", [seen]).text_at("field") == "fixes[0].time"
+  })
+}
+
+// Returns whether the server took this time. If so, a client has to be able to read it back.
+fn takes(reply: Reply, field: Str, sent: Moment) -> Bool {
+  if reply.status() is 400 | 404 { return false }
+  expect time.parse(reply.text_at(field)) == sent
+  true
+}
+
+fn check_time(by: TestClient, storm: Str, sent: Moment) {
+  (text, rounds) = ("{sent}", "/storms/{storm}/rounds")
+  (is_rfc_3339, is_past) = (time.parse(text) is not none, sent < Clock.now())
+  add_storm(by, "{storm}-seen")
+  seen = fix("20T06", 20.0, -60.0).replace("2027-02-20T06:00:00Z", text)
+  as_fix = post_fixes(by, "{storm}-seen", [seen])
+  expect takes(as_fix, "fixes.0.time", sent) == (is_rfc_3339 and is_past)
+
+  add_storm(by, storm)
+  as_cutoff = set_cutoff(by, "{rounds}/2027-03-01T06:00:00Z", text)
+  expect takes(as_cutoff, "cutoff", sent) == (is_rfc_3339 and not is_past)
+  as_start = set_cutoff(by, "{rounds}/{text}", "2027-03-01T10:00:00Z")
+  expect takes(as_start, "start", sent) == is_rfc_3339
+}
+
+test "a time is taken just when it can come back unchanged in RFC 3339" (drawn: Moment) {
+  first = time.parse("0000-01-01T00:00:00Z") else panic("it's RFC 3339")
+  last = time.parse("9999-12-31T23:59:59.999999Z") else panic("it's RFC 3339")
+  with_server(() => {
+    root = signed_in("root")
+    for i, sent in [drawn, first - 1us, first, last, last + 1us] { check_time(root, "s{i}", sent) }
   })
 }
