@@ -34,6 +34,7 @@
 - A storm takes no new round once its track is posted, so post it when the storm is over. A corrected
   track replaces the whole of the old one, and changes the scores at once.
 - An observed fix can't be in the future. A gap in a track is never filled in.
+- A start, a cutoff or a fix's time has to be in the years 0 to 9999, in UTC.
 - Points and fixes may come in any order, but two for the same time are refused.
 - Positions are rounded to 0.0001°, winds to 0.1 kt and misses to a meter, on a sphere of radius
   6,371 km. A longitude is shown as over -180 and up to 180.

@@ -6,7 +6,7 @@ import server/verbs { Verbs }
 import ./paging { Page, Wanted }
 import ./roles { Admitted, Analyst }
 import ./state { database, Round, Slug, Storm, StormName }
-import ./wire { SentTrack, TrackReply }
+import ./wire { SentTime, SentTrack, TrackReply }
 
 const max_rounds_per_storm = 1000
 
@@ -52,14 +52,14 @@ fn list_rounds(_: Admitted, request: Request, storm: Str, wanted: Wanted) -> Pag
   })
 }
 
-data NewRound is Json { cutoff: Moment }
+data NewRound is Json { cutoff: SentTime }
 
 // Adds a round, or moves a cutoff that hasn't passed.
 fn set_round(
   analyst: Analyst,
   request: Request,
   storm: Str,
-  start: Moment,
+  start: SentTime,
   new: NewRound,
 ) -> Response {
   database.write(request, analyst.caller, (state, tx) => {

@@ -1,9 +1,15 @@
-// Positions and strengths as clients send and receive them. Models write more places than we keep,
-// so a number is read as a float, and rounded.
+// Times, positions and strengths as clients send and receive them. Models write more places than we
+// keep, so a number is read as a float, and rounded.
 import error
 import json { Json }
 import ./globe { Degrees, Position }
 import ./tracks { Fix, Forecast, Hours, Knots, Observation, Prediction, Track }
+
+const year_0 = Moment.from_seconds(-62_167_219_200)
+const year_10000 = Moment.from_seconds(253_402_300_800)
+
+// Replies are in UTC, where RFC 3339 has no way to write a time outside these years.
+pub type SentTime = Moment where year_0 <= it < year_10000, "must be in the years 0 to 9999, in UTC"
 
 pub type SentLatitude = F64 where -90.0 <= it <= 90.0, "must be -90 to 90"
 
@@ -40,7 +46,13 @@ pub fn SentForecast.read(self) -> Forecast {
   error.check_field("points", Forecast.from_points(points), "has two points for the same hours")
 }
 
-pub data SentFix is Json { time: Moment, lat: SentLatitude, lon: SentLongitude, wind_kt: SentWind }
+pub data SentFix is Json {
+  time: SentTime,
+  lat: SentLatitude,
+  lon: SentLongitude,
+  wind_kt: SentWind,
+}
+
 pub type SentFixes = List<SentFix> where not it.is_empty(), "can't be empty"
 pub data SentTrack is Json { fixes: SentFixes }
 
