@@ -11,6 +11,14 @@ pub fn baseline_at(track: Track, start: Moment) -> Baseline? {
     == (track.fixes.any(seen => seen.time == start)
       and track.fixes.any(seen => start - seen.time >= 6h))
 
+  // It starts from the fix at `start`, and the last one that's at least six hours before.
+  claim if result is some(found) { track.fixes.has(found.now) and found.now.time == start }
+  claim if result?.earlier is some(earlier) {
+    track.fixes.has(earlier)
+      and start - earlier.time >= 6h
+      and every seen in track.fixes { seen.time <= earlier.time or start - seen.time < 6h }
+  }
+
   sighting = try track.sighting_at(start)
   Baseline { now: sighting.now, earlier: try sighting.earlier }
 }

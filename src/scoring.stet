@@ -1,6 +1,6 @@
 // How far one predicted fix is from the observed one, and in what way.
 import ./globe { Position }
-import ./tracks { Fix, Knots, Sighting, Track }
+import ./tracks { Fix, Knots, Observation, Sighting, Track }
 
 // To the meter. Misses are whole numbers, so that their totals don't depend on their order.
 pub type Kilometers = Decimal(3)
@@ -23,6 +23,9 @@ fn Truth.new(fix: Fix, came_from: Position?) -> Truth {
 }
 
 pub fn truth_at(track: Track, time: Moment) -> Truth? {
+  claim (result is not none) == track.fixes.any(seen => seen.time == time)
+  claim if result is some(truth) { track.fixes.has(Observation { time, fix: truth.fix }) }
+
   Sighting { now, earlier } = try track.sighting_at(time)
   Truth(now.fix, earlier?.fix.position)
 }
