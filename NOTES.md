@@ -6,8 +6,24 @@
   rivals on a storm can still keep that storm out of their shared table by skipping it. Only a
   penalty would stop that, and the spec gives none. So each table says how many cases each model
   skipped.
+- **Which models should the default tables compare?** Today it's every model with an opened forecast,
+  so any one of them can take cases out for all. A model that joins mid-season removes the earlier
+  storms, and one that retires, or whose team loses its password, stops the tables from growing. A
+  team that has seen a bad result can use this: once its second model has entered a later storm, the
+  bad one is gone, and `skipped_by` names only that second model. `model=` gets the cases back. The
+  alternative is a list of competing models that an analyst keeps.
 - **May a cutoff come after the times that are forecast?** It may, so that a past storm can be
   replayed as a trial. In a live trial, it's up to the analyst to set a cutoff soon after the start.
+- **May an analyst close a round without notice?** Today a cutoff can be brought forward to the next
+  moment, and a track of a single fix then opens the storm for good. A minimum notice would protect
+  teams that haven't entered yet, but would slow down a replay.
+- **Should a cutoff stay passed if the server's clock is set back?** Today the round reopens, unless
+  its storm is opened. Saving the latest time seen would stop that, but a clock that once ran fast
+  would then close rounds for good.
+- **Is a model that's late on a bend also off course?** Today it is, since a miss is split by the
+  storm's direction of travel at one fix, as the spec says. So a model that follows a curved track
+  exactly, but a day late, gets both `runs_slow` and `veers_right` or `veers_left`. The alternative
+  is to measure from the nearest point of the whole track.
 - **What makes a habit persistent?** The spec gives no test. The thresholds in README.md are our
   choice, and aren't a test of significance: the cases of one storm aren't independent.
 
@@ -27,8 +43,7 @@
    have since been made an analyst or an admin.
 
 ## Other rules
-- A forecast that's saved at the very moment of its cutoff is late. Cutoffs go by the server's clock,
-  so setting that back reopens a round, though never one of an opened storm.
+- A forecast that's saved at the very moment of its cutoff is late, by the server's clock.
 - A forecast can be replaced but not withdrawn. Nothing is ever deleted: no account, model, storm or
   round. A round that nobody enters affects no table.
 - A storm takes no new round once its track is posted, so post it when the storm is over. A corrected

@@ -71,7 +71,8 @@ positive, and a longitude may be -180 to 360. A list is `{items, next}`, and tak
 
 There's a table for each range. A *case* is one round of one storm. It counts only if every model in
 `models` forecast it, and the track can score it. By default those are all the models with an opened
-forecast in the chosen storms, so use `model=` to leave out one that seldom takes part.
+forecast in the chosen storms. So a model that joins late, retires or seldom takes part removes cases
+for everyone, and can change the others' ranks. Use `model=` to name the ones that are competing.
 
 | Field | Meaning |
 |-|-|
@@ -82,7 +83,7 @@ forecast in the chosen storms, so use `model=` to leave out one that seldom take
 | `rank`, `wind_rank` | By mean track error, and by mean wind error. Ties share a rank |
 | `track_km`, `along_km`, `cross_km`, `wind_kt` | The mean sizes of the errors. Distances follow great circles |
 | `along_bias_km` | Timing: positive is fast, and negative is slow |
-| `cross_bias_km` | Direction: positive is right of the storm's path, and negative is left |
+| `cross_bias_km` | Direction: positive is right of the storm's direction of travel, and negative is left |
 | `wind_bias_kt` | Positive is too strong |
 | `track_skill_percent`, `wind_skill_percent` | How much of the baseline's error the model avoids. Null if the baseline had none |
 | `habits` | `runs_slow`, `runs_fast`, `veers_left`, `veers_right`, `too_weak` or `too_strong` |
@@ -124,15 +125,17 @@ nor tested.
 - Each round of each chosen, opened storm is looked at once. At each range that one of the models
   forecast, it's counted in exactly one of `cases`, `cases_skipped` and `cases_unobserved`, as the
   table above says. `skipped_by` has just the models that missed a skipped case, and how many.
-- Every model and the baseline are scored on exactly the cases in `cases`, and on no others. Those
-  with a direction number `cases_with_direction`.
+- Every model and the baseline are scored on exactly the cases in `cases`, and on no others.
+  `cases_with_direction` is the number behind the figures along and across the track.
 - Each model has one row, with the means of its own misses, to the nearest meter or 0.1 kt. Errors
   along the track, across it and of wind each go to their own means, biases and habits. Ranks and
   skill come from the exact totals, and the best rank is first. The order of tied rows isn't proved.
+- A miss is measured from the observed fix at exactly the time that was forecast. The baseline starts
+  from the fix at the round's start, and the last one that's at least six hours before.
 - The misses beside a forecast are measured just as the tables' are.
 
-Measuring one miss is only tested: its distance, and how that's split along and across the track,
-with which signs. So is the path that the baseline follows.
+Measuring one miss is only tested: its distance, the storm's direction of travel, and how the miss is
+split along and across that, with which signs. So is the path that the baseline follows.
 
 **The date line.** Longitudes are compared the short way around. Moving a whole track and a forecast
 east together leaves the forecast's miss and the baseline's exactly the same, wherever the date line
