@@ -47,6 +47,31 @@ spec fn can_score(track: Track, start: Moment, hours: Hours) -> Bool {
     and track.fixes.any(seen => start - seen.time >= 6h)
 }
 
+// The track can score this round, and at least one of the models forecast it.
+pub spec fn is_scorable(state: State, models: [Text], hours: Hours, round: RoundKey) -> Bool {
+  opaque
+
+  state.tracks.row(round.0) is some(track)
+    and can_score(track, round.1, hours)
+    and models.any(model => predicted(state, model, hours, round) is not none)
+}
+
+pub spec fn scorable_in(
+  state: State,
+  models: [Text],
+  hours: Hours,
+  rounds: [RoundKey],
+  storm: Text,
+) -> [RoundKey] {
+  rounds.filter(round => round.0 == storm and is_scorable(state, models, hours, round))
+}
+
+// There are some scorable cases, and the model forecast half of them or fewer.
+pub spec fn falls_short(state: State, model: Text, hours: Hours, scorable: [RoundKey]) -> Bool {
+  forecast = scorable.count(round => predicted(state, model, hours, round) is not none)
+  not scorable.is_empty() and 2 * forecast <= scorable.size
+}
+
 // These two aren't spec functions, since the trigonometry isn't proved never to panic. To a proof,
 // their result is none if it does.
 pub fn miss_on(track: Track, start: Moment, hours: Hours, predicted: Fix) -> Miss? {

@@ -5,14 +5,15 @@ import error
 import json { Json }
 import server/http { Request }
 import server/verbs { Verbs }
-import ./choice { Selection }
+import ./cases
+import ./choice { Selection, chosen_rounds }
 import ./comparison { Comparison }
 import ./habits { Habit }
 import ./ranges { Range }
 import ./roles { Admitted }
 import ./scoring { Kilometers, Miss }
 import ./standings
-import ./state { database, State }
+import ./state { database, RoundKey, State }
 import ./tally { Tally }
 import ./tracks { Hours, Knots }
 
@@ -74,6 +75,11 @@ pub fn reply(state: State, selection: Selection) -> TablesReply {
     == (selection.storms.all(id => state.storms.row(id) is not none)
       and selection.models.all(id => state.models.row(id) is not none))
   claim if succeeds { result.shows(standings.compile(state, selection)) }
+
+  // However the tables are made, a model can't get a rank in them by sitting a storm out.
+  claim if succeeds and selection.models.is_empty() {
+    result.ranks_no_skipper(state, chosen_rounds(state, selection))
+  }
 
   if not selection.storms.all(id => state.storms.has(id)) { fail error.not_found("no such storm") }
   if not selection.models.all(id => state.models.has(id)) { fail error.not_found("no such model") }

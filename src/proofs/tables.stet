@@ -7,6 +7,19 @@ spec fn TablesReply.shows(self, found: standings.Standings) -> Bool {
     and every k, table in @tables { table.shows(found.ranges[k], found.models) }
 }
 
+// Each model that has a row forecast more than half of every storm's scorable cases.
+spec fn TablesReply.ranks_no_skipper(self, state: State, rounds: [RoundKey]) -> Bool {
+  every table in @tables {
+    Hours.of(table.hours) is some(hours) and every row in table.rows {
+      every storm: Text {
+        not cases.falls_short(
+          state, row.model, hours, cases.scorable_in(state, @models, hours, rounds, storm),
+        )
+      }
+    }
+  }
+}
+
 spec fn Table.shows(self, range: Range, models: [Text]) -> Bool {
   opaque
 

@@ -1,0 +1,117 @@
+// Checks which models the default tables compare against a plain count, on drawn seasons.
+import server/saved_state
+import ./choice { Selection }
+import ./fixtures { at_hour, fix_at, track_of }
+import ./globe { Latitude }
+import ./roles { Role }
+import ./state { Model, Round, State, Storm, empty_state }
+import ./tables
+import ./tracks { Forecast, Prediction }
+
+// There are three storms and three models. Time goes in steps of six hours, and a storm's rounds
+// start at steps 1 to 4. A forecast is for one or two steps ahead.
+type Few = Int where 0 <= it <= 2
+type Start = Int where 1 <= it <= 4
+type Ahead = Int where 1 <= it <= 2
+type Step = Int where 0 <= it <= 6
+
+const few: List<Int> = [0, 1, 2]
+const starts: List<Int> = [1, 2, 3, 4]
+const aheads: List<Int> = [1, 2]
+
+// Some cases that weren't forecast. A field that's none means all of them.
+data Skip { storm: Few?, model: Few?, start: Start?, ahead: Ahead? }
+type Skips = List<Skip> where it.size <= 8
+type Gaps = List<(Few, Step)> where it.size <= 4
+
+// Every model forecasts every case, and every step is observed, apart from these. `named` has the
+// storms in the query.
+data Season { skips: Skips, unobserved: Gaps, sealed: Few?, named: List<Few> }
+
+fn Season.has_forecast(self, storm: Int, model: Int, start: Int, ahead: Int) -> Bool {
+  not @skips.any(skip => {
+    (skip.storm else storm) == storm
+      and (skip.model else model) == model
+      and (skip.start else start) == start
+      and (skip.ahead else ahead) == ahead
+  })
+}
+
+fn Season.observed_steps(self, storm: Int) -> List<Int> {
+  List.filled_by(7, step => step).filter(step => not @unobserved.any(gap => gap == (storm, step)))
+}
+
+fn Season.stored(self) -> State {
+  var stored = empty_state()
+  tx = saved_state.fake_tx("ann", at_hour(0), Int(Role.team))
+  for model in few { stored.models.put("m{model}", Model { team: "ann" }) }
+  for storm in few {
+    stored.storms.put("s{storm}", Storm { name: "Storm" })
+    for start in starts {
+      time = at_hour(6 * start)
+      stored.rounds.put(("s{storm}", time), Round { cutoff: time })
+      for model in few {
+        // Each forecast has a miss of its own, so a table shows which ones went into it.
+        fix = fix_at(Latitude.units(10_000 * model + 1000 * storm + 100 * start), 0)
+        points = aheads
+          .filter(ahead => @has_forecast(storm, model, start, ahead))
+          .map(ahead => Prediction { hours: 6 * ahead, fix })
+        if points.is_empty() { continue }
+        stored.enter_forecast(tx, ("s{storm}", time, "m{model}"), Forecast { points })
+      }
+    }
+
+    track = track_of(@observed_steps(storm).map(step => (6 * step, fix_at(0, 0))))
+    if @sealed != storm { stored.tracks.put("s{storm}", track) }
+  }
+
+  stored
+}
+
+fn Season.chosen_storms(self) -> List<Int> {
+  few.filter(storm => @sealed != storm and (@named.is_empty() or @named.any(it => it == storm)))
+}
+
+fn Season.has_entered(self, model: Int, ahead: Int) -> Bool {
+  @chosen_storms().any(storm => starts.any(start => @has_forecast(storm, model, start, ahead)))
+}
+
+fn Season.short_storms(self, model: Int, ahead: Int) -> List<Int> {
+  @chosen_storms().filter(storm => {
+    seen = @observed_steps(storm)
+    scorable = starts.filter(start => {
+      seen.has(start)
+        and seen.has(start + ahead)
+        and seen.any(step => step < start)
+        and few.any(anyone => @has_forecast(storm, anyone, start, ahead))
+    })
+
+    entered = scorable.count(start => @has_forecast(storm, model, start, ahead))
+    not scorable.is_empty() and entered <= scorable.size - entered
+  })
+}
+
+test "a default table is that of just the models that forecast most of every storm" (
+  season: Season,
+) {
+  stored = season.stored()
+  storms = season.named.map(storm => "s{storm}")
+  reply = tables.reply(stored, Selection { storms })
+  models = few.filter(model => aheads.any(ahead => season.has_entered(model, ahead)))
+  forecast = aheads.filter(ahead => models.any(model => season.has_entered(model, ahead)))
+  expect reply.models == models.map(model => "m{model}")
+  expect reply.tables.map(table => table.hours) == forecast.map(ahead => 6 * ahead)
+
+  for i, ahead in forecast {
+    table = reply.tables[i]
+    compared = models.filter(model => season.short_storms(model, ahead).is_empty())
+    if compared.is_empty() {
+      expect table.cases == 0 and table.cases_with_direction == 0
+      expect table.cases_skipped == 0 and table.cases_unobserved == 0
+      expect table.skipped_by.is_empty() and table.baseline is none and table.rows.is_empty()
+    } else {
+      named = Selection { storms, models: compared.map(model => "m{model}"), hours: [6 * ahead] }
+      expect tables.reply(stored, named).tables == [table]
+    }
+  }
+}
