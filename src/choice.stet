@@ -34,6 +34,16 @@ pub fn chosen_rounds(state: State, selection: Selection) -> List<RoundKey> {
   rounds_of(state.rounds, opened_storms(state.tracks, selection.storms))
 }
 
+// Returns the storms that a model has to have forecast most of, in ascending order. A model that's
+// named is compared however little it forecast.
+pub fn required_storms(state: State, selection: Selection) -> List<Text> {
+  if selection.models.is_empty() {
+    distinct(opened_storms(state.tracks, selection.storms))
+  } else {
+    []
+  }
+}
+
 fn opened_storms(observed: store.Table<Text, Track>, named: [Text]) -> List<Text> {
   claim result.all_distinct(storm => storm)
   claim every storm: Text {

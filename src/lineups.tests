@@ -5,13 +5,12 @@ import ./fixtures { at_hour, fix_at, track_of }
 import ./globe { Latitude }
 import ./roles { Role }
 import ./state { Model, Round, State, Storm, empty_state }
-import ./tables
+import ./tables { Table }
 import ./tracks { Forecast, Prediction }
 
 // There are three storms and three models. Time goes in steps of six hours, and a storm's rounds
 // start at steps 1 to 4. A forecast is for one or two steps ahead.
 type Few = Int where 0 <= it <= 2
-type Start = Int where 1 <= it <= 4
 type Ahead = Int where 1 <= it <= 2
 type Step = Int where 0 <= it <= 6
 
@@ -19,8 +18,8 @@ const few: List<Int> = [0, 1, 2]
 const starts: List<Int> = [1, 2, 3, 4]
 const aheads: List<Int> = [1, 2]
 
-// Some cases that weren't forecast. A field that's none means all of them.
-data Skip { storm: Few?, model: Few?, start: Start?, ahead: Ahead? }
+// Some rounds of a storm that weren't forecast. A model or a range that's none means all of them.
+data Skip { storm: Few, model: Few?, ahead: Ahead?, is_entered: [Bool; 4] }
 type Skips = List<Skip> where it.size <= 8
 type Gaps = List<(Few, Step)> where it.size <= 4
 
@@ -30,10 +29,10 @@ data Season { skips: Skips, unobserved: Gaps, sealed: Few?, named: List<Few> }
 
 fn Season.has_forecast(self, storm: Int, model: Int, start: Int, ahead: Int) -> Bool {
   not @skips.any(skip => {
-    (skip.storm else storm) == storm
+    skip.storm == storm
       and (skip.model else model) == model
-      and (skip.start else start) == start
       and (skip.ahead else ahead) == ahead
+      and not skip.is_entered[start - 1]
   })
 }
 
@@ -105,13 +104,18 @@ test "a default table is that of just the models that forecast most of every sto
   for i, ahead in forecast {
     table = reply.tables[i]
     compared = models.filter(model => season.short_storms(model, ahead).is_empty())
+    left_out = models.filter(model => not compared.has(model))
+    expect table.left_out == Map.of(left_out, model => {
+      ("m{model}", season.short_storms(model, ahead).map(storm => "s{storm}"))
+    })
+
     if compared.is_empty() {
       expect table.cases == 0 and table.cases_with_direction == 0
       expect table.cases_skipped == 0 and table.cases_unobserved == 0
       expect table.skipped_by.is_empty() and table.baseline is none and table.rows.is_empty()
     } else {
       named = Selection { storms, models: compared.map(model => "m{model}"), hours: [6 * ahead] }
-      expect tables.reply(stored, named).tables == [table]
+      expect tables.reply(stored, named).tables == [Table { ..table, left_out: Map() }]
     }
   }
 }

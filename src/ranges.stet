@@ -2,6 +2,7 @@
 import ./baseline
 import ./cases { Case }
 import ./comparison { Comparison }
+import ./lineups { Lineup }
 import ./scoring
 import ./tracks { Fix, Hours, Track }
 
@@ -9,6 +10,7 @@ import ./tracks { Fix, Hours, Track }
 // Only proofs keep `added`.
 pub type Range {
   pub readonly hours: Hours,
+  pub readonly lineup: Lineup,
   pub readonly comparison: Comparison,
   pub readonly cases_unobserved: Int = 0,
   pub readonly added: ProofOnly<List<Case>> = proof_only([]),
@@ -25,11 +27,11 @@ pub type Range {
     entrant.skipped == cases.count_skipped_by(@added, i)
   }
 
-pub fn Range.new(hours: Hours, model_count: Size) -> Range {
-  claim result.hours == hours and result.comparison.entrants.size == model_count
+pub fn Range.new(hours: Hours, take lineup: Lineup) -> Range {
+  claim result.hours == hours and result.comparison.entrants.size == result.lineup.places.size
   claim result.added.is_empty()
 
-  Range { hours, comparison: Comparison(model_count) }
+  Range { hours, comparison: Comparison(lineup.places.size), lineup }
 }
 
 pub fn Range.add(edit self, track: Track, start: Moment, predicted: [Fix?]) {

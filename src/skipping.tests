@@ -1,6 +1,5 @@
 // What skipping does to the tables, in a trial of two storms that take the same track east along
 // the equator. Every forecast has the right longitude and wind, so its latitude is its whole miss.
-import json
 import server/scenarios { Reply, TestClient, hour, wait }
 import ./scenes {
   add_model, add_storm, analyst, point, post_fixes, set_cutoff, submit, team, with_server,
@@ -71,6 +70,10 @@ fn summary(reply: Reply, table: Int) -> Text {
     + "{reply.int_at("{at}.cases_unobserved")} unobserved: {rows.join(", ")}"
 }
 
+fn left_out(reply: Reply) -> List<Text> {
+  List.filled_by(reply.int_at("tables.size"), table => reply.json_at("tables.{table}.left_out"))
+}
+
 const both_at_12 =
   "8 cases, 8 with direction, 0 skipped, 0 unobserved: 1 breeze 33.358, 2 gale 61.157"
 
@@ -83,6 +86,7 @@ test "breeze beats gale when both enter everything" {
   with_server(() => {
     reply = play(everything).get("/tables")
     expect summary(reply, 0) == both_at_12 and summary(reply, 1) == both_at_24
+    expect left_out(reply) == [`{}`, `{}`]
   })
 }
 
@@ -91,11 +95,14 @@ test "a model that skips its bad storm has no rank, and its rival keeps every ca
     ana = play([breeze_ida, breeze_joy, gale_joy])
     reply = ana.get("/tables")
     expect summary(reply, 0) == breeze_at_12
+    expect left_out(reply) == [`{"gale":["ida"]}`, `{"gale":["ida"]}`]
+    expect reply.json_at("tables.0.skipped_by") == `{}`
     expect reply.json_at("models") == `["breeze","gale"]`
 
     named = ana.get("/tables?model=gale&model=breeze")
     expect summary(named, 0)
       == "4 cases, 4 with direction, 4 skipped, 0 unobserved: 1 gale 11.119, 2 breeze 33.358"
+    expect left_out(named) == [`{}`, `{}`]
   })
 }
 
@@ -104,10 +111,12 @@ test "a second model that enters only the good storm changes nobody's rank" {
     ana = play(everything + [Entry { model: "gale2", storm: "joy", lat: 0.5 }])
     reply = ana.get("/tables")
     expect summary(reply, 0) == both_at_12 and summary(reply, 1) == both_at_24
+    expect left_out(reply) == [`{"gale2":["ida"]}`, `{"gale2":["ida"]}`]
 
     joy = ana.get("/tables?storm=joy")
     expect summary(joy, 0)
       == "4 cases, 4 with direction, 0 skipped, 0 unobserved: "
         + "1 gale 11.119, 2 breeze 33.358, 3 gale2 55.597"
+    expect left_out(joy) == [`{}`, `{}`]
   })
 }

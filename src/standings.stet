@@ -1,8 +1,10 @@
 // Finds the cases in the opened storms, and adds each to the comparison for its range.
 part proofs/standings
 
+import ./baseline
 import ./cases { Case }
-import ./choice { Selection, are_chosen_models, chosen_models, chosen_rounds }
+import ./choice { Selection, are_chosen_models, chosen_models, chosen_rounds, required_storms }
+import ./lineups { Turnout }
 import ./ranges { Range }
 import ./state { ForecastKey, RoundKey, State }
 import ./tracks { Fix, Hours, Track }
@@ -22,10 +24,9 @@ pub fn compile(state: State, selection: Selection) -> Standings {
   )
 
   models = chosen_models(state, selection)
-  Standings {
-    models,
-    ranges: ranges_of(state, models, selection.hours, chosen_rounds(state, selection)),
-  }
+  rounds = chosen_rounds(state, selection)
+  turnout = turnout_of(state, models, selection.hours, rounds, required_storms(state, selection))
+  Standings { models, ranges: ranges_of(state, models, selection.hours, rounds, turnout) }
 }
 
 // There's one range for each wanted number of hours that has a case, and it has just those cases.
@@ -54,7 +55,49 @@ pub spec fn is_wanted(wanted: [Hours], hours: Hours) -> Bool {
   wanted.is_empty() or wanted.has(hours)
 }
 
-fn ranges_of(state: State, models: [Text], wanted: [Hours], rounds: [RoundKey]) -> List<Range> {
+// Counts the scorable cases in these storms, and who forecast them. It measures no misses.
+fn turnout_of(
+  state: State,
+  models: [Text],
+  wanted: [Hours],
+  rounds: [RoundKey],
+  storms: [Text],
+) -> Turnout {
+  var turnout = Turnout(models.size, storms)
+  if storms.is_empty() { return turnout }
+  for round in rounds {
+    _ = state.tracks.read(
+      round.0,
+      track => count_round(edit turnout, state, models, wanted, round, track),
+    )
+  }
+
+  turnout
+}
+
+fn count_round(
+  edit turnout: Turnout,
+  state: State,
+  models: [Text],
+  wanted: [Hours],
+  round: RoundKey,
+  track: Track,
+) {
+  (storm, start) = round
+  if baseline.baseline_at(track, start) is none { return }
+  for hours, predicted in predictions_in_round(state, round, models) {
+    if not wanted.is_empty() and not wanted.has(hours) { continue }
+    if track.sighting_at(start + 1h * hours) is not none { turnout.add(storm, hours, predicted) }
+  }
+}
+
+fn ranges_of(
+  state: State,
+  models: [Text],
+  wanted: [Hours],
+  rounds: [RoundKey],
+  turnout: Turnout,
+) -> List<Range> {
   claim are_ranges_of(result, state, models, wanted, rounds)
 
   var by_hours = Map<Hours, Range>()
@@ -68,7 +111,7 @@ fn ranges_of(state: State, models: [Text], wanted: [Hours], rounds: [RoundKey]) 
 
     _ = state.tracks.read(
       round.0,
-      track => add_round(edit by_hours, state, models, wanted, round, track),
+      track => add_round(edit by_hours, state, models, wanted, turnout, round, track),
     )
   }
 
@@ -80,6 +123,7 @@ fn add_round(
   state: State,
   models: [Text],
   wanted: [Hours],
+  turnout: Turnout,
   round: RoundKey,
   track: Track,
 ) {
@@ -116,8 +160,9 @@ fn add_round(
     }
 
     if not wanted.is_empty() and not wanted.has(hours) { continue }
-    edit range = by_hours.get_or_insert_by(hours, () => Range(hours, models.size))
-    range.add(track, round.1, predicted)
+    edit range = by_hours.get_or_insert_by(hours, () => Range(hours, turnout.lineup_at(hours)))
+    compared = range.lineup.pick(predicted)
+    if compared.any(fix => fix is not none) { range.add(track, round.1, compared) }
   }
 }
 

@@ -35,6 +35,7 @@ pub data Table {
   cases_skipped: Int,
   cases_unobserved: Int,
   skipped_by: Map<Text, Int>,
+  left_out: Map<Text, List<Text>>,
   baseline: Means?,
   rows: List<Row>,
 }
@@ -90,17 +91,23 @@ pub fn reply(state: State, selection: Selection) -> TablesReply {
   }
 }
 
-fn table_for(range: Range, models: [Text]) -> Table {
-  proved require range.comparison.entrants.size == models.size and models.all_distinct(id => id)
+fn table_for(range: Range, all_models: [Text]) -> Table {
+  proved require range.lineup.short_in.size == all_models.size and all_models.all_distinct(id => id)
   claim result.cases == range.comparison.cases
-  claim result.shows(range, models)
+  claim result.shows(range, all_models)
 
+  models = range.lineup.pick(all_models)
   compared = range.comparison
   var skipped_by = Map<Text, Int>()
   for i, entrant in compared.entrants {
     invariant names_skippers(skipped_by, compared.entrants[..i], models[..i])
 
     if entrant.skipped > 0 { skipped_by[models[i]] = entrant.skipped }
+  }
+
+  var left_out = Map<Text, List<Text>>()
+  for i, storms in range.lineup.short_in {
+    if not storms.is_empty() { left_out[all_models[i]] = storms }
   }
 
   Table {
@@ -110,6 +117,7 @@ fn table_for(range: Range, models: [Text]) -> Table {
     cases_skipped: compared.cases_skipped,
     cases_unobserved: range.cases_unobserved,
     skipped_by,
+    left_out,
     baseline: if compared.cases > 0 { means_of(compared.baseline) } else { none },
     rows: if compared.cases > 0 { rows_for(compared, models) } else { [] },
   }

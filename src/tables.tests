@@ -34,7 +34,7 @@ fn play_two_storms() -> TestClient {
 
 test "a table ranks the models on the cases that they share, against the baseline" {
   with_server(() => {
-    reply = play_two_storms().get("/tables")
+    reply = play_two_storms().get("/tables?model=gale&model=gust")
     expect reply.int_at("tables.0.hours") == 12 and reply.int_at("tables.0.cases") == 1
     expect reply.json_at("tables.0.skipped_by") == `{"gust":1}`
     expect reply.json_at("tables.0.baseline.track_km") == "444.780"
@@ -51,10 +51,10 @@ test "a table ranks the models on the cases that they share, against the baselin
 
 test "a table with no cases says why, and ranks nobody" {
   with_server(() => {
-    reply = play_two_storms().get("/tables?hours=36&hours=24")
+    reply = play_two_storms().get("/tables?model=gale&model=gust&hours=36&hours=24")
     expect reply.json_at("tables.0")
       == `{"hours":24,"cases":0,"cases_with_direction":0,"cases_skipped":1,"cases_unobserved":0,`
-        + `"skipped_by":{"gust":1},"baseline":null,"rows":[]}`
+        + `"skipped_by":{"gust":1},"left_out":{},"baseline":null,"rows":[]}`
     expect reply.int_at("tables.1.cases_unobserved") == 1
   })
 }

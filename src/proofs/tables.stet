@@ -13,7 +13,10 @@ spec fn TablesReply.ranks_no_skipper(self, state: State, rounds: [RoundKey]) -> 
     Hours.of(table.hours) is some(hours) and every row in table.rows {
       every storm: Text {
         not cases.falls_short(
-          state, row.model, hours, cases.scorable_in(state, @models, hours, rounds, storm),
+          state,
+          row.model,
+          hours,
+          cases.scorable_in(state, @models, hours, rounds, storm),
         )
       }
     }
