@@ -28,10 +28,9 @@ fn fix_at(step: Int) -> Text {
 }
 
 // Returns the analyst, once the tracks are posted. Breeze is Bo's model, and the rest are Ann's.
-fn play(entries: [Entry]) -> TestClient {
+fn play(entries: [Entry], opened: [Text] = ["ida", "joy"], sealed: [Text] = []) -> TestClient {
   (ana, ann, bo) = (analyst("ana"), team("ann"), team("bo"))
-  storms = ["ida", "joy"]
-  for storm in storms {
+  for storm in opened + sealed {
     add_storm(ana, storm)
     for step in 1..=4 {
       expect set_cutoff(ana, round_at(storm, step), "2027-03-01T10:00:00Z").status() == 200
@@ -49,7 +48,7 @@ fn play(entries: [Entry]) -> TestClient {
   }
 
   wait(hour)
-  for storm in storms {
+  for storm in opened {
     expect post_fixes(ana, storm, List.filled_by(8, step => fix_at(step))).status() == 200
   }
 
@@ -118,5 +117,61 @@ test "a second model that enters only the good storm changes nobody's rank" {
       == "4 cases, 4 with direction, 0 skipped, 0 unobserved: "
         + "1 gale 11.119, 2 breeze 33.358, 3 gale2 55.597"
     expect left_out(joy) == [`{}`, `{}`]
+  })
+}
+
+test "a model that skips under half of a storm is compared, and those cases count for nobody" {
+  with_server(() => {
+    reply = play([breeze_ida, breeze_joy, Entry { ..gale_ida, rounds: 3 }, gale_joy]).get("/tables")
+    expect summary(reply, 0)
+      == "7 cases, 7 with direction, 1 skipped, 0 unobserved: 1 breeze 33.358, 2 gale 54.009"
+    expect reply.json_at("tables.0.skipped_by") == `{"gale":1}`
+    expect left_out(reply) == [`{}`, `{}`]
+  })
+}
+
+test "exactly half is too few, and a round that can't be scored isn't held against a model" {
+  with_server(() => {
+    reply = play([breeze_ida, breeze_joy, Entry { ..gale_ida, rounds: 2 }, gale_joy]).get("/tables")
+    expect summary(reply, 0) == breeze_at_12
+    expect summary(reply, 1)
+      == "5 cases, 5 with direction, 1 skipped, 2 unobserved: 1 breeze 33.358, 2 gale 51.149"
+    expect left_out(reply) == [`{"gale":["ida"]}`, `{}`]
+  })
+}
+
+test "a model of short range is ranked there, and doesn't empty the longer tables" {
+  with_server(() => {
+    short = ["joy", "ida"].map(storm => Entry { model: "short", storm, lat: 0.2, ranges: [12] })
+    ana = play(everything + short)
+    reply = ana.get("/tables")
+    expect summary(reply, 0)
+      == "8 cases, 8 with direction, 0 skipped, 0 unobserved: "
+        + "1 short 22.239, 2 breeze 33.358, 3 gale 61.157"
+    expect summary(reply, 1) == both_at_24
+    expect left_out(reply) == [`{}`, `{"short":["ida","joy"]}`]
+
+    // Its storms are in order and come once, however they're asked for.
+    filtered = ana.get("/tables?storm=joy&storm=ida&storm=joy&hours=24")
+    expect filtered.json_at("tables") == "[{reply.json_at("tables.1")}]"
+  })
+}
+
+test "a table that leaves every model out is still listed" {
+  with_server(() => {
+    reply = play([breeze_ida, gale_joy]).get("/tables")
+    rest = `"cases":0,"cases_with_direction":0,"cases_skipped":0,"cases_unobserved":0,`
+      + `"skipped_by":{},"left_out":{"breeze":["joy"],"gale":["ida"]},"baseline":null,"rows":[]`
+    expect reply.json_at("tables") == "[\{\"hours\":12,{rest}},\{\"hours\":24,{rest}}]"
+  })
+}
+
+test "a sealed storm, or one that nobody entered, leaves nobody out" {
+  var plain = ""
+  with_server(() => plain = play(everything).get("/tables").body)
+  with_server(() => {
+    entries = everything + [Entry { ..gale_joy, storm: "kay" }]
+    ana = play(entries, opened: ["ida", "joy", "lee"], sealed: ["kay"])
+    expect ana.get("/tables").body == plain
   })
 }

@@ -2,7 +2,8 @@
 """Plays a season through the built server, kills it, and compares its tables with ones that are
 worked out here by vectors. Then it sends the largest forecast and a track of nearly 1 MiB.
 
-To time a larger season, pass the numbers of storms, rounds in each, and models."""
+To time a larger season, pass the numbers of storms (two or more), rounds in each, and
+models."""
 import http.client
 import json
 import math
@@ -129,6 +130,8 @@ def play_storm(root, team, storm, cases):
                 misses[hours][f"m{number}"] = miss(track, start + hours, vector(guess), 80)
             path = f"/storms/{storm}/rounds/{at_hour(start)}/forecasts/m{number}"
             call(team, "PUT", path, {"points": points})
+        if storm == "s0":
+            call(team, "PUT", f"/storms/s0/rounds/{at_hour(start)}/forecasts/guest", {"points": points})
         set_cutoff(root, storm, start, 3)
         for hours in RANGES:
             if len(misses[hours]) == MODELS:
@@ -163,6 +166,7 @@ try:
     call(root, "PUT", f"/members/{joined['id']}/role", {"role": "team"})
     for number in range(MODELS):
         call(team, "POST", "/models", {"id": f"m{number}"})
+    call(team, "POST", "/models", {"id": "guest"})  # It enters only the first storm.
 
     cases = {hours: [] for hours in RANGES}
     tracks = {f"s{n}": play_storm(root, team, f"s{n}", cases) for n in range(STORMS)}
@@ -176,6 +180,7 @@ try:
     tables = timed_get(team, "/tables")["tables"]
     assert [table["hours"] for table in tables] == list(RANGES)
     for table in tables:
+        assert table["left_out"] == {"guest": sorted(set(tracks) - {"s0"})}
         shared = cases[table["hours"]]
         assert table["cases"] == len(shared) == STORMS * ROUNDS - table["cases_skipped"]
         check_means(table["baseline"], [case["baseline"] for case in shared])
