@@ -68,8 +68,38 @@ pub spec fn scorable_in(
 
 // There are some scorable cases, and the model forecast half of them or fewer.
 pub spec fn falls_short(state: State, model: Text, hours: Hours, scorable: [RoundKey]) -> Bool {
+  opaque
+
   forecast = scorable.count(round => predicted(state, model, hours, round) is not none)
   not scorable.is_empty() and 2 * forecast <= scorable.size
+}
+
+// For each model, those of `storms` where it falls short.
+pub spec fn short_in(
+  state: State,
+  models: [Text],
+  hours: Hours,
+  rounds: [RoundKey],
+  storms: [Text],
+) -> [List<Text>] {
+  opaque
+
+  claim result.size == models.size
+
+  models.map(model => short_storms(state, models, hours, rounds, storms, model))
+}
+
+pub spec fn short_storms(
+  state: State,
+  models: [Text],
+  hours: Hours,
+  rounds: [RoundKey],
+  storms: [Text],
+  model: Text,
+) -> [Text] {
+  storms.filter(
+    storm => falls_short(state, model, hours, scorable_in(state, models, hours, rounds, storm))
+  )
 }
 
 // These two aren't spec functions, since the trigonometry isn't proved never to panic. To a proof,

@@ -37,6 +37,11 @@ pub fn chosen_rounds(state: State, selection: Selection) -> List<RoundKey> {
 // Returns the storms that a model has to have forecast most of, in ascending order. A model that's
 // named is compared however little it forecast.
 pub fn required_storms(state: State, selection: Selection) -> List<Text> {
+  claim result.strictly_sorted((a, b) => a < b)
+  claim every storm: Text {
+    result.has(storm) == (selection.models.is_empty() and is_chosen(state, selection, storm))
+  }
+
   if selection.models.is_empty() {
     distinct(opened_storms(state.tracks, selection.storms))
   } else {

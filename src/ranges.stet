@@ -15,6 +15,8 @@ pub type Range {
   pub readonly cases_unobserved: Int = 0,
   pub readonly added: ProofOnly<List<Case>> = proof_only([]),
 }
+  claim @comparison.entrants.size == @lineup.models.size
+
   // Each case is counted once, and each model's totals are of its own misses in the scored ones.
   claim @comparison.cases == cases.those(@added, :scored).size
   claim @comparison.cases_skipped == cases.those(@added, :skipped).size
@@ -28,15 +30,15 @@ pub type Range {
   }
 
 pub fn Range.new(hours: Hours, take lineup: Lineup) -> Range {
-  claim result.hours == hours and result.comparison.entrants.size == result.lineup.places.size
+  claim result.hours == hours and result.lineup == old lineup
   claim result.added.is_empty()
 
-  Range { hours, comparison: Comparison(lineup.places.size), lineup }
+  Range { hours, comparison: Comparison(lineup.models.size), lineup }
 }
 
 pub fn Range.add(edit self, track: Track, start: Moment, predicted: [Fix?]) {
   proved require predicted.size == @comparison.entrants.size
-  claim @hours == old @hours and @comparison.entrants.size == predicted.size
+  claim @hours == old @hours and @lineup == old @lineup
   claim @added == old @added + [Case { track, start, hours: @hours, predicted }]
 
   spec case = Case { track, start, hours: @hours, predicted }
@@ -87,7 +89,8 @@ pub proof fn cases_decide_a_range(one: Range, other: Range) {
   require one.hours == other.hours and one.added == other.added
   require one.comparison.entrants.size == other.comparison.entrants.size
 
-  claim identical(one, other)
+  claim identical(one.comparison, other.comparison)
+  claim one.cases_unobserved == other.cases_unobserved
 
   prove one.comparison.baseline.misses == other.comparison.baseline.misses
   prove every i, entrant in one.comparison.entrants {

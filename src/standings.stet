@@ -1,16 +1,16 @@
 // Finds the cases in the opened storms, and adds each to the comparison for its range.
-part proofs/standings
+part proofs/skipping, proofs/standings
 
 import ./baseline
 import ./cases { Case }
 import ./choice { Selection, are_chosen_models, chosen_models, chosen_rounds, required_storms }
-import ./lineups { Turnout }
+import ./lineups { Lineup, Turnout }
 import ./ranges { Range }
 import ./state { ForecastKey, RoundKey, State }
 import ./tracks { Fix, Hours, Track }
 
-// Each comparison's entrants are in the order of `models`. There's a range for each number of hours
-// that any of them forecast, shortest first.
+// Each comparison's entrants are the models that its range compares, in the order of `models`.
+// There's a range for each number of hours that any of `models` forecast, shortest first.
 pub data Standings { models: List<Text>, ranges: List<Range> }
 
 pub fn compile(state: State, selection: Selection) -> Standings {
@@ -21,6 +21,7 @@ pub fn compile(state: State, selection: Selection) -> Standings {
     result.models,
     selection.hours,
     chosen_rounds(state, selection),
+    required_storms(state, selection),
   )
 
   models = chosen_models(state, selection)
@@ -29,20 +30,23 @@ pub fn compile(state: State, selection: Selection) -> Standings {
   Standings { models, ranges: ranges_of(state, models, selection.hours, rounds, turnout) }
 }
 
-// There's one range for each wanted number of hours that has a case, and it has just those cases.
+// There's one range for each wanted number of hours that has a case. It compares the models that
+// fall short in none of `storms`, and has just their cases.
 pub spec fn are_ranges_of(
   listed: [Range],
   state: State,
   models: [Text],
   wanted: [Hours],
   rounds: [RoundKey],
+  storms: [Text],
 ) -> Bool {
   listed.strictly_sorted((a, b) => a.hours < b.hours)
     and (every range in listed {
       is_wanted(wanted, range.hours)
-        and not range.added.is_empty()
-        and range.comparison.entrants.size == models.size
-        and range.added == cases.cases_in(state, models, range.hours, rounds)
+        and not cases.cases_in(state, models, range.hours, rounds).is_empty()
+        and range.lineup.short_in == cases.short_in(state, models, range.hours, rounds, storms)
+        and range.lineup.is_from(models)
+        and range.added == cases.cases_in(state, range.lineup.models, range.hours, rounds)
     })
     and every hours: Hours {
       if is_wanted(wanted, hours) and not cases.cases_in(state, models, hours, rounds).is_empty() {
@@ -63,13 +67,39 @@ fn turnout_of(
   rounds: [RoundKey],
   storms: [Text],
 ) -> Turnout {
-  var turnout = Turnout(models.size, storms)
+  claim result.storms == storms and is_turnout(result, state, models, wanted, rounds)
+
+  var turnout = Turnout(models, storms)
   if storms.is_empty() { return turnout }
-  for round in rounds {
+  for at, round in rounds {
+    invariant turnout.models == models and turnout.storms == storms
+    invariant every hours: Hours {
+      every storm: Text {
+        if is_wanted(wanted, hours) {
+          has_counted(
+            turnout,
+            state,
+            models,
+            hours,
+            storm,
+            cases.scorable_in(state, models, hours, rounds[..at], storm),
+          )
+        }
+      }
+    }
+
     _ = state.tracks.read(
       round.0,
       track => count_round(edit turnout, state, models, wanted, round, track),
     )
+  }
+
+  prove every hours: Hours {
+    if is_wanted(wanted, hours) {
+      turnout.short_in(hours) == cases.short_in(state, models, hours, rounds, storms)
+    }
+  } by {
+    counts_decide_who_falls_short(turnout, state, models, hours, rounds)
   }
 
   turnout
@@ -83,11 +113,56 @@ fn count_round(
   round: RoundKey,
   track: Track,
 ) {
-  (storm, start) = round
+  proved require state.tracks.row(round.0) == track and turnout.models == models
+  claim turnout.models == models and turnout.storms == (old turnout).storms
+  claim every hours: Hours {
+    every storm: Text {
+      if is_wanted(wanted, hours) {
+        has_added(
+          turnout,
+          old turnout,
+          state,
+          models,
+          hours,
+          storm,
+          round,
+          storm == round.0 and cases.is_scorable(state, models, hours, round),
+        )
+      }
+    }
+  }
+
+  start = round.1
   if baseline.baseline_at(track, start) is none { return }
-  for hours, predicted in predictions_in_round(state, round, models) {
+  predictions = predictions_in_round(state, round, models)
+  prove every hours: Hours {
+    cases.is_scorable(state, models, hours, round)
+      == (predictions.has(hours) and track.fixes.any(seen => seen.time == start + 1h * hours))
+  }
+
+  for hours, predicted in predictions {
+    invariant turnout.models == models and turnout.storms == (old turnout).storms
+    invariant every other: Hours {
+      every storm: Text {
+        if is_wanted(wanted, other) {
+          has_added(
+            turnout,
+            old turnout,
+            state,
+            models,
+            other,
+            storm,
+            round,
+            storm == round.0
+              and not _rest.has(other)
+              and cases.is_scorable(state, models, other, round),
+          )
+        }
+      }
+    }
+
     if not wanted.is_empty() and not wanted.has(hours) { continue }
-    if track.sighting_at(start + 1h * hours) is not none { turnout.add(storm, hours, predicted) }
+    if track.sighting_at(start + 1h * hours) is not none { turnout.add(round.0, hours, predicted) }
   }
 }
 
@@ -98,21 +173,34 @@ fn ranges_of(
   rounds: [RoundKey],
   turnout: Turnout,
 ) -> List<Range> {
-  claim are_ranges_of(result, state, models, wanted, rounds)
+  proved require is_turnout(turnout, state, models, wanted, rounds)
+  claim are_ranges_of(result, state, models, wanted, rounds, turnout.storms)
 
   var by_hours = Map<Hours, Range>()
   for at, round in rounds {
-    invariant is_filed(by_hours, wanted, models.size)
+    invariant is_filed(by_hours, wanted, turnout)
     invariant every hours: Hours {
       if is_wanted(wanted, hours) {
-        added_to(by_hours, hours) == cases.cases_in(state, models, hours, rounds[..at])
+        by_hours.has(hours) == not cases.cases_in(state, models, hours, rounds[..at]).is_empty()
       }
     }
 
+    invariant every hours, range in by_hours {
+      range.added == cases.cases_in(state, range.lineup.models, hours, rounds[..at])
+    }
+
+    spec was = by_hours
     _ = state.tracks.read(
       round.0,
       track => add_round(edit by_hours, state, models, wanted, turnout, round, track),
     )
+
+    // If a range is new, no model had a case there before, so its own models had none.
+    prove every hours, range in by_hours {
+      added_to(was, hours) == cases.cases_in(state, range.lineup.models, hours, rounds[..at])
+    } by {
+      fewer_models_have_no_new_case(state, models, range.lineup, hours, rounds[..at])
+    }
   }
 
   by_hours.values().sorted_by(range => range.hours)
@@ -127,42 +215,60 @@ fn add_round(
   round: RoundKey,
   track: Track,
 ) {
-  proved require state.tracks.row(round.0) == track
-  proved require is_filed(by_hours, wanted, models.size)
-  claim is_filed(by_hours, wanted, models.size)
+  proved require state.tracks.row(round.0) == track and turnout.models == models
+  proved require is_filed(by_hours, wanted, turnout)
+  claim is_filed(by_hours, wanted, turnout)
   claim every hours: Hours {
     if is_wanted(wanted, hours) {
-      added_to(by_hours, hours)
-        == added_to(old by_hours, hours) + cases.case_at(state, models, hours, round)
+      by_hours.has(hours)
+        == ((old by_hours).has(hours) or not cases.case_at(state, models, hours, round).is_empty())
     }
+  }
+
+  claim every hours, range in by_hours {
+    keeps_lineup(old by_hours, range)
+      and range.added
+        == added_to(old by_hours, hours) + cases.case_at(state, range.lineup.models, hours, round)
   }
 
   predictions = predictions_in_round(state, round, models)
   prove every hours: Hours {
-    cases.case_at(state, models, hours, round)
-      == if predictions.get(hours) is some(predicted) {
-        [Case { track, start: round.1, hours, predicted }]
-      } else {
-        []
-      }
+    predictions.has(hours) == not cases.case_at(state, models, hours, round).is_empty()
   } by {
-    the_case_at(predictions.get(hours), state, models, hours, round, track)
+    any_case_at(predictions.get(hours), state, models, hours, round)
+  }
+
+  prove every hours, range in by_hours {
+    predictions.has(hours) or cases.case_at(state, range.lineup.models, hours, round).is_empty()
+  } by {
+    fewer_models_have_no_new_case(state, models, range.lineup, hours, [round])
   }
 
   for hours, predicted in predictions {
-    invariant is_filed(by_hours, wanted, models.size)
+    invariant is_filed(by_hours, wanted, turnout)
     invariant every other: Hours {
       if is_wanted(wanted, other) {
-        added_to(by_hours, other)
-          == added_to(old by_hours, other)
-            + if _rest.has(other) { [] } else { cases.case_at(state, models, other, round) }
+        by_hours.has(other)
+          == ((old by_hours).has(other) or (predictions.has(other) and not _rest.has(other)))
       }
+    }
+
+    invariant every other, range in by_hours {
+      keeps_lineup(old by_hours, range)
+        and range.added
+          == added_to(old by_hours, other)
+            + if _rest.has(other) {
+              []
+            } else {
+              cases.case_at(state, range.lineup.models, other, round)
+            }
     }
 
     if not wanted.is_empty() and not wanted.has(hours) { continue }
     edit range = by_hours.get_or_insert_by(hours, () => Range(hours, turnout.lineup_at(hours)))
-    compared = range.lineup.pick(predicted)
-    if compared.any(fix => fix is not none) { range.add(track, round.1, compared) }
+    picked = range.lineup.pick(predicted)
+    proof the_case_at(predicted, picked, state, models, range.lineup, hours, round, track)
+    if picked.any(fix => fix is not none) { range.add(track, round.1, picked) }
   }
 }
 

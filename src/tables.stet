@@ -6,7 +6,7 @@ import json { Json }
 import server/http { Request }
 import server/verbs { Verbs }
 import ./cases
-import ./choice { Selection, chosen_rounds }
+import ./choice { Selection, chosen_rounds, required_storms }
 import ./comparison { Comparison }
 import ./habits { Habit }
 import ./ranges { Range }
@@ -85,18 +85,30 @@ pub fn reply(state: State, selection: Selection) -> TablesReply {
   if not selection.storms.all(id => state.storms.has(id)) { fail error.not_found("no such storm") }
   if not selection.models.all(id => state.models.has(id)) { fail error.not_found("no such model") }
   found = standings.compile(state, selection)
-  TablesReply {
+  spec compiled = found
+  shown = TablesReply {
     models: found.models,
     tables: found.ranges.map(range => table_for(range, found.models)),
   }
+
+  proof no_skipper_has_a_row(
+    shown,
+    compiled,
+    state,
+    selection.hours,
+    chosen_rounds(state, selection),
+    required_storms(state, selection),
+  )
+  shown
 }
 
 fn table_for(range: Range, all_models: [Text]) -> Table {
-  proved require range.lineup.short_in.size == all_models.size and all_models.all_distinct(id => id)
+  proved require range.lineup.is_from(all_models) and all_models.all_distinct(id => id)
   claim result.cases == range.comparison.cases
   claim result.shows(range, all_models)
 
-  models = range.lineup.pick(all_models)
+  models = range.lineup.models
+  prove models.all_distinct(id => id)
   compared = range.comparison
   var skipped_by = Map<Text, Int>()
   for i, entrant in compared.entrants {
@@ -107,6 +119,8 @@ fn table_for(range: Range, all_models: [Text]) -> Table {
 
   var left_out = Map<Text, List<Text>>()
   for i, storms in range.lineup.short_in {
+    invariant names_left_out(left_out, range.lineup.short_in[..i], all_models[..i])
+
     if not storms.is_empty() { left_out[all_models[i]] = storms }
   }
 

@@ -1,17 +1,90 @@
 // What the loops in standings.stet keep true.
 part of standings
 
+spec fn is_turnout(
+  turnout: Turnout,
+  state: State,
+  models: [Text],
+  wanted: [Hours],
+  rounds: [RoundKey],
+) -> Bool {
+  turnout.models == models and every hours: Hours {
+    if is_wanted(wanted, hours) {
+      turnout.short_in(hours) == cases.short_in(state, models, hours, rounds, turnout.storms)
+    }
+  }
+}
+
+spec fn has_counted(
+  turnout: Turnout,
+  state: State,
+  models: [Text],
+  hours: Hours,
+  storm: Text,
+  scorable: [RoundKey],
+) -> Bool {
+  turnout.scorable(storm, hours) == scorable.size and every place, model in models {
+    turnout.forecast(storm, hours, place)
+      == scorable.count(round => cases.predicted(state, model, hours, round) is not none)
+  }
+}
+
+// One storm's counts at one range are as they were, with this round added if `is_added`.
+spec fn has_added(
+  turnout: Turnout,
+  was: Turnout,
+  state: State,
+  models: [Text],
+  hours: Hours,
+  storm: Text,
+  round: RoundKey,
+  is_added: Bool,
+) -> Bool {
+  turnout.scorable(storm, hours) == was.scorable(storm, hours) + Int(is_added)
+    and every place, model in models {
+      turnout.forecast(storm, hours, place)
+        == was.forecast(storm, hours, place)
+          + Int(is_added and cases.predicted(state, model, hours, round) is not none)
+    }
+}
+
+proof fn counts_decide_who_falls_short(
+  turnout: Turnout,
+  state: State,
+  models: [Text],
+  hours: Hours,
+  rounds: [RoundKey],
+) {
+  require turnout.models == models
+  require every storm: Text {
+    has_counted(
+      turnout,
+      state,
+      models,
+      hours,
+      storm,
+      cases.scorable_in(state, models, hours, rounds, storm),
+    )
+  }
+
+  claim turnout.short_in(hours) == cases.short_in(state, models, hours, rounds, turnout.storms)
+}
+
 spec fn added_to(by_hours: Map<Hours, Range>, hours: Hours) -> [Case] {
   if by_hours.get(hours) is some(range) { range.added } else { [] }
 }
 
-spec fn is_filed(by_hours: Map<Hours, Range>, wanted: [Hours], model_count: Int) -> Bool {
+spec fn is_filed(by_hours: Map<Hours, Range>, wanted: [Hours], turnout: Turnout) -> Bool {
   every hours, range in by_hours {
     range.hours == hours
       and is_wanted(wanted, hours)
-      and range.comparison.entrants.size == model_count
-      and not range.added.is_empty()
+      and range.lineup.short_in == turnout.short_in(hours)
+      and range.lineup.is_from(turnout.models)
   }
+}
+
+spec fn keeps_lineup(was: Map<Hours, Range>, range: Range) -> Bool {
+  if was.get(range.hours) is some(earlier) { earlier.lineup == range.lineup } else { true }
 }
 
 // `found` has what the first `done` models predicted, or is none if they predicted nothing.
@@ -34,23 +107,62 @@ spec fn has_predictions(
   }
 }
 
-proof fn the_case_at(
+proof fn any_case_at(
   found: List<Fix?>?,
   state: State,
   models: [Text],
   hours: Hours,
   round: RoundKey,
+) {
+  require state.tracks.row(round.0) is not none
+  require has_predictions(found, state, models, models.size, hours, round)
+
+  claim cases.case_at(state, models, hours, round).is_empty() == (found is none)
+}
+
+proof fn the_case_at(
+  found: List<Fix?>,
+  picked: List<Fix?>,
+  state: State,
+  models: [Text],
+  lineup: Lineup,
+  hours: Hours,
+  round: RoundKey,
   track: Track,
 ) {
-  require state.tracks.row(round.0) == track
-    and has_predictions(found, state, models, models.size, hours, round)
+  require state.tracks.row(round.0) == track and lineup.is_from(models)
+  require has_predictions(found, state, models, models.size, hours, round)
+  require picked == lineup.places.map(place => found[place])
 
-  claim cases.case_at(state, models, hours, round)
-    == if found is some(predicted) {
-      [Case { track, start: round.1, hours, predicted }]
+  claim cases.case_at(state, lineup.models, hours, round)
+    == if picked.any(fix => fix is not none) {
+      [Case { track, start: round.1, hours, predicted: picked }]
     } else {
       []
     }
+
+  prove picked == lineup.models.map(model => cases.predicted(state, model, hours, round))
+}
+
+proof fn fewer_models_have_no_new_case(
+  state: State,
+  models: [Text],
+  lineup: Lineup,
+  hours: Hours,
+  rounds: [RoundKey],
+) {
+  require lineup.is_from(models)
+
+  claim if cases.cases_in(state, models, hours, rounds).is_empty() {
+    cases.cases_in(state, lineup.models, hours, rounds).is_empty()
+  }
+
+  prove every model in lineup.models { models.has(model) }
+  prove every round in rounds {
+    if cases.case_at(state, models, hours, round).is_empty() {
+      cases.case_at(state, lineup.models, hours, round).is_empty()
+    }
+  }
 }
 
 pub proof fn the_standings_keep_the_seal(
@@ -69,6 +181,15 @@ pub proof fn the_standings_keep_the_seal(
     same_models(first.models, second.models, one, other, selection)
     rounds = chosen_rounds(one, selection)
     prove identical(rounds, chosen_rounds(other, selection))
+    storms = required_storms(one, selection)
+    prove identical(storms, required_storms(other, selection))
+    prove every hours: Hours {
+      cases.short_in(one, first.models, hours, rounds, storms)
+        == cases.short_in(other, first.models, hours, rounds, storms)
+    } by {
+      same_shortfalls(one, other, first.models, hours, rounds, storms)
+    }
+
     prove every hours: Hours {
       cases.cases_in(one, first.models, hours, rounds)
         == cases.cases_in(other, first.models, hours, rounds)
@@ -78,6 +199,8 @@ pub proof fn the_standings_keep_the_seal(
 
     prove every range in first.ranges { second.ranges.any(twin => identical(twin, range)) } by {
       if second.ranges.first_where(twin => twin.hours == range.hours) is some(twin) {
+        lineups.shortfalls_decide_a_lineup(range.lineup, twin.lineup, first.models)
+        same_cases(one, other, range.lineup.models, range.hours, rounds)
         ranges.cases_decide_a_range(range, twin)
       }
     }
@@ -118,4 +241,83 @@ proof fn same_cases(one: State, other: State, models: [Text], hours: Hours, roun
   prove every round in rounds {
     cases.case_at(one, models, hours, round) == cases.case_at(other, models, hours, round)
   }
+}
+
+proof fn same_shortfalls(
+  one: State,
+  other: State,
+  models: [Text],
+  hours: Hours,
+  rounds: [RoundKey],
+  storms: [Text],
+) {
+  require open_alike(one, other)
+
+  claim cases.short_in(one, models, hours, rounds, storms)
+    == cases.short_in(other, models, hours, rounds, storms)
+
+  prove every model in models {
+    cases.short_storms(one, models, hours, rounds, storms, model)
+      == cases.short_storms(other, models, hours, rounds, storms, model)
+  } by {
+    prove every storm in storms {
+      cases.falls_short(one, model, hours, cases.scorable_in(one, models, hours, rounds, storm))
+        == cases.falls_short(
+          other,
+          model,
+          hours,
+          cases.scorable_in(other, models, hours, rounds, storm),
+        )
+    } by {
+      same_shortfall(one, other, models, hours, rounds, storm, model)
+    }
+
+    filter_same(
+      storms,
+      storm => cases.falls_short(
+        one,
+        model,
+        hours,
+        cases.scorable_in(one, models, hours, rounds, storm),
+      ),
+      storm => cases.falls_short(
+        other,
+        model,
+        hours,
+        cases.scorable_in(other, models, hours, rounds, storm),
+      ),
+    )
+  }
+}
+
+proof fn same_shortfall(
+  one: State,
+  other: State,
+  models: [Text],
+  hours: Hours,
+  rounds: [RoundKey],
+  storm: Text,
+  model: Text,
+) {
+  require open_alike(one, other)
+
+  claim cases.falls_short(one, model, hours, cases.scorable_in(one, models, hours, rounds, storm))
+    == cases.falls_short(
+      other,
+      model,
+      hours,
+      cases.scorable_in(other, models, hours, rounds, storm),
+    )
+
+  prove every round in rounds {
+    cases.is_scorable(one, models, hours, round) == cases.is_scorable(other, models, hours, round)
+  }
+
+  scorable = cases.scorable_in(one, models, hours, rounds, storm)
+  prove scorable == cases.scorable_in(other, models, hours, rounds, storm)
+  count_same(
+    scorable,
+    round => cases.predicted(one, model, hours, round) is not none,
+    round => cases.predicted(other, model, hours, round) is not none,
+  )
 }

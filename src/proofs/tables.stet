@@ -23,9 +23,52 @@ spec fn TablesReply.ranks_no_skipper(self, state: State, rounds: [RoundKey]) -> 
   }
 }
 
-spec fn Table.shows(self, range: Range, models: [Text]) -> Bool {
+proof fn no_skipper_has_a_row(
+  shown: TablesReply,
+  found: standings.Standings,
+  state: State,
+  wanted: [Hours],
+  rounds: [RoundKey],
+  storms: [Text],
+) {
+  require shown.shows(found)
+  require standings.are_ranges_of(found.ranges, state, found.models, wanted, rounds, storms)
+
+  claim if rounds.all(round => storms.has(round.0)) { shown.ranks_no_skipper(state, rounds) }
+
+  prove every k, table in shown.tables {
+    table.hours == found.ranges[k].hours
+      and every row in table.rows { found.ranges[k].lineup.models.has(row.model) }
+  }
+
+  prove every range in found.ranges {
+    every model in range.lineup.models {
+      every storm: Text {
+        if rounds.all(round => storms.has(round.0)) {
+          not cases.falls_short(
+            state,
+            model,
+            range.hours,
+            cases.scorable_in(state, found.models, range.hours, rounds, storm),
+          )
+        }
+      }
+    }
+  } by {
+    if storms.has(storm) {
+      standings.no_skipper_is_compared(state, found.models, rounds, storms, range, model, storm)
+    } else {
+      prove if rounds.all(round => storms.has(round.0)) {
+        cases.scorable_in(state, found.models, range.hours, rounds, storm).is_empty()
+      }
+    }
+  }
+}
+
+spec fn Table.shows(self, range: Range, all_models: [Text]) -> Bool {
   opaque
 
+  models = range.lineup.models
   compared = range.comparison
   @hours == range.hours
     and @cases == compared.baseline.misses.size
@@ -33,6 +76,7 @@ spec fn Table.shows(self, range: Range, models: [Text]) -> Bool {
     and @cases_skipped == compared.cases_skipped
     and @cases_unobserved == range.cases_unobserved
     and names_skippers(@skipped_by, compared.entrants, models)
+    and names_left_out(@left_out, range.lineup.short_in, all_models)
     and if @cases == 0 {
       @baseline is none and @rows.is_empty()
     } else {
@@ -54,10 +98,23 @@ spec fn names_skippers(
     }
 }
 
-// Each model has a row, and the best come first.
+spec fn names_left_out(
+  left_out: Map<Text, List<Text>>,
+  short_in: [List<Text>],
+  models: [Text],
+) -> Bool {
+  short_in.size == models.size
+    and (every model, _ in left_out { models.has(model) })
+    and every i, storms in short_in {
+      left_out.get(models[i]) == if storms.is_empty() { none } else { some(storms) }
+    }
+}
+
+// Each model has a row, no other has, and the best come first.
 spec fn are_rows_of(rows: [Row], compared: Comparison, models: [Text]) -> Bool {
   rows.size == models.size
     and compared.entrants.size == models.size
+    and (every row in rows { models.has(row.model) })
     and (every i, model in models {
       rows.any(row => row.model == model and row.shows(compared.entrants[i].tally, compared))
     })
