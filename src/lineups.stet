@@ -24,15 +24,17 @@ pub spec fn Turnout.forecast(self, storm: Text, hours: Hours, place: Int) -> Int
   counted.forecast.get(place) else 0
 }
 
+pub spec fn Turnout.is_short(self, storm: Text, hours: Hours, place: Int) -> Bool {
+  @scorable(storm, hours) > 0 and 2 * @forecast(storm, hours, place) <= @scorable(storm, hours)
+}
+
 // Each model's storms in which it forecast half of the scorable cases or fewer.
 pub spec fn Turnout.short_in(self, hours: Hours) -> [List<Text>] {
   opaque
 
   claim result.size == @models.size
 
-  range_list(0, @models.size).map(place => @storms.filter(storm => {
-    @scorable(storm, hours) > 0 and 2 * @forecast(storm, hours, place) <= @scorable(storm, hours)
-  }))
+  range_list(0, @models.size).map(place => @storms.filter(storm => @is_short(storm, hours, place)))
 }
 
 pub fn Turnout.new(take models: List<Text>, take storms: List<Text>) -> Turnout {
@@ -114,19 +116,9 @@ pub proof fn a_full_lineup_has_every_model(lineup: Lineup, chosen: [Text]) {
 
   claim lineup.models == chosen
 
-  prove every place in range_list(0, chosen.size) {
-    lineup.short_in[place].is_empty() and lineup.places.has(place)
-  }
-
   prove every place in lineup.places {
     range_list(0, chosen.size)[place] == place and range_list(0, chosen.size).has(place)
   }
 
   same_members_sorted(lineup.places, range_list(0, chosen.size), (a, b) => a < b)
-}
-
-pub proof fn a_lineup_keeps_the_order(lineup: Lineup, chosen: [Text]) {
-  require lineup.is_from(chosen) and chosen.strictly_sorted((a, b) => a < b)
-
-  claim lineup.models.strictly_sorted((a, b) => a < b)
 }

@@ -59,7 +59,8 @@ pub spec fn is_wanted(wanted: [Hours], hours: Hours) -> Bool {
   wanted.is_empty() or wanted.has(hours)
 }
 
-// Counts the scorable cases in these storms, and who forecast them. It measures no misses.
+// Counts each storm's scorable cases, and who forecast them. If no storm is required, nobody can
+// fall short, so it reads no forecasts.
 fn turnout_of(
   state: State,
   models: [Text],
@@ -234,8 +235,6 @@ fn add_round(
   predictions = predictions_in_round(state, round, models)
   prove every hours: Hours {
     predictions.has(hours) == not cases.case_at(state, models, hours, round).is_empty()
-  } by {
-    any_case_at(predictions.get(hours), state, models, hours, round)
   }
 
   prove every hours, range in by_hours {

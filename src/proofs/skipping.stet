@@ -55,9 +55,7 @@ pub proof fn a_model_left_out_takes_no_case(
     prove identical(rounds, chosen_rounds(state, by_name))
     prove required_storms(state, by_name).is_empty()
     prove range.lineup.is_from(found.models)
-    lineups.a_lineup_keeps_the_order(range.lineup, found.models)
     prove every model in named.models { range.lineup.models.has(model) }
-    prove every model in range.lineup.models { named.models.has(model) }
     same_members_sorted(named.models, range.lineup.models, (a, b) => a < b)
     compared_models_have_a_case(
       state,
@@ -94,7 +92,6 @@ proof fn compared_models_have_a_case(
     (model, storm) = (range.lineup.models[0], range.lineup.short_in[place][0])
     scorable = cases.scorable_in(state, models, range.hours, rounds, storm)
     prove cases.short_storms(state, models, range.hours, rounds, storms, models[place]).has(storm)
-    prove storms.has(storm) and cases.falls_short(state, models[place], range.hours, scorable)
     no_skipper_is_compared(state, models, rounds, storms, range, model, storm)
     prove scorable.any(round => cases.predicted(state, model, range.hours, round) is not none)
     if scorable.first_where(round => cases.predicted(state, model, range.hours, round) is not none)

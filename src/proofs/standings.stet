@@ -68,6 +68,23 @@ proof fn counts_decide_who_falls_short(
   }
 
   claim turnout.short_in(hours) == cases.short_in(state, models, hours, rounds, turnout.storms)
+
+  // The two filters agree on each storm.
+  prove every place, model in models {
+    turnout.short_in(hours)[place]
+      == cases.short_storms(state, models, hours, rounds, turnout.storms, model)
+  } by {
+    filter_same(
+      turnout.storms,
+      storm => turnout.is_short(storm, hours, place),
+      storm => cases.falls_short(
+        state,
+        model,
+        hours,
+        cases.scorable_in(state, models, hours, rounds, storm),
+      ),
+    )
+  }
 }
 
 spec fn added_to(by_hours: Map<Hours, Range>, hours: Hours) -> [Case] {
@@ -107,19 +124,6 @@ spec fn has_predictions(
   }
 }
 
-proof fn any_case_at(
-  found: List<Fix?>?,
-  state: State,
-  models: [Text],
-  hours: Hours,
-  round: RoundKey,
-) {
-  require state.tracks.row(round.0) is not none
-  require has_predictions(found, state, models, models.size, hours, round)
-
-  claim cases.case_at(state, models, hours, round).is_empty() == (found is none)
-}
-
 proof fn the_case_at(
   found: List<Fix?>,
   picked: List<Fix?>,
@@ -140,8 +144,6 @@ proof fn the_case_at(
     } else {
       []
     }
-
-  prove picked == lineup.models.map(model => cases.predicted(state, model, hours, round))
 }
 
 proof fn fewer_models_have_no_new_case(
@@ -158,11 +160,6 @@ proof fn fewer_models_have_no_new_case(
   }
 
   prove every model in lineup.models { models.has(model) }
-  prove every round in rounds {
-    if cases.case_at(state, models, hours, round).is_empty() {
-      cases.case_at(state, lineup.models, hours, round).is_empty()
-    }
-  }
 }
 
 pub proof fn the_standings_keep_the_seal(
@@ -182,19 +179,11 @@ pub proof fn the_standings_keep_the_seal(
     rounds = chosen_rounds(one, selection)
     prove identical(rounds, chosen_rounds(other, selection))
     storms = required_storms(one, selection)
-    prove identical(storms, required_storms(other, selection))
     prove every hours: Hours {
       cases.short_in(one, first.models, hours, rounds, storms)
         == cases.short_in(other, first.models, hours, rounds, storms)
     } by {
       same_shortfalls(one, other, first.models, hours, rounds, storms)
-    }
-
-    prove every hours: Hours {
-      cases.cases_in(one, first.models, hours, rounds)
-        == cases.cases_in(other, first.models, hours, rounds)
-    } by {
-      same_cases(one, other, first.models, hours, rounds)
     }
 
     prove every range in first.ranges { second.ranges.any(twin => identical(twin, range)) } by {
@@ -315,9 +304,4 @@ proof fn same_shortfall(
 
   scorable = cases.scorable_in(one, models, hours, rounds, storm)
   prove scorable == cases.scorable_in(other, models, hours, rounds, storm)
-  count_same(
-    scorable,
-    round => cases.predicted(one, model, hours, round) is not none,
-    round => cases.predicted(other, model, hours, round) is not none,
-  )
 }

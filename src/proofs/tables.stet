@@ -57,10 +57,6 @@ proof fn no_skipper_has_a_row(
   } by {
     if storms.has(storm) {
       standings.no_skipper_is_compared(state, found.models, rounds, storms, range, model, storm)
-    } else {
-      prove if rounds.all(round => storms.has(round.0)) {
-        cases.scorable_in(state, found.models, range.hours, rounds, storm).is_empty()
-      }
     }
   }
 }
