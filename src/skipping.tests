@@ -166,6 +166,17 @@ test "a table that leaves every model out is still listed" {
   })
 }
 
+test "a storm that only a guest entered leaves the others out, and naming them gets them back" {
+  with_server(() => {
+    guest = Entry { model: "guest", storm: "kay", lat: 0.5 }
+    ana = play(everything + [guest], opened: ["ida", "joy", "kay"])
+    expect left_out(ana.get("/tables?hours=12"))
+      == [`{"breeze":["kay"],"gale":["kay"],"guest":["ida","joy"]}`]
+    expect summary(ana.get("/tables?model=breeze&model=gale"), 0) == both_at_12
+    expect summary(ana.get("/tables?storm=ida&storm=joy"), 0) == both_at_12
+  })
+}
+
 test "a sealed storm, or one that nobody entered, leaves nobody out" {
   var plain = ""
   with_server(() => plain = play(everything).get("/tables").body)
