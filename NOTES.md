@@ -1,31 +1,13 @@
 # Notes
 
 ## Open questions
-- **Can skipping still help a model?** A case that one model skips counts for no model, as the spec
-  asks, so nobody gets an easier sample than a rival. But a team that expects to do worse than its
-  rivals on a storm can still keep that storm out of their shared table by skipping it. Only a
-  penalty would stop that, and the spec gives none. So each table says how many cases each model
-  skipped.
-- **Which models should the default tables compare?** Today it's every model with an opened forecast,
-  so any one of them can take cases out for all. A model that joins mid-season removes the earlier
-  storms, and one that retires, or whose team loses its password, stops the tables from growing. A
-  team that has seen a bad result can use this: once its second model has entered a later storm, the
-  bad one is gone, and `skipped_by` names only that second model. `model=` gets the cases back. The
-  alternative is a list of competing models that an analyst keeps.
-- **May a cutoff come after the times that are forecast?** It may, so that a past storm can be
-  replayed as a trial. In a live trial, it's up to the analyst to set a cutoff soon after the start.
-- **May an analyst close a round without notice?** Today a cutoff can be brought forward to the next
-  moment, and a track of a single fix then opens the storm for good. A minimum notice would protect
-  teams that haven't entered yet, but would slow down a replay.
-- **Should a cutoff stay passed if the server's clock is set back?** Today the round reopens, unless
-  its storm is opened. Saving the latest time seen would stop that, but a clock that once ran fast
-  would then close rounds for good.
-- **Is a model that's late on a bend also off course?** Today it is, since a miss is split by the
-  storm's direction of travel at one fix, as the spec says. So a model that follows a curved track
-  exactly, but a day late, gets both `runs_slow` and `veers_right` or `veers_left`. The alternative
-  is to measure from the nearest point of the whole track.
-- **What makes a habit persistent?** The spec gives no test. The thresholds in README.md are our
-  choice, and aren't a test of significance: the cases of one storm aren't independent.
+- **Should a left-out model's forecasts make a case scorable?** They do, as the owner's rule says. So
+  if a guest's only storm is one that nobody else entered, every model falls short somewhere, and at
+  the guest's ranges the default tables rank nobody from then on. `storm=` or `model=` gets them back.
+- **Should `left_out` list every storm?** It does, so a reply grows with ranges times models times
+  storms. If one model of 100 forecasts all 720 hours of 100 storms that have hourly fixes, the
+  default tables need more memory than a request may have, and get 507. With six-hourly fixes, or 30
+  models, they fit. `hours=` asks for less.
 
 ## Rules that must always hold
 1. Nobody else sees my team's forecast until the storm's observed track is posted, not even an
@@ -34,15 +16,29 @@
    its cutoff.
 3. Entries open only when an analyst posts the track after the storm's last cutoff, and an opened
    storm never takes another forecast.
-4. Models in a table are all scored on the same cases. A case that one of them skipped counts for
-   none of them.
+4. The models that a table compares are all scored on the same cases. A case that one of them
+   skipped counts for none of them.
 5. A table's number of cases is exactly the number that its figures come from.
 6. Crossing the date line never adds distance to an error.
 7. The baseline knows nothing about where the storm went after the forecast's start.
 8. Nobody sets the cutoffs or posts the track of a storm that their own model entered, even if they
    have since been made an analyst or an admin.
+9. In a default table, no model is ranked if it forecast half or fewer of any chosen storm's scorable
+   cases at that range.
+10. A model that's left out takes no case from the others: their table is the one I'd get by naming
+    just them with `model=`, apart from `left_out`.
+11. A sealed forecast has no effect on who's left out.
 
 ## Other rules
+The owner has settled these five, and README.md says what each means for users:
+- A cutoff may follow the times that are forecast, for replays.
+- An analyst may close a round without notice.
+- The server's clock decides what's late, even if it's set back.
+- A miss is split by the storm's direction at one fix, even on a bend.
+- A habit's thresholds are those in README.md.
+
+The rest:
+- At a range where no storm has a scorable case, nobody is left out, and nobody is ranked.
 - A forecast that's saved at the very moment of its cutoff is late, by the server's clock.
 - A forecast can be replaced but not withdrawn. Nothing is ever deleted: no account, model, storm or
   round. A round that nobody enters affects no table.

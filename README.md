@@ -67,19 +67,44 @@ Times are RFC 3339, and a point's `hours` count from its round's `:start`. North
 positive, and a longitude may be -180 to 360. A list is `{items, next}`, and takes `limit` and
 `from`, which is the last page's `next`. A refusal is `{error, message}`.
 
+## Cutoffs
+
+- A cutoff may follow the times that are forecast, so that a past storm can be replayed. Teams may
+  then know what happened, so in a live trial, set each cutoff soon after its round's start.
+- An analyst may close a round without notice, by bringing its cutoff forward. So enter early: you
+  can replace a forecast until the round closes.
+- The server's clock decides what's late. If it's set back to before a cutoff, that round takes
+  forecasts again, unless its storm is opened. So keep that clock right.
+
 ## Reading the tables
 
-There's a table for each range. A *case* is one round of one storm. It counts only if every model in
-`models` forecast it, and the track can score it. By default those are all the models with an opened
-forecast in the chosen storms. So a model that joins late, retires or seldom takes part removes cases
-for everyone, and can change the others' ranks. Use `model=` to name the ones that are competing.
+There's a table for each range. A *case* is one round of one storm. It counts only if every model
+that the table compares forecast it, and the track can score it.
+
+`models` lists the ones named with `model=`, and those are all compared. Without `model=`, it lists
+every model with an opened forecast in the chosen storms, and each range chooses among them:
+- A storm's *scorable cases* are its rounds that the track can score at that range, and that at least
+  one model forecast there. Only the chosen, opened storms count.
+- A model is compared only if it forecast more than half of the scorable cases in every storm that
+  has any. Exactly half is too few.
+- Otherwise it's *left out*. It has no row, and no part in any count or in `skipped_by`. If every
+  model is left out, the table has its four counts at 0, no rows and a null baseline.
+
+So a model that skips a storm loses its rank, and the others keep their cases. To rank a model that
+joined late or retired, choose its storms with `storm=`. The rule has limits:
+- Skipping under half of a storm still removes those cases for everyone, and several models can each
+  skip a different part. `skipped_by` shows who did.
+- A table made with `model=` can still lose a whole storm.
+- A case is scorable even if only a left-out model forecast it. So a storm that just one model
+  entered leaves all the others out, until you choose other storms or name the models.
 
 | Field | Meaning |
 |-|-|
 | `cases` | The number of cases behind every figure, apart from those along and across the track |
 | `cases_with_direction` | The number behind those. A storm that stood still has no direction |
-| `cases_skipped`, `skipped_by` | Cases left out because only some models forecast them, and how many each missed |
-| `cases_unobserved` | Cases left out because the track has no fix at exactly that time, or gives no baseline |
+| `cases_skipped`, `skipped_by` | Cases that don't count because only some of the compared models forecast them, and how many each missed |
+| `cases_unobserved` | Cases that don't count because the track has no fix at exactly that time, or gives no baseline |
+| `left_out` | Each model that's left out, with the storms where it fell short, in ascending order. It's `{}` if there are none, and always with `model=` |
 | `rank`, `wind_rank` | By mean track error, and by mean wind error. Ties share a rank |
 | `track_km`, `along_km`, `cross_km`, `wind_kt` | The mean sizes of the errors. Distances follow great circles |
 | `along_bias_km` | Timing: positive is fast, and negative is slow |
@@ -91,7 +116,10 @@ for everyone, and can change the others' ranks. Use `model=` to name the ones th
 The storm's motion at a fix is measured from the last fix that's at least six hours earlier. The
 baseline continues the motion at the round's start along a great circle, at the same wind. A habit
 takes at least ten cases, three quarters of them off by 10 km or 2.5 kt or more in the same way, and
-a bias that agrees.
+a bias that agrees. That isn't a test of significance, and the rounds of one storm can be enough.
+
+A miss is split by the storm's direction at the one fix that was forecast. So a model that follows a
+bend exactly, but late, can show as veering as well as running slow.
 
 ## What's proved, and what's tested
 
@@ -113,7 +141,8 @@ stores it as it is. Reading it from the request, and the rounding, are only test
 - The functions that read stored forecasts give nothing of a sealed one to anyone but its team. A
   storm's list of models has just those that entered it, and only once it's opened.
 - The tables, and the reply for a single forecast, are exactly the same whatever sealed forecasts
-  other teams have or haven't entered. So is a refusal of either, or of a round's list.
+  other teams have or haven't entered, and that includes who's left out. So is a refusal of either,
+  or of a round's list.
 - Each item in a round's list is an opened forecast of that round. Which of them are on which page
   is only tested.
 
@@ -122,14 +151,20 @@ requests to a server with sealed forecasts and one without. How long a reply tak
 nor tested.
 
 **The tables.**
-- Each round of each chosen, opened storm is looked at once. At each range that one of the models
-  forecast, it's counted in exactly one of `cases`, `cases_skipped` and `cases_unobserved`, as the
-  table above says. `skipped_by` has just the models that missed a skipped case, and how many.
-- Every model and the baseline are scored on exactly the cases in `cases`, and on no others.
+- In a default table, no model has a row if it forecast half or fewer of any chosen storm's scorable
+  cases. `left_out` has just those models and storms, and every other model is compared. With
+  `model=`, nobody is left out.
+- The compared models have the same counts and totals as if only they had been named with `model=`.
+  That the two tables are then the same in every field but `left_out` is only tested.
+- Each round of each chosen, opened storm is looked at once. At each range that one of the compared
+  models forecast, it's counted in exactly one of `cases`, `cases_skipped` and `cases_unobserved`, as
+  the table above says. `skipped_by` has just the models that missed a skipped case, and how many.
+- Every compared model and the baseline are scored on exactly the cases in `cases`, and on no others.
   `cases_with_direction` is the number behind the figures along and across the track.
-- Each model has one row, with the means of its own misses, to the nearest meter or 0.1 kt. Errors
-  along the track, across it and of wind each go to their own means, biases and habits. Ranks and
-  skill come from the exact totals, and the best rank is first. The order of tied rows isn't proved.
+- If there are any cases, each compared model has one row, with the means of its own misses, to the
+  nearest meter or 0.1 kt. Errors along the track, across it and of wind each go to their own means,
+  biases and habits. Ranks and skill come from the exact totals, and the best rank is first. The
+  order of tied rows isn't proved.
 - A miss is measured from the observed fix at exactly the time that was forecast. The baseline starts
   from the fix at the round's start, and the last one that's at least six hours before.
 - The misses beside a forecast are measured just as the tables' are.
@@ -148,4 +183,4 @@ The proofs about replies are of the functions that build them. That each route p
 caller, path and query, and sends the result as JSON, is only tested. So are each role's access to each
 route, and that an acknowledged forecast survives a crash or a power failure. test/season.py compares
 the built server's tables with an independent calculation. With 100 storms of 40 rounds, 30 models and
-20 ranges, the tables took half a second, and the server about 120 MB.
+20 ranges, the tables took 0.7 s, and the server about 120 MB.
