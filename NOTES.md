@@ -1,13 +1,7 @@
 # Notes
 
 ## Open questions
-- **Should a left-out model's forecasts make a case scorable?** They do, as the owner's rule says. So
-  if a guest's only storm is one that nobody else entered, every model falls short somewhere, and at
-  the guest's ranges the default tables rank nobody from then on. `storm=` or `model=` gets them back.
-- **Should `left_out` list every storm?** It does, so a reply grows with ranges times models times
-  storms. If one model of 100 forecasts all 720 hours of 100 storms that have hourly fixes, the
-  default tables need more memory than a request may have, and get 507. With six-hourly fixes, or 30
-  models, they fit. `hours=` asks for less.
+None.
 
 ## Rules that must always hold
 1. Nobody else sees my team's forecast until the storm's observed track is posted, not even an
@@ -28,14 +22,21 @@
 10. A model that's left out takes no case from the others: their table is the one I'd get by naming
     just them with `model=`, apart from `left_out`.
 11. A sealed forecast has no effect on who's left out.
+12. A head-to-head rests on exactly the cases of the table that names both models. Its storms' cases
+    add up to `cases`, and so do `won`, `lost` and `tied`.
+13. No model is called better on fewer than five storms, within the margin, or after falling short in
+    a chosen storm. The margin and the verdict are the same whichever model I name first.
+14. Neither a sealed forecast nor a third model has any effect on a head-to-head.
 
 ## Other rules
-The owner has settled these five, and README.md says what each means for users:
+The owner has settled these seven, and README.md says what each means for users:
 - A cutoff may follow the times that are forecast, for replays.
 - An analyst may close a round without notice.
 - The server's clock decides what's late, even if it's set back.
 - A miss is split by the storm's direction at one fix, even on a bend.
 - A habit's thresholds are those in README.md.
+- A left-out model's forecasts still make a case scorable in the default tables.
+- `left_out` lists every storm, however large that makes a reply.
 
 The rest:
 - At a range where no storm has a scorable case, nobody is left out, and nobody is ranked.
@@ -51,7 +52,9 @@ The rest:
   6,371 km. A longitude is shown as over -180 and up to 180.
 - Ranks go by exact totals, so two means that print alike can have different ranks. Tied rows are in
   the order of their models' ids. The baseline has no rank.
-- A sealed storm adds nothing to the tables, even if it's named in `storm=`.
+- A mean or a margin that's exactly halfway is rounded to the even digit.
+- A sealed storm adds nothing to the tables or to a head-to-head, even if it's named in `storm=`.
+- A head-to-head's 400 comes before its 404, so naming an unknown model twice gets 400.
 - A model belongs to one account for good. Nobody can reset a forgotten password, since that would
   let an admin read the team's sealed forecasts. An admin can't change an admin's role.
 - A storm's or a model's id has 1 to 64 lower-case letters, digits, hyphens or underscores, and a
