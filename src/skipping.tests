@@ -1,59 +1,15 @@
-// What skipping does to the tables, in a trial of two storms that take the same track east along
-// the equator. Every forecast has the right longitude and wind, so its latitude is its whole miss.
-import server/scenarios { Reply, TestClient, hour, wait }
-import ./scenes {
-  add_model, add_storm, analyst, point, post_fixes, set_cutoff, submit, team, with_server,
-}
+// What skipping does to the tables, in a trial of two storms along the equator.
+import server/scenarios { Reply }
+import ./equator { Entry, play }
+import ./scenes { with_server }
 
 with scenarios
-
-// A model's forecasts for one storm. It enters the first `rounds` of the four.
-data Entry { model: Text, storm: Text, lat: F64, rounds: Int = 4, ranges: List<Int> = [12, 24] }
 
 const breeze_ida = Entry { model: "breeze", storm: "ida", lat: 0.3 }
 const breeze_joy = Entry { model: "breeze", storm: "joy", lat: 0.3 }
 const gale_ida = Entry { model: "gale", storm: "ida", lat: 1.0 }
 const gale_joy = Entry { model: "gale", storm: "joy", lat: 0.1 }
 const everything: List<Entry> = [breeze_ida, breeze_joy, gale_ida, gale_joy]
-
-// A track has eight fixes, which are six hours and one degree apart. Rounds start at steps 1 to 4.
-fn time_at(step: Int) -> Text {
-  "2025-09-0{1 + step / 4}T{(6 * (step % 4)).zero_pad(2)}:00:00Z"
-}
-
-fn round_at(storm: Str, step: Int) -> Text { "/storms/{storm}/rounds/{time_at(step)}" }
-
-fn fix_at(step: Int) -> Text {
-  "\{\"time\":\"{time_at(step)}\",\"lat\":0,\"lon\":{10 + step},\"wind_kt\":50}"
-}
-
-// Returns the analyst, once the tracks are posted. Breeze is Bo's model, and the rest are Ann's.
-fn play(entries: [Entry], opened: [Text] = ["ida", "joy"], sealed: [Text] = []) -> TestClient {
-  (ana, ann, bo) = (analyst("ana"), team("ann"), team("bo"))
-  for storm in opened + sealed {
-    add_storm(ana, storm)
-    for step in 1..=4 {
-      expect set_cutoff(ana, round_at(storm, step), "2027-03-01T10:00:00Z").status() == 200
-    }
-  }
-
-  var added = Set<Text>()
-  for entry in entries {
-    owner = if entry.model == "breeze" { bo } else { ann }
-    if added.add(entry.model) { expect add_model(owner, entry.model).status() == 201 }
-    for step in 1..=entry.rounds {
-      points = entry.ranges.map(hours => point(hours, entry.lat, F64(10 + step + hours / 6)))
-      expect submit(owner, round_at(entry.storm, step), entry.model, points).status() == 200
-    }
-  }
-
-  wait(hour)
-  for storm in opened {
-    expect post_fixes(ana, storm, List.filled_by(8, step => fix_at(step))).status() == 200
-  }
-
-  ana
-}
 
 // Returns a table's four counts, and each row's rank, model and mean track error.
 fn summary(reply: Reply, table: Int) -> Text {
