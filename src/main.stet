@@ -11,6 +11,7 @@ import server/members
 import server/saved_state
 import ./accounts
 import ./forecasts
+import ./head_to_head
 import ./models
 import ./roles { Role }
 import ./secrecy
@@ -24,6 +25,7 @@ fn add_routes(edit router: http.Router<Text>) {
   storms.add_routes(edit router)
   forecasts.add_routes(edit router)
   tables.add_routes(edit router)
+  head_to_head.add_routes(edit router)
   router.health("/healthz", () => true)
 }
 

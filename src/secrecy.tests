@@ -51,6 +51,10 @@ fn read_everything(client: TestClient) -> List<(Text, Reply)> {
     for models in ["", "&model=gale", "&model=gloom", "&model=gust&model=zephyr"] {
       for hours in ["", "&hours=24"] { paths.push("/tables?{storms}{models}{hours}") }
     }
+
+    for model in secret_models {
+      paths.push("/head-to-head?model=gust&against={model}{storms}")
+    }
   }
 
   var seen = List<(Text, Reply)>()

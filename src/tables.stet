@@ -1,7 +1,6 @@
 // The route for the tables, which rank the models at each forecast range.
 part proofs/tables
 
-import error
 import json { Json }
 import server/http { Request }
 import server/verbs { Verbs }
@@ -82,8 +81,7 @@ pub fn reply(state: State, selection: Selection) -> TablesReply {
     result.ranks_no_skipper(state, chosen_rounds(state, selection))
   }
 
-  if not selection.storms.all(id => state.storms.has(id)) { fail error.not_found("no such storm") }
-  if not selection.models.all(id => state.models.has(id)) { fail error.not_found("no such model") }
+  choice.check_known(state, selection)
   found = standings.compile(state, selection)
   spec compiled = found
   shown = TablesReply {

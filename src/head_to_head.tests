@@ -1,0 +1,89 @@
+// Gale against breeze, in a trial of six storms along the equator.
+import server/scenarios { Reply, TestClient, anonymous }
+import ./equator { Entry }
+import ./scenes { join_as, with_server }
+
+with scenarios
+
+const storms: List<Text> = ["ida", "joy", "kay", "lee", "may", "ned"]
+
+const breeze: List<Entry> =
+  storms.map(storm => Entry { model: "breeze", storm, lat: 0.5, wind: 55.0 })
+
+const gale: List<Entry> = [
+  Entry { model: "gale", storm: "ida", lat: 0.1, wind: 50.0 },
+  Entry { model: "gale", storm: "joy", lat: 0.2, wind: 45.0 },
+  Entry { model: "gale", storm: "kay", lat: 0.2, wind: 60.0 },
+  Entry { model: "gale", storm: "lee", lat: 0.3, wind: 38.0 },
+  Entry { model: "gale", storm: "may", lat: 0.2, wind: 52.0 },
+  Entry { model: "gale", storm: "ned", lat: 0.4, wind: 55.0 },
+]
+
+const gale_first = "/head-to-head?model=gale&against=breeze"
+
+fn play(entries: [Entry]) -> TestClient { equator.play(entries, opened: storms) }
+
+fn counts(reply: Reply, range: Int) -> Text {
+  at = "ranges.{range}"
+  "{reply.int_at("{at}.hours")} hours: {reply.int_at("{at}.cases")} cases, "
+    + "{reply.int_at("{at}.cases_skipped")} skipped, "
+    + "{reply.int_at("{at}.cases_unobserved")} unobserved"
+}
+
+test "gale is better on the track, and the wind is too close to call" {
+  with_server(() => {
+    reply = play(gale + breeze).get(gale_first)
+    expect reply.text_at("model") == "gale" and reply.text_at("against") == "breeze"
+    expect reply.int_at("ranges.size") == 2
+    expect counts(reply, 0) == "12 hours: 24 cases, 0 skipped, 0 unobserved"
+    expect counts(reply, 1) == "24 hours: 18 cases, 0 skipped, 6 unobserved"
+  })
+}
+
+test "a sealed storm and a third model change nothing" {
+  var plain = ""
+  with_server(() => plain = play(gale + breeze).get(gale_first).body)
+  with_server(() => {
+    others = [
+      Entry { model: "gale", storm: "ora", lat: 3.0 },
+      Entry { model: "guest", storm: "pia", lat: 0.5 },
+    ]
+
+    ana = equator.play(gale + breeze + others, opened: storms + ["pia"], sealed: ["ora"])
+    expect ana.get(gale_first).body == plain
+    expect ana.get("{gale_first}&storm=ora").json_at("ranges") == "[]"
+
+    reply = ana.get("/head-to-head?model=gale&against=guest")
+    expect counts(reply, 0) == "12 hours: 0 cases, 28 skipped, 0 unobserved"
+  })
+}
+
+test "a head-to-head needs two different models that exist, and a caller who's admitted" {
+  with_server(() => {
+    ana = play(gale + breeze)
+    for query in [
+      "model=gale",
+      "against=breeze",
+      "model=gale&against=gale",
+      "model=nobody&against=nobody",
+      "model=gale&against=breeze&model=breeze",
+      "model=gale&against=breeze&model=gale",
+      "model=gale&against=breeze&against=breeze",
+      "model=gale&against=breeze&hours=0",
+    ] {
+      expect (query, ana.get("/head-to-head?{query}").status()) == (query, 400)
+    }
+
+    for query in [
+      "model=gale&against=nobody",
+      "model=nobody&against=breeze",
+      "model=gale&against=breeze&storm=nowhere",
+    ] {
+      expect (query, ana.get("/head-to-head?{query}").status()) == (query, 404)
+    }
+
+    expect anonymous().get(gale_first).status() == 401
+    expect join_as("wes", "waiting").client.get(gale_first).status() == 403
+    expect scenes.signed_in("bo").get(gale_first).status() == 200
+  })
+}
