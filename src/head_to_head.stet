@@ -3,12 +3,16 @@ import error
 import json { Json }
 import server/http { Request }
 import server/verbs { Verbs }
-import ./choice { Selection }
+import ./choice { Selection, chosen_rounds }
+import ./duels { Duel, StormTotals }
 import ./ranges { Range }
 import ./roles { Admitted }
+import ./scorecard { Difference, Scorecard }
+import ./scoring { Kilometers }
 import ./standings
 import ./state { database, State }
-import ./tracks { Hours }
+import ./tally
+import ./tracks { Hours, Knots }
 
 pub fn add_routes(edit router: http.Router<Text>) { router.read("GET /head-to-head", show) }
 
@@ -26,7 +30,28 @@ pub fn Wanted.selection(self) -> Selection {
 
 pub data HeadToHead is Json { model: Text, against: Text, ranges: List<RangeReply> }
 
-pub data RangeReply { hours: Int, cases: Int, cases_skipped: Int, cases_unobserved: Int }
+pub data RangeReply {
+  hours: Int,
+  cases: Int,
+  cases_skipped: Int,
+  cases_unobserved: Int,
+  storms: List<StormReply>,
+  track_km: Lead<Kilometers>,
+  wind_kt: Lead<Knots>,
+}
+
+// One storm's mean differences.
+pub data StormReply { storm: Text, cases: Int, track_km: Kilometers, wind_kt: Knots }
+
+pub data Lead<D: Decimal> {
+  difference: D?,
+  won: Int,
+  lost: Int,
+  tied: Int,
+  worst: List<Difference<D>>,
+}
+
+pub Lead<D: Decimal + Json> is Json { writes_null = true }
 
 fn show(_: Admitted, request: Request, wanted: Wanted) -> HeadToHead {
   database.read(request, state => reply(state, wanted))
@@ -37,18 +62,43 @@ pub fn reply(state: State, wanted: Wanted) -> HeadToHead {
   selection = wanted.selection()
   choice.check_known(state, selection)
   found = standings.compile(state, selection)
+  rounds = chosen_rounds(state, selection)
+  by_hours = duels.duels_of(state, wanted.model, wanted.against, wanted.hours, rounds)
   HeadToHead {
     model: wanted.model,
     against: wanted.against,
-    ranges: found.ranges.map(range => describe(range)),
+    ranges: found.ranges.map(range => describe(range, by_hours.get(range.hours) else Duel())),
   }
 }
 
-fn describe(range: Range) -> RangeReply {
+fn describe(range: Range, duel: Duel) -> RangeReply {
+  storms = duel.storms()
   RangeReply {
     hours: range.hours,
     cases: range.comparison.cases,
     cases_skipped: range.comparison.cases_skipped,
     cases_unobserved: range.cases_unobserved,
+    storms: storms.map(totals => describe_storm(totals)),
+    track_km: lead_of(duel.track),
+    wind_kt: lead_of(duel.wind),
+  }
+}
+
+fn describe_storm(totals: StormTotals) -> StormReply {
+  StormReply {
+    storm: totals.storm,
+    cases: totals.cases,
+    track_km: totals.track.div(totals.cases, :half_even),
+    wind_kt: totals.wind.div(totals.cases, :half_even),
+  }
+}
+
+fn lead_of<D: Decimal>(card: Scorecard<D>) -> Lead<D> {
+  Lead {
+    difference: tally.mean(card.total, card.won + card.lost + card.tied),
+    won: card.won,
+    lost: card.lost,
+    tied: card.tied,
+    worst: card.worst,
   }
 }

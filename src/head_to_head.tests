@@ -30,13 +30,55 @@ fn counts(reply: Reply, range: Int) -> Text {
     + "{reply.int_at("{at}.cases_unobserved")} unobserved"
 }
 
+// Returns the list of a storm's first three rounds, which were each lost by this much.
+fn first_three(storm: Str, difference: Str) -> Text {
+  listed = ["06", "12", "18"].map(hour => {
+    "\{\"storm\":\"{storm}\",\"start\":\"2025-09-01T{hour}:00:00.000Z\",\"difference\":{difference}}"
+  })
+
+  "[{listed.join(",")}]"
+}
+
+// Returns a lead's fields as JSON, apart from `worst`.
+fn lead(reply: Reply, range: Int, measure: Str = "track_km") -> Text {
+  fields = ["difference", "won", "lost", "tied"]
+  fields.map(field => "{field} {reply.json_at("ranges.{range}.{measure}.{field}")}").join(", ")
+}
+
 test "gale is better on the track, and the wind is too close to call" {
   with_server(() => {
     reply = play(gale + breeze).get(gale_first)
     expect reply.text_at("model") == "gale" and reply.text_at("against") == "breeze"
     expect reply.int_at("ranges.size") == 2
     expect counts(reply, 0) == "12 hours: 24 cases, 0 skipped, 0 unobserved"
+    expect reply.int_at("ranges.0.storms.size") == 6
+    expect reply.json_at("ranges.0.storms.0")
+      == `{"storm":"ida","cases":4,"track_km":-44.478,"wind_kt":-5.0}`
+    expect reply.json_at("ranges.0.track_km")
+      == `{"difference":-29.652,"won":24,"lost":0,"tied":0,"worst":[]}`
+    expect lead(reply, 0, "wind_kt") == "difference 0.7, won 8, lost 8, tied 8"
+    expect reply.json_at("ranges.0.wind_kt.worst") == first_three("lee", "7.0")
+
     expect counts(reply, 1) == "24 hours: 18 cases, 0 skipped, 6 unobserved"
+    expect lead(reply, 1) == "difference -29.652, won 18, lost 0, tied 0"
+    expect lead(reply, 1, "wind_kt") == "difference 0.7, won 6, lost 6, tied 6"
+  })
+}
+
+test "naming breeze first turns the differences around" {
+  with_server(() => {
+    reply = play(gale + breeze).get("/head-to-head?model=breeze&against=gale&hours=12")
+    expect reply.int_at("ranges.size") == 1
+    expect lead(reply, 0) == "difference 29.652, won 0, lost 24, tied 0"
+    expect reply.json_at("ranges.0.track_km.worst") == first_three("ida", "44.478")
+  })
+}
+
+test "one bad storm makes a lead in twenty cases too uncertain" {
+  with_server(() => {
+    reply = play(gale[..5] + [Entry { ..gale[5], lat: 1.5 }] + breeze).get(gale_first)
+    expect lead(reply, 0) == "difference -9.266, won 20, lost 4, tied 0"
+    expect reply.json_at("ranges.0.track_km.worst") == first_three("ned", "111.195")
   })
 }
 
@@ -55,6 +97,11 @@ test "a sealed storm and a third model change nothing" {
 
     reply = ana.get("/head-to-head?model=gale&against=guest")
     expect counts(reply, 0) == "12 hours: 0 cases, 28 skipped, 0 unobserved"
+    expect reply.json_at("ranges.0.storms") == "[]"
+    for measure in ["track_km", "wind_kt"] {
+      expect reply.json_at("ranges.0.{measure}")
+        == `{"difference":null,"won":0,"lost":0,"tied":0,"worst":[]}`
+    }
   })
 }
 

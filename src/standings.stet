@@ -272,7 +272,11 @@ fn add_round(
 }
 
 // Returns what each model predicted, for each range that any of them forecast.
-fn predictions_in_round(state: State, round: RoundKey, models: [Text]) -> Map<Hours, List<Fix?>> {
+pub fn predictions_in_round(
+  state: State,
+  round: RoundKey,
+  models: [Text],
+) -> Map<Hours, List<Fix?>> {
   claim every hours: Hours {
     has_predictions(result.get(hours), state, models, models.size, hours, round)
   }
