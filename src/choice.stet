@@ -40,6 +40,13 @@ pub fn chosen_rounds(state: State, selection: Selection) -> List<RoundKey> {
   rounds_of(state.rounds, opened_storms(state.tracks, selection.storms))
 }
 
+pub fn chosen_storms(state: State, selection: Selection) -> List<Text> {
+  claim result.strictly_sorted((a, b) => a < b)
+  claim every storm: Text { result.has(storm) == is_chosen(state, selection, storm) }
+
+  distinct(opened_storms(state.tracks, selection.storms))
+}
+
 // Returns the storms that a model has to have forecast most of, in ascending order. A model that's
 // named is compared however little it forecast.
 pub fn required_storms(state: State, selection: Selection) -> List<Text> {
@@ -48,11 +55,7 @@ pub fn required_storms(state: State, selection: Selection) -> List<Text> {
     result.has(storm) == (selection.models.is_empty() and is_chosen(state, selection, storm))
   }
 
-  if selection.models.is_empty() {
-    distinct(opened_storms(state.tracks, selection.storms))
-  } else {
-    []
-  }
+  if selection.models.is_empty() { chosen_storms(state, selection) } else { [] }
 }
 
 fn opened_storms(observed: store.Table<Text, Track>, named: [Text]) -> List<Text> {

@@ -3,7 +3,7 @@ import error
 import json { Json }
 import server/http { Request }
 import server/verbs { Verbs }
-import ./choice { Selection, chosen_rounds }
+import ./choice { Selection, chosen_rounds, chosen_storms }
 import ./duels { Duel, StormTotals }
 import ./ranges { Range }
 import ./roles { Admitted }
@@ -36,6 +36,7 @@ pub data RangeReply {
   cases_skipped: Int,
   cases_unobserved: Int,
   storms: List<StormReply>,
+  fell_short: Map<Text, List<Text>>,
   track_km: Lead<Kilometers>,
   wind_kt: Lead<Knots>,
 }
@@ -63,15 +64,20 @@ pub fn reply(state: State, wanted: Wanted) -> HeadToHead {
   choice.check_known(state, selection)
   found = standings.compile(state, selection)
   rounds = chosen_rounds(state, selection)
+  storms = chosen_storms(state, selection)
+  turnout = standings.turnout_of(state, found.models, wanted.hours, rounds, storms)
   by_hours = duels.duels_of(state, wanted.model, wanted.against, wanted.hours, rounds)
   HeadToHead {
     model: wanted.model,
     against: wanted.against,
-    ranges: found.ranges.map(range => describe(range, by_hours.get(range.hours) else Duel())),
+    ranges: found.ranges.map(range => {
+      fell_short = turnout.lineup_at(range.hours).shortfalls(found.models)
+      describe(range, by_hours.get(range.hours) else Duel(), fell_short)
+    }),
   }
 }
 
-fn describe(range: Range, duel: Duel) -> RangeReply {
+fn describe(range: Range, duel: Duel, take fell_short: Map<Text, List<Text>>) -> RangeReply {
   storms = duel.storms()
   RangeReply {
     hours: range.hours,
@@ -79,6 +85,7 @@ fn describe(range: Range, duel: Duel) -> RangeReply {
     cases_skipped: range.comparison.cases_skipped,
     cases_unobserved: range.cases_unobserved,
     storms: storms.map(totals => describe_storm(totals)),
+    fell_short,
     track_km: lead_of(duel.track),
     wind_kt: lead_of(duel.wind),
   }

@@ -51,6 +51,7 @@ test "gale is better on the track, and the wind is too close to call" {
     expect reply.text_at("model") == "gale" and reply.text_at("against") == "breeze"
     expect reply.int_at("ranges.size") == 2
     expect counts(reply, 0) == "12 hours: 24 cases, 0 skipped, 0 unobserved"
+    expect reply.json_at("ranges.0.fell_short") == `{}`
     expect reply.int_at("ranges.0.storms.size") == 6
     expect reply.json_at("ranges.0.storms.0")
       == `{"storm":"ida","cases":4,"track_km":-44.478,"wind_kt":-5.0}`
@@ -82,6 +83,47 @@ test "one bad storm makes a lead in twenty cases too uncertain" {
   })
 }
 
+test "a model that skips a storm isn't called better, unless that storm isn't chosen" {
+  with_server(() => {
+    ana = play(gale[..5] + breeze)
+    reply = ana.get(gale_first)
+    expect counts(reply, 0) == "12 hours: 20 cases, 4 skipped, 0 unobserved"
+    expect reply.int_at("ranges.0.storms.size") == 5
+    expect reply.json_at("ranges.0.fell_short") == `{"gale":["ned"]}`
+    expect lead(reply, 0) == "difference -33.358, won 20, lost 0, tied 0"
+
+    four_storms = "{gale_first}&storm=ida&storm=joy&storm=kay&storm=lee"
+    five = ana.get("{four_storms}&storm=may")
+    expect five.json_at("ranges.0.fell_short") == `{}`
+    expect lead(five, 0) == "difference -33.358, won 20, lost 0, tied 0"
+
+    four = ana.get(four_storms)
+    expect counts(four, 0) == "12 hours: 16 cases, 0 skipped, 0 unobserved"
+    expect lead(four, 0) == "difference -33.358, won 16, lost 0, tied 0"
+  })
+}
+
+test "a model can be called better when it's the rival that fell short" {
+  with_server(() => {
+    reply = play(gale + breeze[..5]).get(gale_first)
+    expect reply.json_at("ranges.0.fell_short") == `{"breeze":["ned"]}`
+    expect lead(reply, 0) == "difference -33.358, won 20, lost 0, tied 0"
+  })
+}
+
+test "exactly half of a storm falls short, and its shared cases still count" {
+  with_server(() => {
+    reply = play([Entry { ..gale[0], rounds: 2 }] + gale[1..] + breeze).get(gale_first)
+    expect counts(reply, 0) == "12 hours: 22 cases, 2 skipped, 0 unobserved"
+    expect reply.json_at("ranges.0.fell_short") == `{"gale":["ida"]}`
+    expect lead(reply, 0) == "difference -28.304, won 22, lost 0, tied 0"
+
+    expect counts(reply, 1) == "24 hours: 17 cases, 1 skipped, 6 unobserved"
+    expect reply.json_at("ranges.1.fell_short") == `{}`
+    expect lead(reply, 1) == "difference -28.780, won 17, lost 0, tied 0"
+  })
+}
+
 test "a sealed storm and a third model change nothing" {
   var plain = ""
   with_server(() => plain = play(gale + breeze).get(gale_first).body)
@@ -98,6 +140,8 @@ test "a sealed storm and a third model change nothing" {
     reply = ana.get("/head-to-head?model=gale&against=guest")
     expect counts(reply, 0) == "12 hours: 0 cases, 28 skipped, 0 unobserved"
     expect reply.json_at("ranges.0.storms") == "[]"
+    expect reply.json_at("ranges.0.fell_short")
+      == `{"gale":["pia"],"guest":["ida","joy","kay","lee","may","ned"]}`
     for measure in ["track_km", "wind_kt"] {
       expect reply.json_at("ranges.0.{measure}")
         == `{"difference":null,"won":0,"lost":0,"tied":0,"worst":[]}`

@@ -100,6 +100,33 @@ pub fn Turnout.lineup_at(self, hours: Hours) -> Lineup {
 // Takes a prediction for each chosen model, and returns those of the models that are compared.
 pub fn Lineup.pick(self, predicted: [Fix?]) -> List<Fix?> { @places.map(place => predicted[place]) }
 
+// Returns each model that fell short, with the storms where it did.
+pub fn Lineup.shortfalls(self, chosen: [Text]) -> Map<Text, List<Text>> {
+  proved require @is_from(chosen) and chosen.all_distinct(id => id)
+  claim names_shortfalls(result, @short_in, chosen)
+
+  var by_model = Map<Text, List<Text>>()
+  for i, storms in @short_in {
+    invariant names_shortfalls(by_model, @short_in[..i], chosen[..i])
+
+    if not storms.is_empty() { by_model[chosen[i]] = storms }
+  }
+
+  by_model
+}
+
+pub spec fn names_shortfalls(
+  by_model: Map<Text, List<Text>>,
+  short_in: [List<Text>],
+  models: [Text],
+) -> Bool {
+  short_in.size == models.size
+    and (every model, _ in by_model { models.has(model) })
+    and every i, storms in short_in {
+      by_model.get(models[i]) == if storms.is_empty() { none } else { some(storms) }
+    }
+}
+
 pub proof fn shortfalls_decide_a_lineup(one: Lineup, other: Lineup, chosen: [Text]) {
   require one.is_from(chosen) and other.is_from(chosen) and one.short_in == other.short_in
 

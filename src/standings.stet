@@ -61,7 +61,7 @@ pub spec fn is_wanted(wanted: [Hours], hours: Hours) -> Bool {
 
 // Counts each storm's scorable cases, and who forecast them. If no storm is required, nobody can
 // fall short, so it reads no forecasts.
-fn turnout_of(
+pub fn turnout_of(
   state: State,
   models: [Text],
   wanted: [Hours],

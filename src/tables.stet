@@ -8,6 +8,7 @@ import ./cases
 import ./choice { Selection, chosen_rounds, required_storms }
 import ./comparison { Comparison }
 import ./habits { Habit }
+import ./lineups
 import ./ranges { Range }
 import ./roles { Admitted }
 import ./scoring { Kilometers, Miss }
@@ -115,13 +116,6 @@ fn table_for(range: Range, all_models: [Text]) -> Table {
     if entrant.skipped > 0 { skipped_by[models[i]] = entrant.skipped }
   }
 
-  var left_out = Map<Text, List<Text>>()
-  for i, storms in range.lineup.short_in {
-    invariant names_left_out(left_out, range.lineup.short_in[..i], all_models[..i])
-
-    if not storms.is_empty() { left_out[all_models[i]] = storms }
-  }
-
   Table {
     hours: range.hours,
     cases: compared.cases,
@@ -129,7 +123,7 @@ fn table_for(range: Range, all_models: [Text]) -> Table {
     cases_skipped: compared.cases_skipped,
     cases_unobserved: range.cases_unobserved,
     skipped_by,
-    left_out,
+    left_out: range.lineup.shortfalls(all_models),
     baseline: if compared.cases > 0 { means_of(compared.baseline) } else { none },
     rows: if compared.cases > 0 { rows_for(compared, models) } else { [] },
   }

@@ -1,7 +1,7 @@
 // What the loops in standings.stet keep true.
 part of standings
 
-spec fn is_turnout(
+pub spec fn is_turnout(
   turnout: Turnout,
   state: State,
   models: [Text],

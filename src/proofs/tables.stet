@@ -72,7 +72,7 @@ spec fn Table.shows(self, range: Range, all_models: [Text]) -> Bool {
     and @cases_skipped == compared.cases_skipped
     and @cases_unobserved == range.cases_unobserved
     and names_skippers(@skipped_by, compared.entrants, models)
-    and names_left_out(@left_out, range.lineup.short_in, all_models)
+    and lineups.names_shortfalls(@left_out, range.lineup.short_in, all_models)
     and if @cases == 0 {
       @baseline is none and @rows.is_empty()
     } else {
@@ -91,18 +91,6 @@ spec fn names_skippers(
     and (every model, _ in skipped_by { models.has(model) })
     and every i, entrant in entrants {
       skipped_by.get(models[i]) == if entrant.skipped > 0 { some(entrant.skipped) } else { none }
-    }
-}
-
-spec fn names_left_out(
-  left_out: Map<Text, List<Text>>,
-  short_in: [List<Text>],
-  models: [Text],
-) -> Bool {
-  short_in.size == models.size
-    and (every model, _ in left_out { models.has(model) })
-    and every i, storms in short_in {
-      left_out.get(models[i]) == if storms.is_empty() { none } else { some(storms) }
     }
 }
 
