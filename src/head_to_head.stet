@@ -5,6 +5,7 @@ import server/http { Request }
 import server/verbs { Verbs }
 import ./choice { Selection, chosen_rounds, chosen_storms }
 import ./duels { Duel, StormTotals }
+import ./margins { Evidence }
 import ./ranges { Range }
 import ./roles { Admitted }
 import ./scorecard { Difference, Scorecard }
@@ -50,6 +51,8 @@ pub data Lead<D: Decimal> {
   lost: Int,
   tied: Int,
   worst: List<Difference<D>>,
+  margin: D?,
+  better: Text?,
 }
 
 pub Lead<D: Decimal + Json> is Json { writes_null = true }
@@ -72,13 +75,22 @@ pub fn reply(state: State, wanted: Wanted) -> HeadToHead {
     against: wanted.against,
     ranges: found.ranges.map(range => {
       fell_short = turnout.lineup_at(range.hours).shortfalls(found.models)
-      describe(range, by_hours.get(range.hours) else Duel(), fell_short)
+      describe(wanted, range, by_hours.get(range.hours) else Duel(), fell_short)
     }),
   }
 }
 
-fn describe(range: Range, duel: Duel, take fell_short: Map<Text, List<Text>>) -> RangeReply {
+fn describe(
+  wanted: Wanted,
+  range: Range,
+  duel: Duel,
+  take fell_short: Map<Text, List<Text>>,
+) -> RangeReply {
   storms = duel.storms()
+  by_track = storms.map(totals => Evidence { cases: totals.cases, total: totals.track.units })
+  by_wind = storms.map(totals => Evidence { cases: totals.cases, total: totals.wind.units })
+  track_km = lead_of(wanted, duel.track, by_track, fell_short)
+  wind_kt = lead_of(wanted, duel.wind, by_wind, fell_short)
   RangeReply {
     hours: range.hours,
     cases: range.comparison.cases,
@@ -86,8 +98,8 @@ fn describe(range: Range, duel: Duel, take fell_short: Map<Text, List<Text>>) ->
     cases_unobserved: range.cases_unobserved,
     storms: storms.map(totals => describe_storm(totals)),
     fell_short,
-    track_km: lead_of(duel.track),
-    wind_kt: lead_of(duel.wind),
+    track_km,
+    wind_kt,
   }
 }
 
@@ -100,12 +112,34 @@ fn describe_storm(totals: StormTotals) -> StormReply {
   }
 }
 
-fn lead_of<D: Decimal>(card: Scorecard<D>) -> Lead<D> {
+fn lead_of<D: Decimal>(
+  wanted: Wanted,
+  card: Scorecard<D>,
+  storms: [Evidence],
+  fell_short: Map<Text, List<Text>>,
+) -> Lead<D> {
+  difference = tally.mean(card.total, card.won + card.lost + card.tied)
+  margin = margins.margin_of(storms)
   Lead {
-    difference: tally.mean(card.total, card.won + card.lost + card.tied),
+    difference,
     won: card.won,
     lost: card.lost,
     tied: card.tied,
     worst: card.worst,
+    margin: margin.map(units => D.units(units)),
+    better: verdict(wanted, difference?.units, margin, fell_short),
   }
+}
+
+// This takes the figures as they're shown, so that a reader can check it.
+fn verdict(
+  wanted: Wanted,
+  difference: Int?,
+  margin: Int?,
+  fell_short: Map<Text, List<Text>>,
+) -> Text? {
+  lead = try difference
+  if lead.abs() <= try margin { return none }
+  ahead = if lead < 0 { wanted.model } else { wanted.against }
+  if fell_short.has(ahead) { none } else { ahead }
 }

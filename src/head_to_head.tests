@@ -41,7 +41,7 @@ fn first_three(storm: Str, difference: Str) -> Text {
 
 // Returns a lead's fields as JSON, apart from `worst`.
 fn lead(reply: Reply, range: Int, measure: Str = "track_km") -> Text {
-  fields = ["difference", "won", "lost", "tied"]
+  fields = ["difference", "won", "lost", "tied", "margin", "better"]
   fields.map(field => "{field} {reply.json_at("ranges.{range}.{measure}.{field}")}").join(", ")
 }
 
@@ -56,13 +56,16 @@ test "gale is better on the track, and the wind is too close to call" {
     expect reply.json_at("ranges.0.storms.0")
       == `{"storm":"ida","cases":4,"track_km":-44.478,"wind_kt":-5.0}`
     expect reply.json_at("ranges.0.track_km")
-      == `{"difference":-29.652,"won":24,"lost":0,"tied":0,"worst":[]}`
-    expect lead(reply, 0, "wind_kt") == "difference 0.7, won 8, lost 8, tied 8"
+      == `{"difference":-29.652,"won":24,"lost":0,"tied":0,"worst":[],"margin":12.054,"better":"gale"}`
+    expect lead(reply, 0, "wind_kt")
+      == `difference 0.7, won 8, lost 8, tied 8, margin 4.8, better null`
     expect reply.json_at("ranges.0.wind_kt.worst") == first_three("lee", "7.0")
 
     expect counts(reply, 1) == "24 hours: 18 cases, 0 skipped, 6 unobserved"
-    expect lead(reply, 1) == "difference -29.652, won 18, lost 0, tied 0"
-    expect lead(reply, 1, "wind_kt") == "difference 0.7, won 6, lost 6, tied 6"
+    expect lead(reply, 1)
+      == `difference -29.652, won 18, lost 0, tied 0, margin 12.054, better "gale"`
+    expect lead(reply, 1, "wind_kt")
+      == `difference 0.7, won 6, lost 6, tied 6, margin 4.8, better null`
   })
 }
 
@@ -70,7 +73,8 @@ test "naming breeze first turns the differences around" {
   with_server(() => {
     reply = play(gale + breeze).get("/head-to-head?model=breeze&against=gale&hours=12")
     expect reply.int_at("ranges.size") == 1
-    expect lead(reply, 0) == "difference 29.652, won 0, lost 24, tied 0"
+    expect lead(reply, 0)
+      == `difference 29.652, won 0, lost 24, tied 0, margin 12.054, better "gale"`
     expect reply.json_at("ranges.0.track_km.worst") == first_three("ida", "44.478")
   })
 }
@@ -78,7 +82,7 @@ test "naming breeze first turns the differences around" {
 test "one bad storm makes a lead in twenty cases too uncertain" {
   with_server(() => {
     reply = play(gale[..5] + [Entry { ..gale[5], lat: 1.5 }] + breeze).get(gale_first)
-    expect lead(reply, 0) == "difference -9.266, won 20, lost 4, tied 0"
+    expect lead(reply, 0) == `difference -9.266, won 20, lost 4, tied 0, margin 62.379, better null`
     expect reply.json_at("ranges.0.track_km.worst") == first_three("ned", "111.195")
   })
 }
@@ -90,16 +94,17 @@ test "a model that skips a storm isn't called better, unless that storm isn't ch
     expect counts(reply, 0) == "12 hours: 20 cases, 4 skipped, 0 unobserved"
     expect reply.int_at("ranges.0.storms.size") == 5
     expect reply.json_at("ranges.0.fell_short") == `{"gale":["ned"]}`
-    expect lead(reply, 0) == "difference -33.358, won 20, lost 0, tied 0"
+    expect lead(reply, 0) == `difference -33.358, won 20, lost 0, tied 0, margin 9.761, better null`
 
     four_storms = "{gale_first}&storm=ida&storm=joy&storm=kay&storm=lee"
     five = ana.get("{four_storms}&storm=may")
     expect five.json_at("ranges.0.fell_short") == `{}`
-    expect lead(five, 0) == "difference -33.358, won 20, lost 0, tied 0"
+    expect lead(five, 0)
+      == `difference -33.358, won 20, lost 0, tied 0, margin 9.761, better "gale"`
 
     four = ana.get(four_storms)
     expect counts(four, 0) == "12 hours: 16 cases, 0 skipped, 0 unobserved"
-    expect lead(four, 0) == "difference -33.358, won 16, lost 0, tied 0"
+    expect lead(four, 0) == `difference -33.358, won 16, lost 0, tied 0, margin null, better null`
   })
 }
 
@@ -107,7 +112,8 @@ test "a model can be called better when it's the rival that fell short" {
   with_server(() => {
     reply = play(gale + breeze[..5]).get(gale_first)
     expect reply.json_at("ranges.0.fell_short") == `{"breeze":["ned"]}`
-    expect lead(reply, 0) == "difference -33.358, won 20, lost 0, tied 0"
+    expect lead(reply, 0)
+      == `difference -33.358, won 20, lost 0, tied 0, margin 9.761, better "gale"`
   })
 }
 
@@ -116,12 +122,21 @@ test "exactly half of a storm falls short, and its shared cases still count" {
     reply = play([Entry { ..gale[0], rounds: 2 }] + gale[1..] + breeze).get(gale_first)
     expect counts(reply, 0) == "12 hours: 22 cases, 2 skipped, 0 unobserved"
     expect reply.json_at("ranges.0.fell_short") == `{"gale":["ida"]}`
-    expect lead(reply, 0) == "difference -28.304, won 22, lost 0, tied 0"
+    expect lead(reply, 0)
+      == `difference -28.304, won 22, lost 0, tied 0, margin 11.150, better null`
 
     expect counts(reply, 1) == "24 hours: 17 cases, 1 skipped, 6 unobserved"
     expect reply.json_at("ranges.1.fell_short") == `{}`
-    expect lead(reply, 1) == "difference -28.780, won 17, lost 0, tied 0"
+    expect lead(reply, 1)
+      == `difference -28.780, won 17, lost 0, tied 0, margin 11.411, better "gale"`
   })
+}
+
+test "a lead that's only as large as its margin has no winner" {
+  wanted = Wanted { model: "gale", against: "breeze" }
+  expect verdict(wanted, each(-48, 0, 48), 48, Map()) is none
+  expect verdict(wanted, 0, 0, Map()) is none
+  expect verdict(wanted, -49, 48, Map()) == "gale" and verdict(wanted, 49, 48, Map()) == "breeze"
 }
 
 test "a sealed storm and a third model change nothing" {
@@ -144,7 +159,7 @@ test "a sealed storm and a third model change nothing" {
       == `{"gale":["pia"],"guest":["ida","joy","kay","lee","may","ned"]}`
     for measure in ["track_km", "wind_kt"] {
       expect reply.json_at("ranges.0.{measure}")
-        == `{"difference":null,"won":0,"lost":0,"tied":0,"worst":[]}`
+        == `{"difference":null,"won":0,"lost":0,"tied":0,"worst":[],"margin":null,"better":null}`
     }
   })
 }
