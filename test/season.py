@@ -1,9 +1,10 @@
 #!/usr/bin/env python3
-"""Plays a season through the built server, kills it, and compares its tables with ones that are
-worked out here by vectors. Then it sends the largest forecast and a track of nearly 1 MiB.
+"""Plays a season through the built server, kills it, and compares its tables and a head-to-head with
+ones that are worked out here by vectors. Then it sends the largest forecast and a track of nearly
+1 MiB.
 
 To time a larger season, pass the numbers of storms (two or more), rounds in each, and
-models."""
+models (two or more)."""
 import http.client
 import json
 import math
@@ -17,6 +18,7 @@ from datetime import datetime, timedelta, timezone
 STORMS, ROUNDS, MODELS = map(int, sys.argv[1:]) if sys.argv[1:] else (6, 12, 5)
 RANGES = range(6, 121, 6)
 RADIUS_KM = 6371
+STUDENT_T = {5: 2.776, 6: 2.571, 31: 2.042}  # by the number of storms
 rng = random.Random(1)
 
 
@@ -108,8 +110,39 @@ def check_means(got, misses):
             assert abs(got[key] - mean) <= (0.01 if unit == "km" else 0.0501), (key, got, mean)
 
 
-def play_storm(root, team, storm, cases):
-    """Adds the cases that every model forecasts to `cases`, and returns the observed track."""
+def check_lead(got, differences, tolerance):
+    """`differences` has a list of them for each storm."""
+    every = [difference for storm in differences for difference in storm]
+    mean, storms = sum(every) / len(every), len(differences)
+    assert abs(got["difference"] - mean) <= tolerance, (got, mean)
+    assert got["won"] + got["lost"] + got["tied"] == len(every)
+    worst = sorted((difference for difference in every if difference > 0), reverse=True)[:3]
+    assert len(got["worst"]) == len(worst)
+    assert all(abs(loss["difference"] - size) <= tolerance for loss, size in zip(got["worst"], worst))
+    if storms < 5:
+        assert got["margin"] is None
+    elif storms in STUDENT_T or storms > 30:
+        squares = sum((sum(storm) - len(storm) * mean) ** 2 for storm in differences)
+        margin = STUDENT_T[min(storms, 31)] * math.sqrt(storms / (storms - 1) * squares) / len(every)
+        assert abs(got["margin"] - margin) <= tolerance, (got, margin)
+
+
+def check_head_to_head(team, pairs):
+    ranges = timed_get(team, "/head-to-head?model=m1&against=m0")["ranges"]
+    assert [got["hours"] for got in ranges] == list(RANGES)
+    for got in ranges:
+        by_storm = pairs[got["hours"]]
+        assert [(storm["storm"], storm["cases"]) for storm in got["storms"]] == [
+            (storm, len(by_storm[storm])) for storm in sorted(by_storm)
+        ]
+        for name, i, tolerance in [("track_km", 0, 0.01), ("wind_kt", 3, 0.0501)]:
+            differences = [[abs(a[i]) - abs(b[i]) for a, b in cases] for cases in by_storm.values()]
+            check_lead(got[name], differences, tolerance)
+
+
+def play_storm(root, team, storm, cases, pairs):
+    """Adds the cases that every model forecasts to `cases`, and the misses that m1 and m0 share to
+    `pairs`. Returns the observed track."""
     call(root, "POST", "/storms", {"id": storm, "name": storm})
     lat, lon, track = rng.uniform(-30, 30), rng.uniform(165, 179), {}
     for hour in range(-6, 6 * ROUNDS + 120, 6):  # Each storm crosses the date line.
@@ -120,14 +153,14 @@ def play_storm(root, team, storm, cases):
         set_cutoff(root, storm, start, 3600)
         misses = {hours: {} for hours in RANGES}
         for number in range(MODELS):
-            points = []
+            points, wind = [], 80 + number
             for hours in RANGES:
                 if rng.random() < 0.2 / MODELS:
                     continue
                 seen = track[start + hours]
-                guess = fix(seen["lat"] + rng.gauss(0, 1), seen["lon"] + rng.gauss(-number / 9, 1), 80)
+                guess = fix(seen["lat"] + rng.gauss(0, 1), seen["lon"] + rng.gauss(-number / 9, 1), wind)
                 points.append(dict(guess, hours=hours))
-                misses[hours][f"m{number}"] = miss(track, start + hours, vector(guess), 80)
+                misses[hours][f"m{number}"] = miss(track, start + hours, vector(guess), wind)
             path = f"/storms/{storm}/rounds/{at_hour(start)}/forecasts/m{number}"
             call(team, "PUT", path, {"points": points})
         if storm == "s0":
@@ -136,6 +169,8 @@ def play_storm(root, team, storm, cases):
         for hours in RANGES:
             if len(misses[hours]) == MODELS:
                 cases[hours].append(dict(misses[hours], baseline=baseline_miss(track, start, hours)))
+            if "m0" in misses[hours] and "m1" in misses[hours]:
+                pairs[hours].setdefault(storm, []).append((misses[hours]["m1"], misses[hours]["m0"]))
     return track
 
 
@@ -156,6 +191,8 @@ def check_largest_inputs(root, team):
     post_track(root, "long", {hour: fix(11, hour / 2, 0) for hour in range(-12_000, 721)})
     assert all("miss" in point for point in timed_get(team, path)["items"][0]["points"])
     assert [table["cases"] for table in timed_get(team, "/tables?storm=long")["tables"]] == [1] * 720
+    ranges = timed_get(team, "/head-to-head?model=m0&against=m1&storm=long")["ranges"]
+    assert [got["track_km"]["tied"] for got in ranges] == [1] * 720
 
 
 server = start_server()
@@ -169,7 +206,8 @@ try:
     call(team, "POST", "/models", {"id": "guest"})  # It enters only the first storm.
 
     cases = {hours: [] for hours in RANGES}
-    tracks = {f"s{n}": play_storm(root, team, f"s{n}", cases) for n in range(STORMS)}
+    pairs = {hours: {} for hours in RANGES}
+    tracks = {f"s{n}": play_storm(root, team, f"s{n}", cases, pairs) for n in range(STORMS)}
     time.sleep(3.1)
     for storm, track in tracks.items():
         post_track(root, storm, track)
@@ -189,6 +227,7 @@ try:
         means = [row["means"]["track_km"] for row in table["rows"]]
         assert len(means) == MODELS and means == sorted(means)
 
+    check_head_to_head(team, pairs)
     check_largest_inputs(root, team)
     server.terminate()
     assert server.wait(30) == 0, "the server didn't stop cleanly"
