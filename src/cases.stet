@@ -41,7 +41,7 @@ pub spec fn Case.outcome(self) -> Outcome {
 }
 
 // The track has a fix at the time that's forecast, and the two that the baseline starts from.
-spec fn can_score(track: Track, start: Moment, hours: Hours) -> Bool {
+pub spec fn can_score(track: Track, start: Moment, hours: Hours) -> Bool {
   track.fixes.any(seen => seen.time == start + 1h * hours)
     and track.fixes.any(seen => seen.time == start)
     and track.fixes.any(seen => start - seen.time >= 6h)

@@ -1,5 +1,9 @@
 // Finds the cases that two models share, and adds up their differences at each range.
+part proofs/duels
+
 import ./baseline
+import ./cases
+import ./differences { Gap, Measure, are_gaps_of, count_in, total_in }
 import ./scorecard { Difference, Scorecard }
 import ./scoring { Kilometers, Miss }
 import ./standings
@@ -16,10 +20,29 @@ pub type Duel {
   pub readonly wind: Scorecard<Knots> = Scorecard(),
   by_storm: Map<Text, StormTotals> = Map(),
 }
+  claim @by_storm.values().sum(totals => totals.cases) == @track.added.size
+  claim @wind.added.size == @track.added.size
+  claim @by_storm.values().sum(totals => totals.track.units) == @track.total.units
+  claim @by_storm.values().sum(totals => totals.wind.units) == @wind.total.units
+  claim every storm, totals in @by_storm {
+    totals.storm == storm and totals.are_of(@track.added, @wind.added)
+  }
+  claim every gap in @track.added { @by_storm.has(gap.round.0) }
+  claim every gap in @wind.added { @by_storm.has(gap.round.0) }
 
-pub fn Duel.new() -> Duel { Duel {} }
+pub fn Duel.new() -> Duel {
+  claim result.track.added.is_empty() and result.wind.added.is_empty()
+
+  Duel {}
+}
 
 fn Duel.add(edit self, round: RoundKey, own: Miss, rival: Miss) {
+  claim @track.added
+    == old @track.added + [Gap { round, difference: own.distance.units - rival.distance.units }]
+  claim @wind.added
+    == old @wind.added + [Gap { round, difference: own.wind.units.abs() - rival.wind.units.abs() }]
+
+  spec was = self
   (storm, start) = round
   track = own.distance - rival.distance
   wind = own.wind.abs() - rival.wind.abs()
@@ -30,10 +53,20 @@ fn Duel.add(edit self, round: RoundKey, own: Miss, rival: Miss) {
   totals.cases += 1
   totals.track += track
   totals.wind += wind
+  prove every id, kept in @by_storm { kept.are_of(@track.added, @wind.added) } by {
+    differences.one_more_gap(was.track.added, Gap { round, difference: track.units }, id)
+    differences.one_more_gap(was.wind.added, Gap { round, difference: wind.units }, id)
+    if not was.by_storm.has(id) {
+      differences.a_storm_with_no_case_adds_nothing(was.track.added, id)
+      differences.a_storm_with_no_case_adds_nothing(was.wind.added, id)
+    }
+  }
 }
 
 // Returns each storm that has a case, by ascending id.
 pub fn Duel.storms(self) -> List<StormTotals> {
+  claim are_storms_of(result, @track.added, @wind.added)
+
   @by_storm.values().sorted_by(totals => totals.storm[..])
 }
 
@@ -45,8 +78,12 @@ pub fn duels_of(
   wanted: [Hours],
   rounds: [RoundKey],
 ) -> Map<Hours, Duel> {
+  claim are_duels_of(result, state, model, against, wanted, rounds)
+
   var by_hours = Map<Hours, Duel>()
-  for round in rounds {
+  for at, round in rounds {
+    invariant are_duels_of(by_hours, state, model, against, wanted, rounds[..at])
+
     _ = state.tracks.read(
       round.0,
       track => add_round(edit by_hours, state, model, against, wanted, round, track),
@@ -65,9 +102,45 @@ fn add_round(
   round: RoundKey,
   track: Track,
 ) {
+  proved require state.tracks.row(round.0) == track
+  claim every hours: Hours {
+    if standings.is_wanted(wanted, hours) {
+      has_added(
+        by_hours.get(hours),
+        (old by_hours).get(hours),
+        state,
+        model,
+        against,
+        hours,
+        round,
+        true,
+      )
+    }
+  }
+
   start = round.1
   if baseline.baseline_at(track, start) is none { return }
-  for hours, predicted in standings.predictions_in_round(state, round, [model, against]) {
+  predictions = standings.predictions_in_round(state, round, [model, against])
+  prove every hours: Hours {
+    if differences.is_shared(state, model, against, hours, round) { predictions.has(hours) }
+  }
+
+  for hours, predicted in predictions {
+    invariant every other: Hours {
+      if standings.is_wanted(wanted, other) {
+        has_added(
+          by_hours.get(other),
+          (old by_hours).get(other),
+          state,
+          model,
+          against,
+          other,
+          round,
+          not _rest.has(other),
+        )
+      }
+    }
+
     if not wanted.is_empty() and not wanted.has(hours) { continue }
     [some(own), some(rival)] = predicted else continue
     truth = scoring.truth_at(track, start + 1h * hours) else continue

@@ -1,17 +1,22 @@
 // The route that compares two models case by case, and says whether a lead is more than chance.
+part proofs/head_to_head
+
 import error
 import json { Json }
 import server/http { Request }
 import server/verbs { Verbs }
+import ./cases
 import ./choice { Selection, chosen_rounds, chosen_storms }
+import ./differences { Gap, count_in, total_in, total_of }
 import ./duels { Duel, StormTotals }
-import ./margins { Evidence }
+import ./lineups
+import ./margins { Evidence, square }
 import ./ranges { Range }
 import ./roles { Admitted }
 import ./scorecard { Difference, Scorecard }
 import ./scoring { Kilometers }
 import ./standings
-import ./state { database, State }
+import ./state { database, RoundKey, State }
 import ./tally
 import ./tracks { Hours, Knots }
 
@@ -62,6 +67,28 @@ fn show(_: Admitted, request: Request, wanted: Wanted) -> HeadToHead {
 }
 
 pub fn reply(state: State, wanted: Wanted) -> HeadToHead {
+  claim succeeds
+    == (wanted.model != wanted.against
+      and wanted.storm.all(id => state.storms.row(id) is not none)
+      and state.models.row(wanted.model) is not none
+      and state.models.row(wanted.against) is not none)
+  claim if succeeds {
+    result.shows(
+      state,
+      wanted,
+      standings.compile(state, wanted.selection()),
+      duels.duels_of(
+        state,
+        wanted.model,
+        wanted.against,
+        wanted.hours,
+        chosen_rounds(state, wanted.selection()),
+      ),
+      chosen_rounds(state, wanted.selection()),
+      chosen_storms(state, wanted.selection()),
+    )
+  }
+
   if wanted.model == wanted.against { fail error.bad_request("model and against must differ") }
   selection = wanted.selection()
   choice.check_known(state, selection)
@@ -86,17 +113,23 @@ fn describe(
   duel: Duel,
   take fell_short: Map<Text, List<Text>>,
 ) -> RangeReply {
+  claim result.has_counts_of(range) and identical(result.fell_short, old fell_short)
+  claim result.has_figures_of(wanted, duel.track.added, duel.wind.added)
+
   storms = duel.storms()
   by_track = storms.map(totals => Evidence { cases: totals.cases, total: totals.track.units })
   by_wind = storms.map(totals => Evidence { cases: totals.cases, total: totals.wind.units })
   track_km = lead_of(wanted, duel.track, by_track, fell_short)
   wind_kt = lead_of(wanted, duel.wind, by_wind, fell_short)
+  listed = storms.map(totals => describe_storm(totals))
+  proof the_evidence_is_the_storms(by_track, listed, duel.track.added)
+  proof the_evidence_is_the_storms(by_wind, listed, duel.wind.added)
   RangeReply {
     hours: range.hours,
     cases: range.comparison.cases,
     cases_skipped: range.comparison.cases_skipped,
     cases_unobserved: range.cases_unobserved,
-    storms: storms.map(totals => describe_storm(totals)),
+    storms: listed,
     fell_short,
     track_km,
     wind_kt,
@@ -104,6 +137,10 @@ fn describe(
 }
 
 fn describe_storm(totals: StormTotals) -> StormReply {
+  claim result.storm == totals.storm and result.cases == totals.cases
+  claim is_mean(result.track_km.units, totals.track.units, totals.cases)
+  claim is_mean(result.wind_kt.units, totals.wind.units, totals.cases)
+
   StormReply {
     storm: totals.storm,
     cases: totals.cases,
@@ -118,6 +155,15 @@ fn lead_of<D: Decimal>(
   storms: [Evidence],
   fell_short: Map<Text, List<Text>>,
 ) -> Lead<D> {
+  claim result.counts(card.added)
+  claim margins.is_margin(
+    result.margin?.units,
+    storms.size,
+    storms.sum(storm => storm.cases),
+    margins.spread_of(storms),
+  )
+  claim result.has_verdict(wanted, fell_short)
+
   difference = tally.mean(card.total, card.won + card.lost + card.tied)
   margin = margins.margin_of(storms)
   Lead {

@@ -94,7 +94,14 @@ pub fn Turnout.lineup_at(self, hours: Hours) -> Lineup {
   })
 
   places = List.filled_by(@models.size, place => place).filter(place => short_in[place].is_empty())
-  Lineup { short_in, models: places.map(place => @models[place]), places }
+  var models = List<Text>()
+  for at, place in places {
+    invariant models.size == at and every i in 0..at { models[i] == @models[places[i]] }
+
+    models.push(@models[place])
+  }
+
+  Lineup { short_in, models, places }
 }
 
 // Takes a prediction for each chosen model, and returns those of the models that are compared.

@@ -1,5 +1,7 @@
 // How far chance could move a mean difference, at 95%. One storm's rounds tend to go wrong
 // together, so each storm is one piece of evidence.
+part proofs/margins
+
 import big { Integer }
 
 // One storm's number of cases, and the total of their differences, in meters or tenths of a knot.
@@ -22,13 +24,18 @@ fn t_thousandths(degrees: Int) -> Int {
 // Returns t × √(G/(G−1) × Σ(D − c×d)²) / n, in the totals' unit. A verdict can hang on its last
 // digit, and it can be exactly halfway, so this uses no floats.
 pub fn margin_of(storms: [Evidence]) -> Int? {
+  claim is_margin(result, storms.size, storms.sum(storm => storm.cases), spread_of(storms))
+
   if storms.size < fewest_storms { return none }
   cases = storms.sum(storm => storm.cases)
   total = storms.sum(storm => storm.total)
 
   // Each D − c×d is multiplied by n, to make it whole.
   var squares = Integer.from_int(0)
-  for storm in storms {
+  for at, storm in storms {
+    invariant squares.value()
+      == storms[..at].sum(done => square(done.total * cases - done.cases * total))
+
     squares = squares.add(squared(product(storm.total, cases).sub(product(storm.cases, total))))
   }
 
@@ -45,6 +52,8 @@ fn squared(number: Integer) -> Integer { number.mul(number) }
 
 // Returns √(dividend / divisor) to the nearest whole number, or the even one if it's halfway.
 fn rounded_root(dividend: Integer, divisor: Integer) -> Int {
+  claim if divisor.value() >= 0 { is_rounded_root(result, dividend.value(), divisor.value()) }
+
   division = dividend.mul_int(4).div_rem_floor(divisor) else panic("each storm has a case")
   quadrupled = division.quotient.to_int() else panic("no miss is larger than the Earth")
   doubled = quadrupled.isqrt()

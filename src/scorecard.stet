@@ -1,7 +1,12 @@
 // How one model has done against another by one measure, which is track or wind. A case's
 // difference is the size of the model's miss minus the size of its rival's, so negative is a win.
+import ./differences { Gap }
 
 pub data Difference<D: Decimal> { storm: Text, start: Moment, difference: D }
+
+pub spec fn Difference.gap<D: Decimal>(self) -> Gap {
+  Gap { round: (@storm, @start), difference: @difference.units }
+}
 
 // The larger comes first, then the earlier storm id, and then the earlier start.
 fn Difference.is_worse_than<D: Decimal>(self, other: Difference<D>) -> Bool {
@@ -11,17 +16,34 @@ fn Difference.is_worse_than<D: Decimal>(self, other: Difference<D>) -> Bool {
 
 const worst_listed = 3
 
+// Only proofs keep `added`.
 pub type Scorecard<D: Decimal> {
   pub readonly total: D = D.units(0),
   pub readonly won: Int = 0,
   pub readonly lost: Int = 0,
   pub readonly tied: Int = 0,
   pub readonly worst: List<Difference<D>> = [],
+  pub readonly added: ProofOnly<List<Gap>> = proof_only([]),
+}
+  claim @total.units == differences.total_of(@added)
+  claim @won == @added.count(gap => gap.difference < 0)
+  claim @lost == @added.count(gap => gap.difference > 0)
+  claim @tied == @added.count(gap => gap.difference == 0)
+  claim @won + @lost + @tied == @added.size
+  claim if @added.all_distinct(gap => gap.round) {
+    differences.are_worst_of(@worst.map(loss => loss.gap()), @added)
+  }
+
+pub fn Scorecard.new<D: Decimal>() -> Scorecard<D> {
+  claim result.added.is_empty()
+
+  Scorecard {}
 }
 
-pub fn Scorecard.new<D: Decimal>() -> Scorecard<D> { Scorecard {} }
-
 pub fn Scorecard.add<D: Decimal>(edit self, take case: Difference<D>) {
+  claim @added == old @added + [(old case).gap()]
+
+  @added = proof_only(@added + [case.gap()])
   @total += case.difference
   if case.difference.units < 0 {
     @won += 1
@@ -32,4 +54,16 @@ pub fn Scorecard.add<D: Decimal>(edit self, take case: Difference<D>) {
     @worst.insert(@worst.find_where(loss => case.is_worse_than(loss)) else @worst.size, case)
     @worst.truncate(worst_listed)
   }
+}
+
+pub proof fn cases_decide_a_scorecard<D: Decimal>(one: Scorecard<D>, other: Scorecard<D>) {
+  require one.added == other.added and one.added.all_distinct(gap => gap.round)
+
+  claim identical(one, other)
+
+  differences.only_one_list_is_the_worst(
+    one.worst.map(loss => loss.gap()),
+    other.worst.map(loss => loss.gap()),
+    one.added,
+  )
 }

@@ -105,7 +105,7 @@ spec fn keeps_lineup(was: Map<Hours, Range>, range: Range) -> Bool {
 }
 
 // `found` has what the first `done` models predicted, or is none if they predicted nothing.
-spec fn has_predictions(
+pub spec fn has_predictions(
   found: List<Fix?>?,
   state: State,
   models: [Text],

@@ -1,0 +1,129 @@
+// What each figure in a head-to-head has to be.
+part of head_to_head
+
+// `found` is what the table that names both models shows.
+spec fn HeadToHead.shows(
+  self,
+  state: State,
+  wanted: Wanted,
+  found: standings.Standings,
+  by_hours: Map<Hours, Duel>,
+  rounds: [RoundKey],
+  storms: [Text],
+) -> Bool {
+  @model == wanted.model
+    and @against == wanted.against
+    and @ranges.size == found.ranges.size
+    and every k, range in @ranges {
+      hours = found.ranges[k].hours
+      range.has_counts_of(found.ranges[k])
+        and lineups.names_shortfalls(
+          range.fell_short,
+          cases.short_in(state, found.models, hours, rounds, storms),
+          found.models,
+        )
+        and range.has_figures_of(
+          wanted,
+          duels.added_to(by_hours.get(hours), :track),
+          duels.added_to(by_hours.get(hours), :wind),
+        )
+    }
+}
+
+spec fn RangeReply.has_counts_of(self, range: Range) -> Bool {
+  @hours == range.hours
+    and @cases == range.comparison.cases
+    and @cases_skipped == range.comparison.cases_skipped
+    and @cases_unobserved == range.cases_unobserved
+}
+
+spec fn RangeReply.has_figures_of(self, wanted: Wanted, track: [Gap], wind: [Gap]) -> Bool {
+  opaque
+
+  lists_storms(@storms, track, wind)
+    and @track_km.shows(track, @storms, wanted, @fell_short)
+    and @wind_kt.shows(wind, @storms, wanted, @fell_short)
+}
+
+// Each storm that has a case comes once, in order, with the means of its own differences.
+spec fn lists_storms(listed: [StormReply], track: [Gap], wind: [Gap]) -> Bool {
+  listed.strictly_sorted((a, b) => a.storm < b.storm)
+    and (every gap in track { listed.any(item => item.storm == gap.round.0) })
+    and listed.sum(item => item.cases) == track.size
+    and every item in listed {
+      item.cases > 0
+        and item.cases == count_in(track, item.storm)
+        and is_mean(item.track_km.units, total_in(track, item.storm), item.cases)
+        and is_mean(item.wind_kt.units, total_in(wind, item.storm), item.cases)
+    }
+}
+
+spec fn Lead.shows<D: Decimal>(
+  self,
+  gaps: [Gap],
+  storms: [StormReply],
+  wanted: Wanted,
+  fell_short: Map<Text, List<Text>>,
+) -> Bool {
+  @counts(gaps)
+    and margins.is_margin(@margin?.units, storms.size, gaps.size, spread_in(gaps, storms))
+    and @has_verdict(wanted, fell_short)
+}
+
+spec fn Lead.counts<D: Decimal>(self, gaps: [Gap]) -> Bool {
+  is_mean(@difference?.units, total_of(gaps), gaps.size)
+    and @won == gaps.count(gap => gap.difference < 0)
+    and @lost == gaps.count(gap => gap.difference > 0)
+    and @tied == gaps.count(gap => gap.difference == 0)
+    and @won + @lost + @tied == gaps.size
+    and if gaps.all_distinct(gap => gap.round) {
+      differences.are_worst_of(@worst.map(loss => loss.gap()), gaps)
+    }
+}
+
+spec fn Lead.has_verdict<D: Decimal>(
+  self,
+  wanted: Wanted,
+  fell_short: Map<Text, List<Text>>,
+) -> Bool {
+  difference = @difference?.units else return @better is none
+  margin = @margin?.units else return @better is none
+  if difference < -margin and not fell_short.has(wanted.model) {
+    @better == wanted.model
+  } else if difference > margin and not fell_short.has(wanted.against) {
+    @better == wanted.against
+  } else {
+    @better is none
+  }
+}
+
+// n² × Σ(D − c×d)²
+spec fn spread_in(gaps: [Gap], storms: [StormReply]) -> Int {
+  storms.sum(item => square(total_in(gaps, item.storm) * gaps.size - item.cases * total_of(gaps)))
+}
+
+// `shown` is the mean to the nearest whole number, or the even one if it's halfway.
+spec fn is_mean(shown: Int?, total: Int, count: Int) -> Bool {
+  opaque
+
+  mean = shown else return count <= 0
+  off = 2 * (mean * count - total).abs()
+  count > 0 and (off < count or (off == count and mean % 2 == 0))
+}
+
+proof fn the_evidence_is_the_storms(evidence: [Evidence], listed: [StormReply], gaps: [Gap]) {
+  require evidence.size == listed.size
+  require every i, item in listed {
+    evidence[i].cases == item.cases and evidence[i].total == total_in(gaps, item.storm)
+  }
+
+  require evidence.sum(storm => storm.cases) == gaps.size
+    and evidence.sum(storm => storm.total) == total_of(gaps)
+
+  claim margins.spread_of(evidence) == spread_in(gaps, listed)
+
+  prove evidence.map(storm => square(storm.total * gaps.size - storm.cases * total_of(gaps)))
+    == listed.map(
+      item => square(total_in(gaps, item.storm) * gaps.size - item.cases * total_of(gaps))
+    )
+}
