@@ -1,5 +1,5 @@
 // The route that compares two models case by case, and says whether a lead is more than chance.
-part proofs/head_to_head
+part proofs/head_to_head, proofs/verdicts
 
 import error
 import json { Json }
@@ -17,6 +17,7 @@ import ./scorecard { Difference, Scorecard }
 import ./scoring { Kilometers }
 import ./standings
 import ./state { database, RoundKey, State }
+import ./tables
 import ./tally
 import ./tracks { Hours, Knots }
 
