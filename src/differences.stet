@@ -2,6 +2,7 @@
 // duels.stet has the real search.
 import ./cases
 import ./scoring { Miss }
+import ./standings
 import ./state { RoundKey, State }
 import ./tracks { Hours }
 
@@ -148,5 +149,35 @@ pub proof fn the_shared_cases_are_the_tables(
       == cases.those(cases.case_at(state, models, hours, last), :scored).size
     prove cases.cases_in(state, models, hours, rounds)
       == cases.cases_in(state, models, hours, earlier) + cases.case_at(state, models, hours, last)
+  }
+}
+
+pub proof fn same_gaps(
+  first: [Gap],
+  second: [Gap],
+  one: State,
+  other: State,
+  model: Text,
+  against: Text,
+  hours: Hours,
+  rounds: [RoundKey],
+  measure: Measure,
+) {
+  require standings.agree_on(one, other, [model, against])
+  require are_gaps_of(first, one, model, against, hours, rounds, measure)
+  require are_gaps_of(second, other, model, against, hours, rounds, measure)
+
+  claim first == second
+  claim if rounds.all_distinct(round => round) { first.all_distinct(gap => gap.round) }
+
+  filter_same(
+    rounds,
+    round => is_shared(one, model, against, hours, round),
+    round => is_shared(other, model, against, hours, round),
+  )
+  prove every k, gap in first { second[k] == gap } by {
+    prove second[k].round == gap.round
+    prove gap.is_between(one, model, against, hours, measure)
+      and second[k].is_between(other, model, against, hours, measure)
   }
 }

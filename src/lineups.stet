@@ -111,10 +111,16 @@ pub fn Lineup.pick(self, predicted: [Fix?]) -> List<Fix?> { @places.map(place =>
 pub fn Lineup.shortfalls(self, chosen: [Text]) -> Map<Text, List<Text>> {
   proved require @is_from(chosen) and chosen.all_distinct(id => id)
   claim names_shortfalls(result, @short_in, chosen)
+  claim if chosen.strictly_sorted((a, b) => a < b) {
+    result.keys().strictly_sorted((a, b) => a < b)
+  }
 
   var by_model = Map<Text, List<Text>>()
   for i, storms in @short_in {
     invariant names_shortfalls(by_model, @short_in[..i], chosen[..i])
+    invariant if chosen.strictly_sorted((a, b) => a < b) {
+      by_model.keys().strictly_sorted((a, b) => a < b)
+    }
 
     if not storms.is_empty() { by_model[chosen[i]] = storms }
   }
@@ -155,4 +161,21 @@ pub proof fn a_full_lineup_has_every_model(lineup: Lineup, chosen: [Text]) {
   }
 
   same_members_sorted(lineup.places, range_list(0, chosen.size), (a, b) => a < b)
+}
+
+pub proof fn shortfalls_have_one_form(
+  one: Map<Text, List<Text>>,
+  other: Map<Text, List<Text>>,
+  short_in: [List<Text>],
+  models: [Text],
+) {
+  require names_shortfalls(one, short_in, models) and one.keys().strictly_sorted((a, b) => a < b)
+  require names_shortfalls(other, short_in, models)
+    and other.keys().strictly_sorted((a, b) => a < b)
+
+  claim identical(one, other)
+
+  maps_go_by_entries()
+  prove every model: Text { one.get(model) == other.get(model) }
+  same_members_sorted(one.keys(), other.keys(), (a, b) => a < b)
 }

@@ -55,15 +55,3 @@ pub fn Scorecard.add<D: Decimal>(edit self, take case: Difference<D>) {
     @worst.truncate(worst_listed)
   }
 }
-
-pub proof fn cases_decide_a_scorecard<D: Decimal>(one: Scorecard<D>, other: Scorecard<D>) {
-  require one.added == other.added and one.added.all_distinct(gap => gap.round)
-
-  claim identical(one, other)
-
-  differences.only_one_list_is_the_worst(
-    one.worst.map(loss => loss.gap()),
-    other.worst.map(loss => loss.gap()),
-    one.added,
-  )
-}

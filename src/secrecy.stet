@@ -4,6 +4,7 @@ import error
 import server/http
 import ./choice { Selection }
 import ./forecasts
+import ./head_to_head
 import ./paging { Wanted }
 import ./state { ForecastKey, State }
 import ./standings
@@ -60,5 +61,22 @@ pub fn the_tables_keep_the_seal(
   first = outcome(() => tables.reply(one, selection))
   second = outcome(() => tables.reply(other, selection))
   proof standings.the_standings_keep_the_seal(one, other, member, selection)
+  proof_only(identical(first, second))
+}
+
+// Nor does a third model make any difference to a head-to-head, even once its storm is opened.
+pub fn a_head_to_head_keeps_the_seal(
+  one: State,
+  other: State,
+  member: Text,
+  wanted: head_to_head.Wanted,
+) -> ProofOnly<Bool> fails nothing {
+  proved require one.differs_only_under_seal(other, member)
+    or head_to_head.differ_only_outside(one, other, wanted)
+  claim result
+
+  first = outcome(() => head_to_head.reply(one, wanted))
+  second = outcome(() => head_to_head.reply(other, wanted))
+  proof head_to_head.outsiders_change_nothing(one, other, wanted)
   proof_only(identical(first, second))
 }

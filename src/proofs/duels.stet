@@ -42,6 +42,8 @@ pub spec fn has_gaps(
   hours: Hours,
   rounds: [RoundKey],
 ) -> Bool {
+  opaque
+
   are_gaps_of(added_to(found, :track), state, model, against, hours, rounds, :track)
     and are_gaps_of(added_to(found, :wind), state, model, against, hours, rounds, :wind)
 }
@@ -75,4 +77,47 @@ spec fn has_added(
       and gap.round == round
       and gap.is_between(state, model, against, hours, measure)
   }
+}
+
+pub proof fn same_cases(
+  found: Duel?,
+  twin: Duel?,
+  one: State,
+  other: State,
+  model: Text,
+  against: Text,
+  hours: Hours,
+  rounds: [RoundKey],
+) {
+  require standings.agree_on(one, other, [model, against]) and rounds.all_distinct(round => round)
+  require has_gaps(found, one, model, against, hours, rounds)
+    and has_gaps(twin, other, model, against, hours, rounds)
+
+  claim added_to(found, :track) == added_to(twin, :track)
+    and added_to(found, :track).all_distinct(gap => gap.round)
+  claim added_to(found, :wind) == added_to(twin, :wind)
+    and added_to(found, :wind).all_distinct(gap => gap.round)
+
+  differences.same_gaps(
+    added_to(found, :track),
+    added_to(twin, :track),
+    one,
+    other,
+    model,
+    against,
+    hours,
+    rounds,
+    :track,
+  )
+  differences.same_gaps(
+    added_to(found, :wind),
+    added_to(twin, :wind),
+    one,
+    other,
+    model,
+    against,
+    hours,
+    rounds,
+    :wind,
+  )
 }

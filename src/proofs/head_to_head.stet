@@ -15,19 +15,29 @@ spec fn HeadToHead.shows(
     and @against == wanted.against
     and @ranges.size == found.ranges.size
     and every k, range in @ranges {
-      hours = found.ranges[k].hours
-      range.has_counts_of(found.ranges[k])
-        and lineups.names_shortfalls(
-          range.fell_short,
-          cases.short_in(state, found.models, hours, rounds, storms),
-          found.models,
-        )
-        and range.has_figures_of(
-          wanted,
-          duels.added_to(by_hours.get(hours), :track),
-          duels.added_to(by_hours.get(hours), :wind),
-        )
+      counted = found.ranges[k]
+      range.shows(state, wanted, counted, found.models, by_hours.get(counted.hours), rounds, storms)
     }
+}
+
+spec fn RangeReply.shows(
+  self,
+  state: State,
+  wanted: Wanted,
+  counted: Range,
+  models: [Text],
+  duel: Duel?,
+  rounds: [RoundKey],
+  storms: [Text],
+) -> Bool {
+  @has_counts_of(counted)
+    and lineups.names_shortfalls(
+      @fell_short,
+      cases.short_in(state, models, counted.hours, rounds, storms),
+      models,
+    )
+    and @fell_short.keys().strictly_sorted((a, b) => a < b)
+    and @has_figures_of(wanted, duels.added_to(duel, :track), duels.added_to(duel, :wind))
 }
 
 spec fn RangeReply.has_counts_of(self, range: Range) -> Bool {
@@ -126,4 +136,12 @@ proof fn the_evidence_is_the_storms(evidence: [Evidence], listed: [StormReply], 
     == listed.map(
       item => square(total_in(gaps, item.storm) * gaps.size - item.cases * total_of(gaps))
     )
+}
+
+proof fn a_mean_has_one_value(one: Int?, other: Int?, total: Int, count: Int) {
+  require is_mean(one, total, count) and is_mean(other, total, count)
+
+  claim one == other
+
+  if one is some(a) and other is some(b) { prove (a - b).abs() <= 1 }
 }

@@ -103,3 +103,18 @@ proof fn compared_models_have_a_case(
     lineups.a_full_lineup_has_every_model(range.lineup, models)
   }
 }
+
+pub proof fn nobody_is_left_out(
+  range: Range,
+  state: State,
+  models: [Text],
+  rounds: [RoundKey],
+  storms: [Text],
+) {
+  require storms.is_empty() and range.lineup.is_from(models)
+  require range.lineup.short_in == cases.short_in(state, models, range.hours, rounds, storms)
+
+  claim range.lineup.models == models
+
+  lineups.a_full_lineup_has_every_model(range.lineup, models)
+}

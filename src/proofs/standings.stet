@@ -178,29 +178,68 @@ pub proof fn the_standings_keep_the_seal(
     same_models(first.models, second.models, one, other, selection)
     rounds = chosen_rounds(one, selection)
     prove identical(rounds, chosen_rounds(other, selection))
-    storms = required_storms(one, selection)
-    prove every hours: Hours {
-      cases.short_in(one, first.models, hours, rounds, storms)
-        == cases.short_in(other, first.models, hours, rounds, storms)
-    } by {
-      same_shortfalls(one, other, first.models, hours, rounds, storms)
-    }
-
-    prove every range in first.ranges { second.ranges.any(twin => identical(twin, range)) } by {
-      if second.ranges.first_where(twin => twin.hours == range.hours) is some(twin) {
-        lineups.shortfalls_decide_a_lineup(range.lineup, twin.lineup, first.models)
-        same_cases(one, other, range.lineup.models, range.hours, rounds)
-        ranges.cases_decide_a_range(range, twin)
-      }
-    }
-
-    same_members_sorted(first.ranges, second.ranges, (a, b) => a.hours < b.hours)
+    same_ranges(
+      first.ranges,
+      second.ranges,
+      one,
+      other,
+      first.models,
+      selection.hours,
+      rounds,
+      required_storms(one, selection),
+    )
   }
 }
 
 spec fn open_alike(one: State, other: State) -> Bool {
   identical(one.tracks, other.tracks)
     and every key: ForecastKey { one.opened_row(key) == other.opened_row(key) }
+}
+
+// The two states have the same tracks, and the same opened forecasts by these models.
+pub spec fn agree_on(one: State, other: State, models: [Text]) -> Bool {
+  opaque
+
+  identical(one.tracks, other.tracks) and every key: ForecastKey {
+    if models.has(key.2) { one.opened_row(key) == other.opened_row(key) }
+  }
+}
+
+pub proof fn same_ranges(
+  first: [Range],
+  second: [Range],
+  one: State,
+  other: State,
+  models: [Text],
+  wanted: [Hours],
+  rounds: [RoundKey],
+  storms: [Text],
+) {
+  require agree_on(one, other, models)
+  require are_ranges_of(first, one, models, wanted, rounds, storms)
+  require are_ranges_of(second, other, models, wanted, rounds, storms)
+
+  claim identical(first, second)
+
+  prove every hours: Hours {
+    cases.short_in(one, models, hours, rounds, storms)
+        == cases.short_in(other, models, hours, rounds, storms)
+      and cases.cases_in(one, models, hours, rounds) == cases.cases_in(other, models, hours, rounds)
+  } by {
+    same_shortfalls(one, other, models, hours, rounds, storms)
+    same_cases(one, other, models, hours, rounds)
+  }
+
+  prove every range in first { second.any(twin => identical(twin, range)) } by {
+    if second.first_where(twin => twin.hours == range.hours) is some(twin) {
+      lineups.shortfalls_decide_a_lineup(range.lineup, twin.lineup, models)
+      prove every model in range.lineup.models { models.has(model) }
+      same_cases(one, other, range.lineup.models, range.hours, rounds)
+      ranges.cases_decide_a_range(range, twin)
+    }
+  }
+
+  same_members_sorted(first, second, (a, b) => a.hours < b.hours)
 }
 
 proof fn same_models(
@@ -223,7 +262,7 @@ proof fn same_models(
 }
 
 proof fn same_cases(one: State, other: State, models: [Text], hours: Hours, rounds: [RoundKey]) {
-  require open_alike(one, other)
+  require agree_on(one, other, models)
 
   claim cases.cases_in(one, models, hours, rounds) == cases.cases_in(other, models, hours, rounds)
 
@@ -232,7 +271,7 @@ proof fn same_cases(one: State, other: State, models: [Text], hours: Hours, roun
   }
 }
 
-proof fn same_shortfalls(
+pub proof fn same_shortfalls(
   one: State,
   other: State,
   models: [Text],
@@ -240,7 +279,7 @@ proof fn same_shortfalls(
   rounds: [RoundKey],
   storms: [Text],
 ) {
-  require open_alike(one, other)
+  require agree_on(one, other, models)
 
   claim cases.short_in(one, models, hours, rounds, storms)
     == cases.short_in(other, models, hours, rounds, storms)
@@ -288,7 +327,7 @@ proof fn same_shortfall(
   storm: Text,
   model: Text,
 ) {
-  require open_alike(one, other)
+  require agree_on(one, other, models) and models.has(model)
 
   claim cases.falls_short(one, model, hours, cases.scorable_in(one, models, hours, rounds, storm))
     == cases.falls_short(

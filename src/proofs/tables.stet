@@ -1,7 +1,7 @@
 // What each figure in a table has to be.
 part of tables
 
-spec fn TablesReply.shows(self, found: standings.Standings) -> Bool {
+pub spec fn TablesReply.shows(self, found: standings.Standings) -> Bool {
   @models == found.models
     and @tables.size == found.ranges.size
     and every k, table in @tables { table.shows(found.ranges[k], found.models) }
@@ -61,7 +61,7 @@ proof fn no_skipper_has_a_row(
   }
 }
 
-spec fn Table.shows(self, range: Range, all_models: [Text]) -> Bool {
+pub spec fn Table.shows(self, range: Range, all_models: [Text]) -> Bool {
   opaque
 
   models = range.lineup.models

@@ -10,6 +10,9 @@ pub proof fn it_rests_on_the_cases_of_the_table(state: State, wanted: Wanted) {
 
   selection = wanted.selection()
   rounds = chosen_rounds(state, selection)
+  storms = chosen_storms(state, selection)
+  required = choice.required_storms(state, selection)
+  prove required.is_empty()
   if reply(state, wanted) returns shown
       and tables.reply(state, selection) returns named
       and standings.compile(state, selection) returns found
@@ -17,43 +20,74 @@ pub proof fn it_rests_on_the_cases_of_the_table(state: State, wanted: Wanted) {
         state, wanted.model, wanted.against, wanted.hours, rounds,
       ) returns by_hours {
     prove differences.is_pair(found.models, wanted.model, wanted.against)
-    prove choice.required_storms(state, selection).is_empty()
-    prove every k, range in shown.ranges { range.rests_on(named.tables[k]) } by {
-      counted = found.ranges[k]
-      prove counted.lineup.short_in == cases.short_in(
-        state,
-        found.models,
-        counted.hours,
-        rounds,
-        choice.required_storms(state, selection),
-      )
-      lineups.a_full_lineup_has_every_model(counted.lineup, found.models)
-      differences.the_shared_cases_are_the_tables(
-        state, wanted.model, wanted.against, found.models, counted.hours, rounds,
-      )
-      prove duels.has_gaps(
-        by_hours.get(counted.hours),
-        state,
-        wanted.model,
-        wanted.against,
-        counted.hours,
-        rounds,
-      )
-      prove range.cases == duels.added_to(by_hours.get(counted.hours), :track).size
-      prove range.cases == duels.added_to(by_hours.get(counted.hours), :wind).size
-      prove range.has_counts_of(counted)
-      prove named.tables[k].hours == counted.hours
-        and named.tables[k].cases == counted.comparison.cases
-      prove named.tables[k].cases_skipped == counted.comparison.cases_skipped
-        and named.tables[k].cases_unobserved == counted.cases_unobserved
-      prove range.storms.sum(storm => storm.cases) == range.cases
-      prove range.track_km.won + range.track_km.lost + range.track_km.tied == range.cases
-      prove range.wind_kt.won + range.wind_kt.lost + range.wind_kt.tied == range.cases
-    }
+    the_ranges_rest_on_the_tables(
+      shown, named, state, wanted, found, by_hours, rounds, storms, required,
+    )
   }
 }
 
+proof fn the_ranges_rest_on_the_tables(
+  shown: HeadToHead,
+  named: tables.TablesReply,
+  state: State,
+  wanted: Wanted,
+  found: standings.Standings,
+  by_hours: Map<Hours, Duel>,
+  rounds: [RoundKey],
+  storms: [Text],
+  required: [Text],
+) {
+  require differences.is_pair(found.models, wanted.model, wanted.against) and required.is_empty()
+  require standings.are_ranges_of(found.ranges, state, found.models, wanted.hours, rounds, required)
+  require duels.are_duels_of(by_hours, state, wanted.model, wanted.against, wanted.hours, rounds)
+  require shown.shows(state, wanted, found, by_hours, rounds, storms) and named.shows(found)
+
+  claim every k, range in shown.ranges { range.rests_on(named.tables[k]) } by {
+    counted = found.ranges[k]
+    standings.nobody_is_left_out(counted, state, found.models, rounds, required)
+    a_range_rests_on_its_table(
+      range,
+      named.tables[k],
+      state,
+      wanted,
+      counted,
+      found.models,
+      by_hours.get(counted.hours),
+      rounds,
+      storms,
+    )
+  }
+}
+
+proof fn a_range_rests_on_its_table(
+  range: RangeReply,
+  table: tables.Table,
+  state: State,
+  wanted: Wanted,
+  counted: Range,
+  models: [Text],
+  duel: Duel?,
+  rounds: [RoundKey],
+  storms: [Text],
+) {
+  require differences.is_pair(models, wanted.model, wanted.against)
+  require duels.has_gaps(duel, state, wanted.model, wanted.against, counted.hours, rounds)
+  require counted.added == cases.cases_in(state, models, counted.hours, rounds)
+  require range.shows(state, wanted, counted, models, duel, rounds, storms)
+    and table.shows(counted, models)
+
+  claim range.rests_on(table)
+
+  differences.the_shared_cases_are_the_tables(
+    state, wanted.model, wanted.against, models, counted.hours, rounds,
+  )
+  prove range.cases == duels.added_to(duel, :track).size
+  prove range.cases == duels.added_to(duel, :wind).size
+}
+
 spec fn RangeReply.rests_on(self, table: tables.Table) -> Bool {
+  opaque
+
   @hours == table.hours
     and @cases == table.cases
     and @cases_skipped == table.cases_skipped
@@ -85,22 +119,16 @@ pub proof fn no_win_is_unearned(state: State, wanted: Wanted) {
       range.track_km.is_earned(range, state, wanted, rounds)
         and range.wind_kt.is_earned(range, state, wanted, rounds)
     } by {
-      hours = found.ranges[k].hours
-      prove range.hours == hours
-      no_shortfall_is_missed(
-        range.fell_short, state, wanted, found.models, hours, rounds, storms, wanted.model,
-      )
-      no_shortfall_is_missed(
-        range.fell_short, state, wanted, found.models, hours, rounds, storms, wanted.against,
-      )
+      counted = found.ranges[k]
       both_verdicts_are_earned(
         range,
         state,
         wanted,
-        hours,
+        counted,
+        found.models,
+        by_hours.get(counted.hours),
         rounds,
-        duels.added_to(by_hours.get(hours), :track),
-        duels.added_to(by_hours.get(hours), :wind),
+        storms,
       )
     }
   }
@@ -110,19 +138,25 @@ proof fn both_verdicts_are_earned(
   range: RangeReply,
   state: State,
   wanted: Wanted,
-  hours: Hours,
+  counted: Range,
+  models: [Text],
+  duel: Duel?,
   rounds: [RoundKey],
-  track: [Gap],
-  wind: [Gap],
+  storms: [Text],
 ) {
-  require range.hours == hours and range.has_figures_of(wanted, track, wind)
-  require range.fell_short.has(wanted.model)
-    or never_falls_short(state, wanted, hours, rounds, wanted.model)
-  require range.fell_short.has(wanted.against)
-    or never_falls_short(state, wanted, hours, rounds, wanted.against)
+  require differences.is_pair(models, wanted.model, wanted.against)
+    and rounds.all(round => storms.has(round.0))
+  require range.shows(state, wanted, counted, models, duel, rounds, storms)
 
   claim range.track_km.is_earned(range, state, wanted, rounds)
     and range.wind_kt.is_earned(range, state, wanted, rounds)
+
+  no_shortfall_is_missed(
+    range.fell_short, state, wanted, models, counted.hours, rounds, storms, wanted.model,
+  )
+  no_shortfall_is_missed(
+    range.fell_short, state, wanted, models, counted.hours, rounds, storms, wanted.against,
+  )
 }
 
 // A winner is ahead by more than the margin, on five storms or more, and fell short in none.
