@@ -181,3 +181,53 @@ pub proof fn same_gaps(
       and second[k].is_between(other, model, against, hours, measure)
   }
 }
+
+// The same cases, as the rival sees them.
+pub spec fn are_opposite(gaps: [Gap], turned: [Gap]) -> Bool {
+  gaps.size == turned.size and every k, gap in gaps {
+    turned[k].round == gap.round and turned[k].difference == -gap.difference
+  }
+}
+
+pub proof fn swapping_turns_each_gap(
+  gaps: [Gap],
+  turned: [Gap],
+  state: State,
+  model: Text,
+  against: Text,
+  hours: Hours,
+  rounds: [RoundKey],
+  measure: Measure,
+) {
+  require are_gaps_of(gaps, state, model, against, hours, rounds, measure)
+  require are_gaps_of(turned, state, against, model, hours, rounds, measure)
+
+  claim are_opposite(gaps, turned)
+
+  filter_same(
+    rounds,
+    round => is_shared(state, model, against, hours, round),
+    round => is_shared(state, against, model, hours, round),
+  )
+  prove every k, gap in gaps {
+    turned[k].round == gap.round and turned[k].difference == -gap.difference
+  } by {
+    prove turned[k].round == gap.round
+    prove gap.is_between(state, model, against, hours, measure)
+      and turned[k].is_between(state, against, model, hours, measure)
+  }
+}
+
+pub proof fn opposite_gaps_have_opposite_totals(gaps: [Gap], turned: [Gap]) {
+  require are_opposite(gaps, turned)
+
+  claim total_of(turned) == -total_of(gaps)
+  claim every storm: Text {
+    count_in(turned, storm) == count_in(gaps, storm)
+      and total_in(turned, storm) == -total_in(gaps, storm)
+  }
+
+  if not gaps.is_empty() {
+    opposite_gaps_have_opposite_totals(gaps[..gaps.size - 1], turned[..gaps.size - 1])
+  }
+}

@@ -1,5 +1,5 @@
 // The route that compares two models case by case, and says whether a lead is more than chance.
-part proofs/head_to_head, proofs/outsiders, proofs/verdicts
+part proofs/head_to_head, proofs/outsiders, proofs/swapping, proofs/verdicts
 
 import error
 import json { Json }
