@@ -175,11 +175,6 @@ pub proof fn same_gaps(
     round => is_shared(one, model, against, hours, round),
     round => is_shared(other, model, against, hours, round),
   )
-  prove every k, gap in first { second[k] == gap } by {
-    prove second[k].round == gap.round
-    prove gap.is_between(one, model, against, hours, measure)
-      and second[k].is_between(other, model, against, hours, measure)
-  }
 }
 
 // The same cases, as the rival sees them.
@@ -209,13 +204,6 @@ pub proof fn swapping_turns_each_gap(
     round => is_shared(state, model, against, hours, round),
     round => is_shared(state, against, model, hours, round),
   )
-  prove every k, gap in gaps {
-    turned[k].round == gap.round and turned[k].difference == -gap.difference
-  } by {
-    prove turned[k].round == gap.round
-    prove gap.is_between(state, model, against, hours, measure)
-      and turned[k].is_between(state, against, model, hours, measure)
-  }
 }
 
 pub proof fn opposite_gaps_have_opposite_totals(gaps: [Gap], turned: [Gap]) {

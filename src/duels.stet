@@ -84,10 +84,19 @@ pub fn duels_of(
   for at, round in rounds {
     invariant are_duels_of(by_hours, state, model, against, wanted, rounds[..at])
 
+    spec was = by_hours
     _ = state.tracks.read(
       round.0,
       track => add_round(edit by_hours, state, model, against, wanted, round, track),
     )
+
+    prove every hours: Hours {
+      if standings.is_wanted(wanted, hours) {
+        has_gaps(by_hours.get(hours), state, model, against, hours, rounds[..at + 1])
+      }
+    } by {
+      one_more_round(by_hours.get(hours), was.get(hours), state, model, against, hours, rounds, at)
+    }
   }
 
   by_hours

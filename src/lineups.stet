@@ -118,9 +118,6 @@ pub fn Lineup.shortfalls(self, chosen: [Text]) -> Map<Text, List<Text>> {
   var by_model = Map<Text, List<Text>>()
   for i, storms in @short_in {
     invariant names_shortfalls(by_model, @short_in[..i], chosen[..i])
-    invariant if chosen.strictly_sorted((a, b) => a < b) {
-      by_model.keys().strictly_sorted((a, b) => a < b)
-    }
 
     if not storms.is_empty() { by_model[chosen[i]] = storms }
   }

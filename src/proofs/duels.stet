@@ -79,6 +79,23 @@ spec fn has_added(
   }
 }
 
+proof fn one_more_round(
+  found: Duel?,
+  was: Duel?,
+  state: State,
+  model: Text,
+  against: Text,
+  hours: Hours,
+  rounds: [RoundKey],
+  at: Int,
+) {
+  require 0 <= at < rounds.size and has_gaps(was, state, model, against, hours, rounds[..at])
+
+  claim if has_added(found, was, state, model, against, hours, rounds[at], true) {
+    has_gaps(found, state, model, against, hours, rounds[..at + 1])
+  }
+}
+
 pub proof fn same_cases(
   found: Duel?,
   twin: Duel?,

@@ -131,17 +131,10 @@ proof fn the_evidence_is_the_storms(evidence: [Evidence], listed: [StormReply], 
     and evidence.sum(storm => storm.total) == total_of(gaps)
 
   claim margins.spread_of(evidence) == spread_in(gaps, listed)
-
-  prove evidence.map(storm => square(storm.total * gaps.size - storm.cases * total_of(gaps)))
-    == listed.map(
-      item => square(total_in(gaps, item.storm) * gaps.size - item.cases * total_of(gaps))
-    )
 }
 
 proof fn a_mean_has_one_value(one: Int?, other: Int?, total: Int, count: Int) {
   require is_mean(one, total, count) and is_mean(other, total, count)
 
   claim one == other
-
-  if one is some(a) and other is some(b) { prove (a - b).abs() <= 1 }
 }

@@ -54,9 +54,4 @@ proof fn no_larger_root(root: Int, other: Int, dividend: Int, divisor: Int) {
   require is_rounded_root(root, dividend, divisor) and is_rounded_root(other, dividend, divisor)
 
   claim other <= root
-
-  if other > root + 1 {
-    prove square(2 * root + 1) < square(2 * other - 1)
-    prove square(2 * root + 1) * divisor < square(2 * other - 1) * divisor
-  }
 }

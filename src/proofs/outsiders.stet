@@ -30,14 +30,10 @@ pub proof fn outsiders_change_nothing(one: State, other: State, wanted: Wanted) 
         other, wanted.model, wanted.against, wanted.hours, rounds,
       ) returns twin_by_hours {
     prove identical(rounds, chosen_rounds(other, selection))
-    prove identical(storms, chosen_storms(other, selection))
-    prove identical(required, choice.required_storms(other, selection))
     same_members_sorted(found.models, twin.models, (a, b) => a < b)
-    prove standings.agree_on(one, other, found.models)
     standings.same_ranges(
       found.ranges, twin.ranges, one, other, found.models, wanted.hours, rounds, required,
     )
-    prove identical(found, twin)
     same_reply(first, second, one, other, wanted, found, by_hours, twin_by_hours, rounds, storms)
   }
 }
@@ -122,7 +118,7 @@ proof fn same_storms(one: [StormReply], other: [StormReply], track: [Gap], wind:
 
   claim identical(one, other)
 
-  prove every item in one { other.has(item) } by { is_listed_alike(item, one, other, track, wind) }
+  prove every item in one { other.has(item) }
   prove every item in other { one.has(item) } by { is_listed_alike(item, other, one, track, wind) }
 
   same_members_sorted(one, other, (a, b) => a.storm < b.storm)
@@ -138,8 +134,6 @@ proof fn is_listed_alike(
   require one.has(item) and lists_storms(one, track, wind) and lists_storms(other, track, wind)
 
   claim other.has(item)
-
-  prove track.any(gap => gap.round.0 == item.storm)
 
   if other.first_where(twin => twin.storm == item.storm) is some(twin) {
     a_mean_has_one_value(

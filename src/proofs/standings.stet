@@ -177,7 +177,6 @@ pub proof fn the_standings_keep_the_seal(
   if compile(one, selection) returns first and compile(other, selection) returns second {
     same_models(first.models, second.models, one, other, selection)
     rounds = chosen_rounds(one, selection)
-    prove identical(rounds, chosen_rounds(other, selection))
     same_ranges(
       first.ranges,
       second.ranges,
@@ -227,7 +226,6 @@ pub proof fn same_ranges(
       and cases.cases_in(one, models, hours, rounds) == cases.cases_in(other, models, hours, rounds)
   } by {
     same_shortfalls(one, other, models, hours, rounds, storms)
-    same_cases(one, other, models, hours, rounds)
   }
 
   prove every range in first { second.any(twin => identical(twin, range)) } by {

@@ -20,14 +20,10 @@ pub proof fn the_order_of_naming_changes_no_verdict(state: State, wanted: Wanted
       and duels.duels_of(
         state, swapped.model, swapped.against, swapped.hours, rounds,
       ) returns twin_by_hours {
-    prove identical(rounds, chosen_rounds(state, twin_selection))
-    prove identical(storms, chosen_storms(state, twin_selection))
-    prove identical(required, choice.required_storms(state, twin_selection))
     the_same_models_are_chosen(found.models, twin.models, state, wanted, swapped)
     standings.same_ranges(
       found.ranges, twin.ranges, state, state, found.models, wanted.hours, rounds, required,
     )
-    prove identical(found, twin)
     replies_agree(
       first, second, state, wanted, swapped, found, by_hours, twin_by_hours, rounds, storms,
     )
@@ -53,8 +49,6 @@ proof fn the_same_models_are_chosen(
 
   prove every model in models { twins.has(model) }
   prove every model in twins { models.has(model) }
-
-  same_members_sorted(models, twins, (a, b) => a < b)
 }
 
 spec fn HeadToHead.agrees_with(self, other: HeadToHead) -> Bool {
@@ -179,10 +173,6 @@ proof fn storms_agree(
   (ids, twin_ids) = (one.map(item => item.storm), other.map(item => item.storm))
   prove every item in one { twin_ids.has(item.storm) } by {
     prove twin_track.any(gap => gap.round.0 == item.storm)
-  }
-
-  prove every item in other { ids.has(item.storm) } by {
-    prove track.any(gap => gap.round.0 == item.storm)
   }
 
   same_members_sorted(ids, twin_ids, (a, b) => a < b)

@@ -12,7 +12,6 @@ pub proof fn it_rests_on_the_cases_of_the_table(state: State, wanted: Wanted) {
   rounds = chosen_rounds(state, selection)
   storms = chosen_storms(state, selection)
   required = choice.required_storms(state, selection)
-  prove required.is_empty()
   if reply(state, wanted) returns shown
       and tables.reply(state, selection) returns named
       and standings.compile(state, selection) returns found
@@ -81,8 +80,6 @@ proof fn a_range_rests_on_its_table(
   differences.the_shared_cases_are_the_tables(
     state, wanted.model, wanted.against, models, counted.hours, rounds,
   )
-  prove range.cases == duels.added_to(duel, :track).size
-  prove range.cases == duels.added_to(duel, :wind).size
 }
 
 spec fn RangeReply.rests_on(self, table: tables.Table) -> Bool {
@@ -114,7 +111,6 @@ pub proof fn no_win_is_unearned(state: State, wanted: Wanted) {
         state, wanted.model, wanted.against, wanted.hours, rounds,
       ) returns by_hours {
     prove differences.is_pair(found.models, wanted.model, wanted.against)
-    prove rounds.all(round => storms.has(round.0))
     prove every k, range in shown.ranges {
       range.track_km.is_earned(range, state, wanted, rounds)
         and range.wind_kt.is_earned(range, state, wanted, rounds)
