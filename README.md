@@ -61,6 +61,7 @@ given one of those roles can't set the cutoffs or post the track of a storm that
 | `GET /storms/:storm/rounds/:start/forecasts` | admitted, once opened | Each point has its `miss` and the `baseline_miss` |
 | `GET /storms/:storm/rounds/:start/forecasts/:model` | the same, or its team at any time | |
 | `GET /tables?model=…&storm=…&hours=…` | admitted | Each filter is optional, and can be repeated |
+| `GET /head-to-head?model=…&against=…` | admitted | Two different models, each given once. It takes the tables' `storm` and `hours` too |
 | `GET /healthz` | anyone | |
 
 Times are RFC 3339, and a point's `hours` count from its round's `:start`. North and east are
@@ -98,6 +99,9 @@ joined late or retired, choose its storms with `storm=`. The rule has limits:
 - A case is scorable even if only a left-out model forecast it. So a storm that just one model
   entered leaves all the others out, until you choose other storms or name the models.
 
+`left_out` lists every storm, so with many models, storms and ranges a reply can be too large, and
+gets 507. `hours=` helps, since it asks for fewer tables.
+
 | Field | Meaning |
 |-|-|
 | `cases` | The number of cases behind every figure, apart from those along and across the track |
@@ -120,6 +124,50 @@ a bias that agrees. That isn't a test of significance, and the rounds of one sto
 
 A miss is split by the storm's direction at the one fix that was forecast. So a model that follows a
 bend exactly, but late, can show as veering as well as running slow.
+
+## Reading a head-to-head
+
+A rank can't say whether a lead is luck. `GET /head-to-head?model=A&against=B` can help, and shows
+where a model lost. Its reply is `{model, against, ranges}`, with a range for each table of
+`/tables?model=A&model=B`, on the same cases. A case's *difference* is the size of A's miss minus the
+size of B's, so **negative favors A**.
+
+| Field of a range | Meaning |
+|-|-|
+| `hours`, `cases`, `cases_skipped`, `cases_unobserved` | As in that table |
+| `storms` | `{storm, cases, track_km, wind_kt}` for each storm that has a case, by ascending id, with its mean differences |
+| `fell_short` | Like `left_out`: the chosen storms where A or B forecast half or fewer of the scorable cases. Only these two models make a case scorable here. Such a storm's shared cases still count |
+| `track_km`, `wind_kt` | Each has the fields below |
+
+| Field | Meaning |
+|-|-|
+| `difference` | The mean over all cases, or null with none |
+| `won`, `lost`, `tied` | How many cases have a negative, positive or zero difference |
+| `worst` | Up to three cases that A lost, as `{storm, start, difference}`, largest first, then by storm id, then by start |
+| `margin` | How far chance could move `difference`, at 95%. Null if fewer than five storms have a case |
+| `better` | The model that's ahead, if `difference` is larger in size than `margin`, both as shown, and that model isn't in `fell_short`. Otherwise null |
+
+So a difference of -29.652 km with a margin of 12.054 says that A is probably 18 to 42 km closer. One
+of -9.266 with a margin of 62.379 doesn't say which is closer, even if A won 20 cases of 24.
+
+One storm's rounds tend to go wrong together, so the margin treats each storm as one piece of
+evidence. With G storms that have a case, n cases, and an unrounded mean difference d:
+
+    margin = t × √( G/(G−1) × Σ (D − c×d)² ) / n
+
+The sum is over those storms, where c is a storm's number of cases and D the total of its
+differences. t is Student's two-sided 95% value for G−1 degrees of freedom, to three decimals, and is
+2.042 for 30 or more. A verdict has limits:
+- A null `better` doesn't mean that the models are equal. There may be too few storms to tell, or the
+  one that's ahead may have fallen short.
+- Among many pairs and ranges, about one even match in twenty gets a winner by luck. So choose the
+  pair, the range and the storms before you look.
+- A model that skips can deny its rival a win, by leaving fewer than five storms, or by sitting out
+  those where it would have lost most clearly.
+- A model that skips under half of each storm doesn't fall short, so it can be called better on the
+  rounds that it chose. Look at `cases_skipped`, and at that table's `skipped_by`.
+
+A reply has an item for each storm at each range, so here too, `hours=` helps if it's too large.
 
 ## What's proved, and what's tested
 
@@ -172,6 +220,19 @@ nor tested.
 Measuring one miss is only tested: its distance, the storm's direction of travel, and how the miss is
 split along and across that, with which signs. So is the path that the baseline follows.
 
+**A head-to-head.**
+- It's refused just when its two models are the same, or a model or a storm is unknown.
+- It has the ranges and the three counts of the table that names both models, and its figures come
+  from exactly the rounds that this table scores. Its storms' cases add up to `cases`, and so do
+  `won`, `lost` and `tied`.
+- Each difference is that of the misses beside the two forecasts. The means, `storms`, `worst`,
+  `fell_short` and `better` are as described above, and the margin is its formula's exact value,
+  rounded once. That the listed values of t are Student's is only tested.
+- No model is called better on fewer than five storms, within the margin, or after falling short in
+  a chosen storm. The margin and the verdict are the same whichever model is named first.
+- The reply, or its refusal, is exactly the same whatever forecasts are sealed, and whatever other
+  models there are or have forecast.
+
 **The date line.** Longitudes are compared the short way around. Moving a whole track and a forecast
 east together leaves the forecast's miss and the baseline's exactly the same, wherever the date line
 then falls.
@@ -182,5 +243,7 @@ that would be the same for any track that agrees up to the round's start.
 The proofs about replies are of the functions that build them. That each route passes those the real
 caller, path and query, and sends the result as JSON, is only tested. So are each role's access to each
 route, and that an acknowledged forecast survives a crash or a power failure. test/season.py compares
-the built server's tables with an independent calculation. With 100 storms of 40 rounds, 30 models and
-20 ranges, the tables took 0.7 s, and the server about 120 MB.
+the built server's tables and a head-to-head with an independent calculation. With 100 storms of 40
+rounds, 30 models and 20 ranges, the tables took 0.7 s, a head-to-head 0.3 s, and the server about
+120 MB. With all 720 ranges, a head-to-head of 100 storms took 6 s, and one of 1,000 storms with the
+longest ids got 507.
