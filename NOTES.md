@@ -1,7 +1,11 @@
 # Notes
 
 ## Open questions
-None.
+- Should a round whose *start* is in a short gap count in the tables? Today it doesn't. A filled-in
+  fix there is made from a later one, so a baseline that began from it would break rule 7. The round's
+  points show their `miss`, with no `baseline_miss`, and its cases are unobserved. So one missing fix
+  still costs the round that starts at it. Counting it would take a new rule for the baseline, such
+  as continuing from the last posted fix.
 
 ## Rules that must always hold
 1. Nobody else sees my team's forecast until the storm's observed track is posted, not even an
@@ -14,7 +18,8 @@ None.
    skipped counts for none of them.
 5. A table's number of cases is exactly the number that its figures come from.
 6. Crossing the date line never adds distance to an error.
-7. The baseline knows nothing about where the storm went after the forecast's start.
+7. The baseline knows nothing about where the storm went after the forecast's start. So it never
+   starts from a filled-in fix.
 8. Nobody sets the cutoffs or posts the track of a storm that their own model entered, even if they
    have since been made an analyst or an admin.
 9. In a default table, no model is ranked if it forecast half or fewer of any chosen storm's scorable
@@ -27,6 +32,8 @@ None.
 13. No model is called better on fewer than five storms, within the margin, or after falling short in
     a chosen storm. The margin and the verdict are the same whichever model I name first.
 14. Neither a sealed forecast nor a third model has any effect on a head-to-head.
+15. Filling in gaps changes no miss at a time that has a posted fix.
+16. Nothing is filled in before a track's first fix, after its last, or in a gap of over 12 hours.
 
 ## Other rules
 The owner has settled these seven, and README.md says what each means for users:
@@ -45,7 +52,9 @@ The rest:
   round. A round that nobody enters affects no table.
 - A storm takes no new round once its track is posted, so post it when the storm is over. A corrected
   track replaces the whole of the old one, and changes the scores at once.
-- An observed fix can't be in the future. A gap in a track is never filled in.
+- An observed fix can't be in the future.
+- A gap of up to 12 hours is filled in for scoring. Its longitude goes the short way around, by rule
+  6, and east if the two fixes are exactly 180° apart.
 - A start, a cutoff or a fix's time has to be in the years 0 to 9999, in UTC.
 - Points and fixes may come in any order, but two for the same time are refused.
 - Positions are rounded to 0.0001°, winds to 0.1 kt and misses to a meter, on a sphere of radius
