@@ -26,7 +26,7 @@ pub fn meridian(east: Degrees) -> Longitude {
 }
 
 // Returns how far east one meridian is from another, going the short way around.
-fn eastward(from: Longitude, to: Longitude) -> Degrees {
+pub fn eastward(from: Longitude, to: Longitude) -> Degrees {
   claim result.units.abs() <= 1_800_000
   claim result.units.abs() <= (to.units - from.units).abs()
   claim (from.units + result.units - to.units) % 3_600_000 == 0

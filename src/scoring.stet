@@ -26,7 +26,7 @@ pub fn truth_at(track: Track, time: Moment) -> Truth? {
   claim (result is not none) == track.fixes.any(seen => seen.time == time)
   claim if result is some(truth) { track.fixes.has(Observation { time, fix: truth.fix }) }
 
-  Sighting { now, earlier } = try track.sighting_at(time)
+  Sighting { now, earlier, is_filled_in: _ } = try track.sighting_at(time)
   Truth(now.fix, earlier?.fix.position)
 }
 

@@ -1,5 +1,5 @@
 // A storm's path and strength, as a model predicts them and as they were observed.
-import ./globe { Longitude, Position }
+import ./globe { Degrees, Longitude, Position }
 
 pub type Knots = Decimal(1)
 pub type Wind = Knots where 0 <= it <= 500
@@ -56,10 +56,10 @@ fn Track.latest(self, time: Moment, age: Duration) -> Observation? {
 }
 
 // A fix, and the earlier one that the storm's motion is measured from, if there is one.
-pub data Sighting { now: Observation, earlier: Observation? }
+// `earlier` is always a posted fix.
+pub data Sighting { now: Observation, earlier: Observation?, is_filled_in: Bool = false }
 
-// Returns none unless there's a fix at exactly this time. A gap isn't filled in, since a model
-// would then be scored against a guess.
+// Returns none unless a fix was posted for exactly this time, so it uses nothing that came later.
 pub fn Track.sighting_at(self, time: Moment) -> Sighting? {
   claim (result is not none) == @fixes.any(seen => seen.time == time)
   claim if result is some(found) { @fixes.has(found.now) and found.now.time == time }
@@ -68,6 +68,45 @@ pub fn Track.sighting_at(self, time: Moment) -> Sighting? {
   now = try @latest(time, 0s)
   if now.time != time { return none }
   Sighting { now, earlier: @latest(time, least_motion_time) }
+}
+
+const longest_filled_gap = 12h
+
+// Returns the posted fix at this time, or else one that's filled in, if the time is in a short gap.
+// That's made from the next fix too, so it's only for scoring, and not for the baseline.
+pub fn Track.estimate_at(self, time: Moment) -> Sighting? {
+  if @sighting_at(time) is some(posted) { return posted }
+  next = @fixes.partition_point(seen => seen.time < time)
+  (before, after) = (try @fixes.get(next - 1), try @fixes.get(next))
+  if after.time - before.time > longest_filled_gap { return none }
+  Sighting {
+    now: Observation { time, fix: fix_between(before, after, time) },
+    earlier: @latest(time, least_motion_time),
+    is_filled_in: true,
+  }
+}
+
+// The storm goes steadily from one fix to the other, and the short way around.
+fn fix_between(before: Observation, after: Observation, time: Moment) -> Fix {
+  require before.time < time < after.time
+
+  (from, to) = (before.fix.position, after.fix.position)
+  (elapsed, gap) = (time - before.time, after.time - before.time)
+  Fix {
+    position: Position {
+      lat: from.lat + share<Degrees>(to.lat - from.lat, elapsed, gap),
+      lon: globe.meridian(from.lon + share(globe.eastward(from.lon, to.lon), elapsed, gap)),
+    },
+    wind: before.fix.wind + share<Knots>(after.fix.wind - before.fix.wind, elapsed, gap),
+  }
+}
+
+// It's the change that's rounded, and not the new value, whose even digit may be the other way.
+fn share<D: Decimal>(change: D, elapsed: Duration, gap: Duration) -> D {
+  require 0s < elapsed < gap
+
+  change.mul_div(elapsed.micros(), gap.micros(), :half_even)
+    else panic("a part fits if the whole does")
 }
 
 pub spec fn agree_until(a: Track, b: Track, time: Moment) -> Bool {
