@@ -40,9 +40,10 @@ pub spec fn Case.outcome(self) -> Outcome {
   if @predicted.any(fix => fix is none) { :skipped } else { :scored }
 }
 
-// The track has a fix at the time that's forecast, and the two that the baseline starts from.
+// The track has a fix or a short gap at the time that's forecast, and the two posted fixes that the
+// baseline starts from.
 pub spec fn can_score(track: Track, start: Moment, hours: Hours) -> Bool {
-  track.fixes.any(seen => seen.time == start + 1h * hours)
+  track.covers(start + 1h * hours)
     and track.fixes.any(seen => seen.time == start)
     and track.fixes.any(seen => start - seen.time >= 6h)
 }

@@ -1,6 +1,6 @@
 // Checks head-to-heads against a plain calculation from the ticket's words, on drawn seasons.
 import server/saved_state
-import ./fixtures { at_hour, fix_at, track_of }
+import ./fixtures { at_hour, fix_at, has_fix_or_short_gap, track_of }
 import ./globe { Latitude }
 import ./head_to_head { Lead, RangeReply, Wanted }
 import ./roles { Role }
@@ -102,7 +102,9 @@ fn Season.scorable(self, model: Int, against: Int, ahead: Int) -> List<Plain> {
     if @sealed == storm or @unnamed == storm { continue }
     seen = @observed_steps(storm)
     for start in starts {
-      can_score = seen.has(start) and seen.has(start + ahead) and seen.any(step => step < start)
+      can_score = seen.has(start)
+        and has_fix_or_short_gap(seen, start + ahead)
+        and seen.any(step => step < start)
       own = @predicted(storm, model, start, ahead).map(fix => sizes(fix))
       rival = @predicted(storm, against, start, ahead).map(fix => sizes(fix))
       if can_score and (own is not none or rival is not none) {

@@ -1,7 +1,7 @@
 // Checks which models the default tables compare against a plain count, on drawn seasons.
 import server/saved_state
 import ./choice { Selection }
-import ./fixtures { at_hour, fix_at, track_of }
+import ./fixtures { at_hour, fix_at, has_fix_or_short_gap, track_of }
 import ./globe { Latitude }
 import ./roles { Role }
 import ./state { Model, Round, State, Storm, empty_state }
@@ -80,7 +80,7 @@ fn Season.short_storms(self, model: Int, ahead: Int) -> List<Int> {
     seen = @observed_steps(storm)
     scorable = starts.filter(start => {
       seen.has(start)
-        and seen.has(start + ahead)
+        and has_fix_or_short_gap(seen, start + ahead)
         and seen.any(step => step < start)
         and few.any(anyone => @has_forecast(storm, anyone, start, ahead))
     })

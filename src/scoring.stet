@@ -12,7 +12,7 @@ pub data Parts { along: Kilometers, cross: Kilometers }
 // `parts` is none if the storm had no direction of travel. `wind` is positive if it's too strong.
 pub data Miss { distance: Kilometers, parts: Parts?, wind: Knots }
 
-// An observed fix, and the storm's direction of travel there, as a bearing.
+// An observed or filled-in fix, and the storm's direction of travel there, as a bearing.
 pub data Truth { fix: Fix, heading: F64? }
 
 fn Truth.new(fix: Fix, came_from: Position?) -> Truth {
@@ -23,10 +23,12 @@ fn Truth.new(fix: Fix, came_from: Position?) -> Truth {
 }
 
 pub fn truth_at(track: Track, time: Moment) -> Truth? {
-  claim (result is not none) == track.fixes.any(seen => seen.time == time)
-  claim if result is some(truth) { track.fixes.has(Observation { time, fix: truth.fix }) }
+  claim (result is not none) == track.covers(time)
+  claim if result is some(truth) and not track.has_short_gap_at(time) {
+    track.fixes.has(Observation { time, fix: truth.fix })
+  }
 
-  Sighting { now, earlier, is_filled_in: _ } = try track.sighting_at(time)
+  Sighting { now, earlier, is_filled_in: _ } = try track.estimate_at(time)
   Truth(now.fix, earlier?.fix.position)
 }
 

@@ -40,7 +40,9 @@ test "the direction comes from the last fix that's at least six hours earlier" {
     track_of([(0, fix_at(0, 5)), (6, fix_at(-1, 0)), (11, fix_at(0, 0.1)), (12, fix_at(0, 0))])
   expect truth_at(track, at_hour(12))?.miss(fix_at(1, 0)).parts == Parts { along: degree, cross: 0 }
   expect truth_at(track, at_hour(0)) is some(first) and first.heading is none
-  expect truth_at(track, at_hour(each(-1, 9, 13))) is none
+  expect truth_at(track, at_hour(each(-1, 13))) is none
+  expect truth_at(track, at_hour(3)) is some(early) and early.heading is none
+  expect truth_at(track, at_hour(9))?.fix == fix_at(-0.4, 0.06)
 }
 
 test "the two parts of a miss make up its distance" (from: Fix, to: Fix, predicted: Fix) {

@@ -138,7 +138,7 @@ fn count_round(
   predictions = predictions_in_round(state, round, models)
   prove every hours: Hours {
     cases.is_scorable(state, models, hours, round)
-      == (predictions.has(hours) and track.fixes.any(seen => seen.time == start + 1h * hours))
+      == (predictions.has(hours) and track.covers(start + 1h * hours))
   }
 
   for hours, predicted in predictions {
@@ -163,7 +163,7 @@ fn count_round(
     }
 
     if not wanted.is_empty() and not wanted.has(hours) { continue }
-    if track.sighting_at(start + 1h * hours) is not none { turnout.add(round.0, hours, predicted) }
+    if track.estimate_at(start + 1h * hours) is not none { turnout.add(round.0, hours, predicted) }
   }
 }
 

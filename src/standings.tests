@@ -1,6 +1,7 @@
 // Checks the search for cases against a plain one, which is written from the spec's words.
 import server/saved_state
-import ./fixtures { at_hour, track_of }
+import ./fixtures { at_hour, has_fix_or_short_gap, track_of }
+import ./globe { Degrees, Position }
 import ./roles { Role }
 import ./state { Model, Round, Storm, empty_state }
 import ./tracks { Forecast, Prediction }
@@ -11,7 +12,7 @@ type Step = Int where 0 <= it <= 5
 
 // Every model forecasts every case, and every step is observed, apart from these.
 data Gap { storm: Few, round: Few, model: Few, range: Few }
-data Season { gaps: List<Gap>, unobserved: Step?, sealed: Few?, places: [Fix; 7] }
+data Season { gaps: List<Gap>, unobserved: [Step?; 2], sealed: Few?, places: [Fix; 7] }
 
 fn start_hour(round: Int) -> Int { 6 * (1 + round) }
 fn range_hours(range: Int) -> Hours { 6 * (1 + range) }
@@ -25,6 +26,29 @@ fn Season.predicted(self, storm: Int, round: Int, model: Int, range: Int) -> Fix
 }
 
 fn Season.observed(self, storm: Int, step: Int) -> Fix { @places[storm + step] }
+
+fn Season.observed_steps(self) -> List<Int> {
+  [0, 1, 2, 3, 4].filter(step => @unobserved.all(missing => missing != step))
+}
+
+// Rounds a half to the even number.
+fn half_of(change: Int) -> Int {
+  down = change.floor_div(2)
+  if change % 2 != 0 and down % 2 != 0 { down + 1 } else { down }
+}
+
+// A step with no fix is halfway between the two beside it.
+fn Season.position(self, storm: Int, step: Int) -> Position {
+  if @observed_steps().has(step) { return @observed(storm, step).position }
+  (from, to) = (@observed(storm, step - 1).position, @observed(storm, step + 1).position)
+  var east = to.lon.units - from.lon.units
+  if east > 1_800_000 { east -= 3_600_000 }
+  if east <= -1_800_000 { east += 3_600_000 }
+  Position {
+    lat: Degrees.units(from.lat.units + half_of(to.lat.units - from.lat.units)),
+    lon: globe.meridian(Degrees.units(from.lon.units + half_of(east))),
+  }
+}
 
 fn Season.stored(self) -> State {
   var stored = empty_state()
@@ -45,8 +69,7 @@ fn Season.stored(self) -> State {
       }
     }
 
-    steps = [0, 1, 2, 3, 4].filter(step => @unobserved != step)
-    track = track_of(steps.map(step => (6 * step, @observed(storm, step))))
+    track = track_of(@observed_steps().map(step => (6 * step, @observed(storm, step))))
     if @sealed != storm { stored.tracks.put("s{storm}", track) }
   }
 
@@ -56,9 +79,9 @@ fn Season.stored(self) -> State {
 const all_rounds: List<(Int, Int)> = [(0, 0), (0, 1), (1, 0), (1, 1)]
 
 fn Season.can_score(self, round: Int, range: Int) -> Bool {
-  start = round + 1
-  has_motion = List.filled_by(start, step => step).any(step => @unobserved != step)
-  has_motion and @unobserved != start and @unobserved != start + range + 1
+  (start, seen) = (round + 1, @observed_steps())
+  has_motion = seen.any(step => step < start)
+  has_motion and seen.has(start) and has_fix_or_short_gap(seen, start + range + 1)
 }
 
 // The storms and rounds that both models forecast at this range, and that the track can score.
@@ -80,7 +103,7 @@ test "each table has exactly the cases that both models forecast" (season: Seaso
 
     for model in 0..2 {
       meters = cases.sum(((storm, round)) => {
-        observed = season.observed(storm, round + range + 2).position
+        observed = season.position(storm, round + range + 2)
         observed.course_to(season.predicted(storm, round, model, range).position).meters
       })
 

@@ -70,11 +70,24 @@ pub fn Track.sighting_at(self, time: Moment) -> Sighting? {
   Sighting { now, earlier: @latest(time, least_motion_time) }
 }
 
+// The time is between two consecutive fixes that are at most 12 hours apart.
+pub spec fn Track.has_short_gap_at(self, time: Moment) -> Bool {
+  any i in 1..@fixes.size {
+    @fixes[i - 1].time < time < @fixes[i].time and @fixes[i].time - @fixes[i - 1].time <= 12h
+  }
+}
+
+pub spec fn Track.covers(self, time: Moment) -> Bool {
+  @fixes.any(seen => seen.time == time) or @has_short_gap_at(time)
+}
+
 const longest_filled_gap = 12h
 
 // Returns the posted fix at this time, or else one that's filled in, if the time is in a short gap.
 // That's made from the next fix too, so it's only for scoring, and not for the baseline.
 pub fn Track.estimate_at(self, time: Moment) -> Sighting? {
+  claim (result is not none) == @covers(time)
+
   if @sighting_at(time) is some(posted) { return posted }
   next = @fixes.partition_point(seen => seen.time < time)
   (before, after) = (try @fixes.get(next - 1), try @fixes.get(next))

@@ -1,0 +1,175 @@
+// Forecasts for times in the gaps of a track. Ida goes east along the equator, in September 2025.
+import server/scenarios { Reply, TestClient, hour, wait }
+import ./scenes {
+  add_model, add_storm, analyst, point, post_fixes, set_cutoff, submit, team, with_server,
+}
+
+with scenarios
+
+// `time` is a day and a time of day, such as "01T06:00:00".
+fn fix(time: Str, lat: F64, lon: F64, wind: F64 = 50.0) -> Text {
+  "\{\"time\":\"2025-09-{time}Z\",\"lat\":{lat},\"lon\":{lon},\"wind_kt\":{wind}}"
+}
+
+fn ida(fourth_time: Str = "02T00:00:00") -> List<Text> {
+  [
+    fix("01T00:00:00", 0.0, 10.0),
+    fix("01T06:00:00", 0.0, 11.0),
+    fix("01T12:00:00", 0.0, 12.0, 60.0),
+    fix(fourth_time, 0.0, 15.0, 75.0),
+    fix("02T18:00:00", 0.0, 18.0, 45.0),
+  ]
+}
+
+const morning = "/storms/ida/rounds/2025-09-01T06:00:00Z"
+const noon = "/storms/ida/rounds/2025-09-01T12:00:00Z"
+
+data Entry { model: Text, round: Text, points: List<Text> }
+
+fn gale() -> Entry {
+  Entry {
+    model: "gale",
+    round: morning,
+    points: [
+      point(3, 0.5, 11.5, 50.0),
+      point(6, 0.0, 12.2, 60.0),
+      point(7, 0.0, 12.25, 60.0),
+      point(12, 0.0, 14.0, 70.0),
+      point(24, 0.0, 16.0, 65.0),
+      point(39, 0.0, 18.5, 40.0),
+    ],
+  }
+}
+
+// Returns the analyst, once the track is posted.
+fn play(entries: [Entry], fixes: [Text]) -> TestClient {
+  (ana, ann) = (analyst("ana"), team("ann"))
+  add_storm(ana, "ida")
+  for model in ["gale", "breeze"] { expect add_model(ann, model).status() == 201 }
+  for entry in entries {
+    expect set_cutoff(ana, entry.round, "2027-03-01T10:00:00Z").status() == 200
+    expect submit(ann, entry.round, entry.model, entry.points).status() == 200
+  }
+
+  wait(hour)
+  expect post_fixes(ana, "ida", fixes).status() == 200
+  ana
+}
+
+// Returns the misses of gale's point at this range.
+fn scores(client: TestClient, hours: Int, round: Str = morning) -> Text {
+  reply = client.get("{round}/forecasts/gale")
+  paths = List.filled_by(reply.int_at("points.size"), i => "points.{i}")
+  at = paths.first_where(path => reply.int_at("{path}.hours") == hours)
+    else panic("it was forecast")
+  shown = ["miss", "baseline_miss"].filter(name => reply.json_at(at).contains("\"{name}\":"))
+  shown.map(name => "{name} {figures(reply, "{at}.{name}")}").join(", ")
+}
+
+fn figures(reply: Reply, at: Str) -> Text {
+  fields = ["track_km", "along_km", "cross_km", "wind_kt"]
+  "({fields.map(field => reply.json_at("{at}.{field}")).join(", ")})"
+}
+
+fn counts(client: TestClient, hours: Int) -> Text {
+  reply = client.get("/tables?hours={hours}")
+  "{reply.int_at("tables.0.cases")} scored, {reply.int_at("tables.0.cases_unobserved")} unobserved"
+}
+
+const at_3 = "miss (55.597, 0.000, -55.597, -5.0), baseline_miss (0.000, 0.000, 0.000, -5.0)"
+const at_6 = "miss (22.239, 22.239, 0.000, 0.0), baseline_miss (0.000, 0.000, 0.000, -10.0)"
+
+test "a time in a gap of up to 12 hours is scored, and the track shows only what was posted" {
+  with_server(() => {
+    ana = play([gale()], ida())
+    expect scores(ana, 3) == at_3
+    expect scores(ana, 12)
+      == "miss (55.597, 55.597, 0.000, 2.5), baseline_miss (55.597, -55.597, 0.000, -17.5)"
+    for hours in [3, 12] { expect counts(ana, hours) == "1 scored, 0 unobserved" }
+    expect ana.get("/storms/ida/track").int_at("fixes.size") == 5
+  })
+}
+
+test "a rise of 1.25 kt is rounded to 1.2" {
+  with_server(() => {
+    expect scores(play([gale()], ida()), 7)
+      == "miss (0.000, 0.000, 0.000, -1.2), baseline_miss (9.263, -9.263, 0.000, -11.2)"
+  })
+}
+
+test "a posted fix is used as it is, and a long gap or a time after the last fix isn't scored" {
+  with_server(() => {
+    ana = play([gale()], ida())
+    expect scores(ana, 6) == at_6
+    for hours in [24, 39] {
+      expect scores(ana, hours) == "" and counts(ana, hours) == "0 scored, 1 unobserved"
+    }
+  })
+}
+
+test "a correction that makes a gap a second too long takes its cases away" {
+  with_server(() => {
+    ana = play([gale()], ida())
+    expect post_fixes(ana, "ida", ida(fourth_time: "02T00:00:01")).status() == 200
+    for hours in [7, 12] {
+      expect scores(ana, hours) == "" and counts(ana, hours) == "0 scored, 1 unobserved"
+    }
+
+    expect scores(ana, 3) == at_3 and scores(ana, 6) == at_6
+  })
+}
+
+test "a fix that's added in a gap replaces the filled-in one, and moves those beside it" {
+  with_server(() => {
+    ana = play([gale()], ida())
+    expect post_fixes(ana, "ida", ida() + [fix("01T18:00:00", 0.0, 14.0, 70.0)]).status() == 200
+    expect scores(ana, 12)
+      == "miss (0.000, 0.000, 0.000, 0.0), baseline_miss (111.195, -111.195, 0.000, -20.0)"
+    expect scores(ana, 7)
+      == "miss (9.263, -9.263, 0.000, -1.7), baseline_miss (18.525, -18.525, 0.000, -11.7)"
+  })
+}
+
+test "a filled-in case counts toward who's left out, and in a head-to-head" {
+  with_server(() => {
+    breeze = Entry { model: "breeze", round: morning, points: [point(3, 0.2, 11.5, 55.0)] }
+    later = Entry { model: "gale", round: noon, points: [point(3, 0.1, 12.75, 65.0)] }
+    ana = play([gale(), breeze, later], ida())
+    ranked = ana.get("/tables?hours=3")
+    expect ranked.int_at("tables.0.cases") == 2
+    expect ranked.json_at("tables.0.left_out") == `{"breeze":["ida"]}`
+    expect ranked.text_at("tables.0.rows.0.model") == "gale"
+    expect ranked.json_at("tables.0.rows.0.means.track_km") == "33.358"
+
+    duel = ana.get("/head-to-head?model=gale&against=breeze&hours=3")
+    expect duel.int_at("ranges.0.cases") == 1 and duel.int_at("ranges.0.cases_skipped") == 1
+    expect duel.json_at("ranges.0.fell_short") == `{"breeze":["ida"]}`
+    expect duel.json_at("ranges.0.track_km.difference") == "33.358"
+    expect duel.json_at("ranges.0.wind_kt.difference") == "5.0"
+  })
+}
+
+test "after a turn, the direction is from the last posted fix that's at least six hours earlier" {
+  with_server(() => {
+    fixes = [
+      fix("01T00:00:00", 10.0, -50.0),
+      fix("01T06:00:00", 10.0, -51.0),
+      fix("01T12:00:00", 11.0, -51.0),
+    ]
+
+    ana = play([Entry { ..gale(), points: [point(3, 11.0, -51.0)] }], fixes)
+    expect scores(ana, 3).starts_with("miss (55.597, 25.107, 49.605, 0.0), ")
+  })
+}
+
+// A filled-in start would tell the baseline where the storm was at midnight.
+test "a round that starts in a gap has misses, but no baseline and no case" {
+  with_server(() => {
+    round = "/storms/ida/rounds/2025-09-01T18:00:00Z"
+    points = [point(3, 0.0, 14.25, 70.0), point(6, 0.0, 15.0, 70.0)]
+    ana = play([Entry { model: "gale", round, points }], ida())
+    expect scores(ana, 3, round) == "miss (0.000, 0.000, 0.000, -1.2)"
+    expect scores(ana, 6, round) == "miss (0.000, 0.000, 0.000, -5.0)"
+    for hours in [3, 6] { expect counts(ana, hours) == "0 scored, 1 unobserved" }
+  })
+}
