@@ -56,17 +56,19 @@ fn play(entries: [Entry], fixes: [Text]) -> TestClient {
   ana
 }
 
-// Returns the misses of gale's point at this range.
+// Returns the misses of gale's point at this range, and its `filled_in`.
 fn scores(client: TestClient, hours: Int, round: Str = morning) -> Text {
   reply = client.get("{round}/forecasts/gale")
   paths = List.filled_by(reply.int_at("points.size"), i => "points.{i}")
   at = paths.first_where(path => reply.int_at("{path}.hours") == hours)
     else panic("it was forecast")
-  shown = ["miss", "baseline_miss"].filter(name => reply.json_at(at).contains("\"{name}\":"))
+  shown =
+    ["miss", "baseline_miss", "filled_in"].filter(name => reply.json_at(at).contains("\"{name}\":"))
   shown.map(name => "{name} {figures(reply, "{at}.{name}")}").join(", ")
 }
 
 fn figures(reply: Reply, at: Str) -> Text {
+  if at.ends_with("filled_in") { return reply.json_at(at) }
   fields = ["track_km", "along_km", "cross_km", "wind_kt"]
   "({fields.map(field => reply.json_at("{at}.{field}")).join(", ")})"
 }
@@ -76,7 +78,11 @@ fn counts(client: TestClient, hours: Int) -> Text {
   "{reply.int_at("tables.0.cases")} scored, {reply.int_at("tables.0.cases_unobserved")} unobserved"
 }
 
-const at_3 = "miss (55.597, 0.000, -55.597, -5.0), baseline_miss (0.000, 0.000, 0.000, -5.0)"
+const filled_in = ", filled_in true"
+
+const at_3 =
+  "miss (55.597, 0.000, -55.597, -5.0), baseline_miss (0.000, 0.000, 0.000, -5.0)" + filled_in
+
 const at_6 = "miss (22.239, 22.239, 0.000, 0.0), baseline_miss (0.000, 0.000, 0.000, -10.0)"
 
 test "a time in a gap of up to 12 hours is scored, and the track shows only what was posted" {
@@ -85,15 +91,29 @@ test "a time in a gap of up to 12 hours is scored, and the track shows only what
     expect scores(ana, 3) == at_3
     expect scores(ana, 12)
       == "miss (55.597, 55.597, 0.000, 2.5), baseline_miss (55.597, -55.597, 0.000, -17.5)"
+        + filled_in
     for hours in [3, 12] { expect counts(ana, hours) == "1 scored, 0 unobserved" }
     expect ana.get("/storms/ida/track").int_at("fixes.size") == 5
+  })
+}
+
+test "a round's list marks the filled-in points too, and no other reply has the field" {
+  with_server(() => {
+    ana = play([gale(), Entry { ..gale(), model: "breeze" }], ida())
+    listed = ana.get("{morning}/forecasts")
+    expect listed.json_at("items.1") == ana.get("{morning}/forecasts/gale").body
+    expect listed.body.count(`"filled_in":true`) == 6
+    for path in ["/tables", "/head-to-head?model=gale&against=breeze", "/storms/ida/track"] {
+      reply = ana.get(path)
+      expect reply.status() == 200 and not reply.contains("filled_in")
+    }
   })
 }
 
 test "a rise of 1.25 kt is rounded to 1.2" {
   with_server(() => {
     expect scores(play([gale()], ida()), 7)
-      == "miss (0.000, 0.000, 0.000, -1.2), baseline_miss (9.263, -9.263, 0.000, -11.2)"
+      == "miss (0.000, 0.000, 0.000, -1.2), baseline_miss (9.263, -9.263, 0.000, -11.2)" + filled_in
   })
 }
 
@@ -127,6 +147,7 @@ test "a fix that's added in a gap replaces the filled-in one, and moves those be
       == "miss (0.000, 0.000, 0.000, 0.0), baseline_miss (111.195, -111.195, 0.000, -20.0)"
     expect scores(ana, 7)
       == "miss (9.263, -9.263, 0.000, -1.7), baseline_miss (18.525, -18.525, 0.000, -11.7)"
+        + filled_in
   })
 }
 
@@ -168,7 +189,7 @@ test "a round that starts in a gap has misses, but no baseline and no case" {
     round = "/storms/ida/rounds/2025-09-01T18:00:00Z"
     points = [point(3, 0.0, 14.25, 70.0), point(6, 0.0, 15.0, 70.0)]
     ana = play([Entry { model: "gale", round, points }], ida())
-    expect scores(ana, 3, round) == "miss (0.000, 0.000, 0.000, -1.2)"
+    expect scores(ana, 3, round) == "miss (0.000, 0.000, 0.000, -1.2)" + filled_in
     expect scores(ana, 6, round) == "miss (0.000, 0.000, 0.000, -5.0)"
     for hours in [3, 6] { expect counts(ana, hours) == "0 scored, 1 unobserved" }
   })

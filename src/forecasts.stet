@@ -23,7 +23,8 @@ pub fn add_routes(edit router: http.Router<Text>) {
 
 pub data ForecastReply is Json { model: Text, points: List<PointReply> }
 
-// The misses are left out unless the observed track can score this point.
+// The misses are left out unless the observed track can score this point. `filled_in` is left
+// out unless it's true.
 pub data PointReply is Json {
   hours: Int,
   lat: Degrees,
@@ -31,6 +32,7 @@ pub data PointReply is Json {
   wind_kt: Knots,
   miss: MissReply? = none,
   baseline_miss: MissReply? = none,
+  filled_in: Bool? = none,
 }
 
 pub data MissReply {
@@ -63,6 +65,7 @@ fn describe_point(point: Prediction, start: Moment, observed: Track?) -> PointRe
     ..unscored,
     miss: describe_miss(truth.miss(point.fix)),
     baseline_miss: continued.map(fix => describe_miss(truth.miss(fix))),
+    filled_in: if truth.is_filled_in { true } else { none },
   }
 }
 

@@ -13,23 +13,25 @@ pub data Parts { along: Kilometers, cross: Kilometers }
 pub data Miss { distance: Kilometers, parts: Parts?, wind: Knots }
 
 // An observed or filled-in fix, and the storm's direction of travel there, as a bearing.
-pub data Truth { fix: Fix, heading: F64? }
+pub data Truth { fix: Fix, heading: F64?, is_filled_in: Bool = false }
 
-fn Truth.new(fix: Fix, came_from: Position?) -> Truth {
+fn Truth.new(fix: Fix, came_from: Position?, is_filled_in: Bool = false) -> Truth {
   Truth {
     fix,
     heading: if came_from is some(from) { heading_at(fix.position, from) } else { none },
+    is_filled_in,
   }
 }
 
 pub fn truth_at(track: Track, time: Moment) -> Truth? {
   claim (result is not none) == track.covers(time)
-  claim if result is some(truth) and not track.has_short_gap_at(time) {
+  claim if result is some(truth) { truth.is_filled_in == track.has_short_gap_at(time) }
+  claim if result is some(truth) and not truth.is_filled_in {
     track.fixes.has(Observation { time, fix: truth.fix })
   }
 
-  Sighting { now, earlier, is_filled_in: _ } = try track.estimate_at(time)
-  Truth(now.fix, earlier?.fix.position)
+  Sighting { now, earlier, is_filled_in } = try track.estimate_at(time)
+  Truth(now.fix, earlier?.fix.position, is_filled_in)
 }
 
 // A great circle's bearing changes along its length, so this is measured where the storm is now.

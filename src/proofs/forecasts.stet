@@ -27,8 +27,10 @@ spec fn PointReply.shows(self, point: Prediction, start: Moment, observed: Track
           @baseline_miss,
           if @miss is none { none } else { cases.baseline_miss_on(track, start, point.hours) },
         )
+        and @filled_in
+          == if track.has_short_gap_at(start + 1h * point.hours) { some(true) } else { none }
     } else {
-      @miss is none and @baseline_miss is none
+      @miss is none and @baseline_miss is none and @filled_in is none
     }
 }
 
