@@ -6,6 +6,7 @@ ones that are worked out here by vectors. Then it sends the largest forecast and
 To time a larger season, pass the numbers of storms (two or more), rounds in each, and
 models (two or more)."""
 import http.client
+import itertools
 import json
 import math
 import os
@@ -14,9 +15,11 @@ import subprocess
 import sys
 import time
 from datetime import datetime, timedelta, timezone
+from fractions import Fraction
 
 STORMS, ROUNDS, MODELS = map(int, sys.argv[1:]) if sys.argv[1:] else (6, 12, 5)
-RANGES = range(6, 121, 6)
+RANGES = sorted([*range(6, 121, 6), 3, 7, 21, 63])
+UNPOSTED = [18, 48, 54]  # Fixes are six hours apart, so these leave gaps of 12 and 18 hours.
 RADIUS_KM = 6371
 STUDENT_T = {5: 2.776, 6: 2.571, 31: 2.042}  # by the number of storms
 rng = random.Random(1)
@@ -79,10 +82,30 @@ def angle(a, b):
     return math.atan2(math.hypot(*cross(a, b)), dot(a, b))
 
 
+def observed(track, hour):
+    """Returns the posted fix, or a filled-in one, or None."""
+    if hour in track:
+        return track[hour]
+    before = max((near for near in range(hour - 12, hour) if near in track), default=None)
+    after = min((near for near in range(hour, hour + 12) if near in track), default=None)
+    if before is None or after is None or after - before > 12:
+        return None
+    filled = {}
+    for name, scale in [("lat", 10_000), ("lon", 10_000), ("wind_kt", 10)]:
+        change = track[after][name] - track[before][name]
+        units = round(scale * (math.remainder(change, 360) if name == "lon" else change))
+        filled[name] = track[before][name] + round(Fraction(units * (hour - before), after - before)) / scale
+    return filled
+
+
+def motion_start(track, hour):
+    return next(earlier for earlier in itertools.count(hour - 6, -1) if earlier in track)
+
+
 def axes(track, hour):
     """Returns the unit vectors that point up, ahead and to the right of the storm."""
-    up = vector(track[hour])
-    right = cross(up, vector(track[hour - 6]))
+    up = vector(observed(track, hour))
+    right = cross(up, vector(track[motion_start(track, hour)]))
     right = tuple(x / math.hypot(*right) for x in right)
     return up, cross(up, right), right
 
@@ -90,12 +113,13 @@ def axes(track, hour):
 def miss(track, hour, place, wind):
     up, ahead, right = axes(track, hour)
     km, side = angle(up, place) * RADIUS_KM, math.atan2(dot(place, right), dot(place, ahead))
-    return km, km * math.cos(side), km * math.sin(side), wind - track[hour]["wind_kt"]
+    return km, km * math.cos(side), km * math.sin(side), wind - observed(track, hour)["wind_kt"]
 
 
 def baseline_miss(track, start, hours):
     up, ahead, _ = axes(track, start)
-    turn = angle(up, vector(track[start - 6])) * hours / 6
+    earlier = motion_start(track, start)
+    turn = angle(up, vector(track[earlier])) * hours / (start - earlier)
     place = tuple(u * math.cos(turn) + a * math.sin(turn) for u, a in zip(up, ahead))
     return miss(track, start + hours, place, track[start]["wind_kt"])
 
@@ -140,14 +164,19 @@ def check_head_to_head(team, pairs):
             check_lead(got[name], differences, tolerance)
 
 
+def can_score(track, start, hours):
+    return start in track and observed(track, start + hours) is not None
+
+
 def play_storm(root, team, storm, cases, pairs):
     """Adds the cases that every model forecasts to `cases`, and the misses that m1 and m0 share to
     `pairs`. Returns the observed track."""
     call(root, "POST", "/storms", {"id": storm, "name": storm})
-    lat, lon, track = rng.uniform(-30, 30), rng.uniform(165, 179), {}
+    lat, lon, actual = rng.uniform(-30, 30), rng.uniform(165, 179), {}
     for hour in range(-6, 6 * ROUNDS + 120, 6):  # Each storm crosses the date line.
         lat, lon = lat + rng.uniform(-0.4, 0.8), lon + rng.uniform(0.3, 1.2)
-        track[hour] = fix(lat, lon, rng.uniform(30, 140))
+        actual[hour] = fix(lat, lon, rng.uniform(30, 140))
+    track = {hour: seen for hour, seen in actual.items() if hour not in UNPOSTED}
 
     for start in range(0, 6 * ROUNDS, 6):
         set_cutoff(root, storm, start, 3600)
@@ -157,10 +186,11 @@ def play_storm(root, team, storm, cases, pairs):
             for hours in RANGES:
                 if rng.random() < 0.2 / MODELS:
                     continue
-                seen = track[start + hours]
+                seen = actual[start + hours // 6 * 6]
                 guess = fix(seen["lat"] + rng.gauss(0, 1), seen["lon"] + rng.gauss(-number / 9, 1), wind)
                 points.append(dict(guess, hours=hours))
-                misses[hours][f"m{number}"] = miss(track, start + hours, vector(guess), wind)
+                if can_score(track, start, hours):
+                    misses[hours][f"m{number}"] = miss(track, start + hours, vector(guess), wind)
             path = f"/storms/{storm}/rounds/{at_hour(start)}/forecasts/m{number}"
             call(team, "PUT", path, {"points": points})
         if storm == "s0":
@@ -188,11 +218,14 @@ def check_largest_inputs(root, team):
         call(team, "PUT", f"{path}/m{number}", {"points": points})
     set_cutoff(root, "long", 0, 3)
     time.sleep(3.1)
-    post_track(root, "long", {hour: fix(11, hour / 2, 0) for hour in range(-12_000, 721)})
-    assert all("miss" in point for point in timed_get(team, path)["items"][0]["points"])
-    assert [table["cases"] for table in timed_get(team, "/tables?storm=long")["tables"]] == [1] * 720
-    ranges = timed_get(team, "/head-to-head?model=m0&against=m1&storm=long")["ranges"]
-    assert [got["track_km"]["tied"] for got in ranges] == [1] * 720
+    for gap in [1, 12]:
+        post_track(root, "long", {hour: fix(11, hour / 2, 0) for hour in range(720 - 12_720 * gap, 721, gap)})
+        shown = timed_get(team, path)["items"][0]["points"]
+        assert all("miss" in point for point in shown)
+        assert ["filled_in" in point for point in shown] == [hours % gap != 0 for hours in range(1, 721)]
+        assert [table["cases"] for table in timed_get(team, "/tables?storm=long")["tables"]] == [1] * 720
+        ranges = timed_get(team, "/head-to-head?model=m0&against=m1&storm=long")["ranges"]
+        assert [got["track_km"]["tied"] for got in ranges] == [1] * 720
 
 
 server = start_server()
@@ -220,7 +253,9 @@ try:
     for table in tables:
         assert table["left_out"] == {"guest": sorted(set(tracks) - {"s0"})}
         shared = cases[table["hours"]]
-        assert table["cases"] == len(shared) == STORMS * ROUNDS - table["cases_skipped"]
+        scorable = STORMS * sum(can_score(tracks["s0"], 6 * n, table["hours"]) for n in range(ROUNDS))
+        assert table["cases"] == len(shared) == scorable - table["cases_skipped"]
+        assert table["cases_unobserved"] == STORMS * ROUNDS - scorable
         check_means(table["baseline"], [case["baseline"] for case in shared])
         for row in table["rows"]:
             check_means(row["means"], [case[row["model"]] for case in shared])
