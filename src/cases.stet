@@ -2,9 +2,9 @@
 // the real search.
 import ./baseline
 import ./globe { Longitude }
-import ./scoring { Miss }
+import ./scoring { Miss, Truth }
 import ./state { RoundKey, State }
-import ./tracks { Fix, Hours, Track }
+import ./tracks { Fix, Hours, Observation, Track }
 
 pub type Outcome = unobserved | skipped | scored
 
@@ -149,6 +149,39 @@ pub proof fn one_more_baseline_miss(misses: [Miss], scored: [Case], case: Case, 
   claim are_baseline_misses(misses + [miss], scored + [case])
 }
 
+// At a posted fix, a miss comes from that fix and one earlier posted fix, as if no gap were ever
+// filled in. `predicted` may be a model's or the baseline's.
+pub proof fn filling_in_changes_no_posted_miss(
+  track: Track,
+  start: Moment,
+  hours: Hours,
+  predicted: Fix,
+  posted: Observation,
+  earlier: Observation?,
+) {
+  require track.fixes.has(posted) and posted.time == start + 1h * hours
+  require track.is_start_of_motion(earlier, posted.time)
+
+  claim if Truth(posted.fix, earlier?.fix.position).miss(predicted) returns miss {
+    miss_on(track, start, hours, predicted) == miss
+  }
+}
+
+// No model is scored against a guess at where a storm was before it was seen, after it was last
+// seen, or while it went unseen for over 12 hours.
+pub proof fn nothing_is_scored_far_from_a_fix(
+  track: Track,
+  start: Moment,
+  hours: Hours,
+  predicted: Fix,
+) {
+  claim if can_score(track, start, hours) or miss_on(track, start, hours, predicted) is not none {
+    track.fixes.any(before => track.fixes.any(after => {
+      before.time <= start + 1h * hours <= after.time and after.time - before.time <= 12h
+    }))
+  }
+}
+
 // Moving a whole track and a forecast east together changes no part of the forecast's miss.
 pub proof fn no_miss_depends_on_the_date_line(
   track: Track,
@@ -163,8 +196,8 @@ pub proof fn no_miss_depends_on_the_date_line(
   claim miss_on(moved, start, hours, predicted.turned(east))
     == miss_on(track, start, hours, predicted)
 
-  tracks.a_sighting_moves_with_its_track(track, moved, east, start + 1h * hours)
-  if track.sighting_at(start + 1h * hours) is some(sighting) {
+  tracks.an_estimate_moves_with_its_track(track, moved, east, start + 1h * hours)
+  if track.estimate_at(start + 1h * hours) is some(sighting) {
     globe.the_date_line_changes_nothing(sighting.now.fix.position, predicted.position, east)
     if sighting.earlier is some(earlier) {
       globe.the_date_line_changes_nothing(sighting.now.fix.position, earlier.fix.position, east)

@@ -15,7 +15,7 @@ pub data Miss { distance: Kilometers, parts: Parts?, wind: Knots }
 // An observed or filled-in fix, and the storm's direction of travel there, as a bearing.
 pub data Truth { fix: Fix, heading: F64?, is_filled_in: Bool = false }
 
-fn Truth.new(fix: Fix, came_from: Position?, is_filled_in: Bool = false) -> Truth {
+pub fn Truth.new(fix: Fix, came_from: Position?, is_filled_in: Bool = false) -> Truth {
   Truth {
     fix,
     heading: if came_from is some(from) { heading_at(fix.position, from) } else { none },
@@ -29,6 +29,8 @@ pub fn truth_at(track: Track, time: Moment) -> Truth? {
   claim if result is some(truth) and not truth.is_filled_in {
     track.fixes.has(Observation { time, fix: truth.fix })
   }
+
+  claim result?.fix == track.estimate_at(time)?.now.fix
 
   Sighting { now, earlier, is_filled_in } = try track.estimate_at(time)
   Truth(now.fix, earlier?.fix.position, is_filled_in)

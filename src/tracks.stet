@@ -1,4 +1,6 @@
 // A storm's path and strength, as a model predicts them and as they were observed.
+part proofs/tracks
+
 import ./globe { Degrees, Longitude, Position }
 
 pub type Knots = Decimal(1)
@@ -83,13 +85,31 @@ pub spec fn Track.covers(self, time: Moment) -> Bool {
 
 const longest_filled_gap = 12h
 
+fn Track.count_before(self, time: Moment) -> Int {
+  @fixes.partition_point(seen => seen.time < time)
+}
+
 // Returns the posted fix at this time, or else one that's filled in, if the time is in a short gap.
 // That's made from the next fix too, so it's only for scoring, and not for the baseline.
 pub fn Track.estimate_at(self, time: Moment) -> Sighting? {
   claim (result is not none) == @covers(time)
+  claim if @fixes.any(seen => seen.time == time) { result == @sighting_at(time) }
+  claim if result is some(found) {
+    found.now.time == time and found.is_filled_in == @has_short_gap_at(time)
+  }
+
+  claim if result is some(found) {
+    every i in 1..@fixes.size {
+      if @fixes[i - 1].time < time < @fixes[i].time {
+        is_in_proportion(found.now.fix, @fixes[i - 1], @fixes[i], time)
+      }
+    }
+  }
+
+  claim if result is some(found) { @is_start_of_motion(found.earlier, time) }
 
   if @sighting_at(time) is some(posted) { return posted }
-  next = @fixes.partition_point(seen => seen.time < time)
+  next = @count_before(time)
   (before, after) = (try @fixes.get(next - 1), try @fixes.get(next))
   if after.time - before.time > longest_filled_gap { return none }
   Sighting {
@@ -102,6 +122,18 @@ pub fn Track.estimate_at(self, time: Moment) -> Sighting? {
 // The storm goes steadily from one fix to the other, and the short way around.
 fn fix_between(before: Observation, after: Observation, time: Moment) -> Fix {
   require before.time < time < after.time
+  claim is_in_proportion(result, before, after, time)
+
+  // Whatever the rounding does, it's never outside the two fixes, even across the date line.
+  claim is_between(
+    result.position.lat.units, before.fix.position.lat.units, after.fix.position.lat.units,
+  )
+  claim is_between(result.wind.units, before.fix.wind.units, after.fix.wind.units)
+  claim is_between(
+    short_way(before.fix.position.lon, result.position.lon),
+    0,
+    short_way(before.fix.position.lon, after.fix.position.lon),
+  )
 
   (from, to) = (before.fix.position, after.fix.position)
   (elapsed, gap) = (time - before.time, after.time - before.time)
@@ -117,6 +149,8 @@ fn fix_between(before: Observation, after: Observation, time: Moment) -> Fix {
 // It's the change that's rounded, and not the new value, whose even digit may be the other way.
 fn share<D: Decimal>(change: D, elapsed: Duration, gap: Duration) -> D {
   require 0s < elapsed < gap
+  claim is_share(result.units, change.units, elapsed, gap)
+  claim is_between(result.units, 0, change.units)
 
   change.mul_div(elapsed.micros(), gap.micros(), :half_even)
     else panic("a part fits if the whole does")

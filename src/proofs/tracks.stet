@@ -1,0 +1,77 @@
+// What a filled-in fix has to be.
+part of tracks
+
+// Its latitude, longitude and wind have each changed in proportion to the time.
+spec fn is_in_proportion(fix: Fix, before: Observation, after: Observation, time: Moment) -> Bool {
+  (from, here, to) = (before.fix.position, fix.position, after.fix.position)
+  (elapsed, gap) = (time - before.time, after.time - before.time)
+  wind = before.fix.wind.units
+  is_share(here.lat.units - from.lat.units, to.lat.units - from.lat.units, elapsed, gap)
+    and is_share(short_way(from.lon, here.lon), short_way(from.lon, to.lon), elapsed, gap)
+    and is_share(fix.wind.units - wind, after.fix.wind.units - wind, elapsed, gap)
+}
+
+// `part` is the nearest whole number to its share of `change`, or the even one if that's halfway.
+spec fn is_share(part: Int, change: Int, elapsed: Duration, gap: Duration) -> Bool {
+  opaque
+
+  off = 2 * (part * gap.micros() - change * elapsed.micros()).abs()
+  off < gap.micros() or (off == gap.micros() and part % 2 == 0)
+}
+
+// How far east one meridian is from another, in units of 0.0001°. Half a turn counts as east.
+spec fn short_way(from: Longitude, to: Longitude) -> Int {
+  east = to.units - from.units
+  if east > 1_800_000 { return east - 3_600_000 }
+  if east <= -1_800_000 { east + 3_600_000 } else { east }
+}
+
+spec fn is_between(value: Int, one: Int, other: Int) -> Bool {
+  one <= value <= other or other <= value <= one
+}
+
+// `earlier` is the last posted fix that's at least six hours before `time`, if there is one.
+pub spec fn Track.is_start_of_motion(self, earlier: Observation?, time: Moment) -> Bool {
+  from = earlier else return @fixes.all(seen => time - seen.time < 6h)
+  @fixes.has(from)
+    and time - from.time >= 6h
+    and every seen in @fixes { seen.time <= from.time or time - seen.time < 6h }
+}
+
+pub proof fn an_estimate_moves_with_its_track(
+  track: Track,
+  moved: Track,
+  east: Longitude,
+  time: Moment,
+) {
+  require is_turned(track, moved, east)
+
+  claim moved.estimate_at(time)?.now == track.estimate_at(time)?.now.turned(east)
+  claim moved.estimate_at(time)?.earlier == track.estimate_at(time)?.earlier?.turned(east)
+
+  a_sighting_moves_with_its_track(track, moved, east, time)
+  the_latest_moves_with_its_track(track, moved, east, time, least_motion_time)
+  next = track.count_before(time)
+  prove moved.count_before(time) == next
+  if 0 < next < track.fixes.size and time < track.fixes[next].time {
+    prove moved.fixes[next - 1] == track.fixes[next - 1].turned(east)
+    prove moved.fixes[next] == track.fixes[next].turned(east)
+    a_filled_in_fix_moves_with_its_gap(track.fixes[next - 1], track.fixes[next], east, time)
+  }
+}
+
+proof fn a_filled_in_fix_moves_with_its_gap(
+  before: Observation,
+  after: Observation,
+  east: Longitude,
+  time: Moment,
+) {
+  require before.time < time < after.time
+
+  claim fix_between(before.turned(east), after.turned(east), time)
+    == fix_between(before, after, time).turned(east)
+
+  (from, to) = (before.fix.position, after.fix.position)
+  prove globe.eastward(from.turned(east).lon, to.turned(east).lon)
+    == globe.eastward(from.lon, to.lon)
+}
