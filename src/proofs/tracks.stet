@@ -49,13 +49,10 @@ pub proof fn an_estimate_moves_with_its_track(
   claim moved.estimate_at(time)?.now == track.estimate_at(time)?.now.turned(east)
   claim moved.estimate_at(time)?.earlier == track.estimate_at(time)?.earlier?.turned(east)
 
-  a_sighting_moves_with_its_track(track, moved, east, time)
   the_latest_moves_with_its_track(track, moved, east, time, least_motion_time)
   next = track.count_before(time)
   prove moved.count_before(time) == next
   if 0 < next < track.fixes.size and time < track.fixes[next].time {
-    prove moved.fixes[next - 1] == track.fixes[next - 1].turned(east)
-    prove moved.fixes[next] == track.fixes[next].turned(east)
     a_filled_in_fix_moves_with_its_gap(track.fixes[next - 1], track.fixes[next], east, time)
   }
 }
