@@ -58,7 +58,7 @@ given one of those roles can't set the cutoffs or post the track of a storm that
 | `PUT /storms/:storm/rounds/:start/forecasts/:model` | the model's team | `{points: [{hours, lat, lon, wind_kt}]}`. It can be replaced until the cutoff |
 | `PUT /storms/:storm/track` | analyst | `{fixes: [{time, lat, lon, wind_kt}]}`. After the last cutoff, this *opens* the storm for good. Send it again to correct it |
 | `GET /models`, `/storms`, `/storms/:storm/rounds`, `/storms/:storm/track` | admitted | |
-| `GET /storms/:storm/rounds/:start/forecasts` | admitted, once opened | Each point has its `miss` and the `baseline_miss` |
+| `GET /storms/:storm/rounds/:start/forecasts` | admitted, once opened | Each point has its `miss` and the `baseline_miss`, and `"filled_in": true` if it's scored in a gap |
 | `GET /storms/:storm/rounds/:start/forecasts/:model` | the same, or its team at any time | |
 | `GET /tables?model=…&storm=…&hours=…` | admitted | Each filter is optional, and can be repeated |
 | `GET /head-to-head?model=…&against=…` | admitted | Two different models, each given once. It takes the tables' `storm` and `hours` too |
@@ -76,6 +76,22 @@ positive, and a longitude may be -180 to 360. A list is `{items, next}`, and tak
   can replace a forecast until the round closes.
 - The server's clock decides what's late. If it's set back to before a cutoff, that round takes
   forecasts again, unless its storm is opened. So keep that clock right.
+
+## Gaps in the observed track
+
+If a time has no fix, but lies between two consecutive fixes that are at most 12 hours apart, the
+storm is taken to have gone steadily from one to the other. Its latitude, longitude and wind each
+change in proportion to the time, and the longitude goes the short way around. Each change from the
+earlier fix is rounded to 0.0001° or 0.1 kt, and a half to the even digit. Nothing is filled in before
+the first fix, after the last, or in a longer gap.
+
+A forecast for such a time is scored like any other: beside the forecast, in the tables and who's left
+out of them, and in a head-to-head. Its point has `"filled_in": true`, and other points don't have
+that field. A storm's track still shows only the fixes that were posted. The rule has limits:
+- A turn or a peak of wind inside a gap is missed, so post a fix there if it matters.
+- The baseline needs a posted fix at the round's start, since a filled-in one would tell it where the
+  storm went next. Without one, the round's points have no `baseline_miss`, and its cases are
+  unobserved. So post a fix at each round's start.
 
 ## Reading the tables
 
@@ -107,7 +123,7 @@ gets 507. `hours=` helps, since it asks for fewer tables.
 | `cases` | The number of cases behind every figure, apart from those along and across the track |
 | `cases_with_direction` | The number behind those. A storm that stood still has no direction |
 | `cases_skipped`, `skipped_by` | Cases that don't count because only some of the compared models forecast them, and how many each missed |
-| `cases_unobserved` | Cases that don't count because the track has no fix at exactly that time, or gives no baseline |
+| `cases_unobserved` | Cases that don't count because the track has no fix for that time, posted or filled in, or gives no baseline |
 | `left_out` | Each model that's left out, with the storms where it fell short, in ascending order. It's `{}` if there are none, and always with `model=` |
 | `rank`, `wind_rank` | By mean track error, and by mean wind error. Ties share a rank |
 | `track_km`, `along_km`, `cross_km`, `wind_kt` | The mean sizes of the errors. Distances follow great circles |
@@ -117,10 +133,11 @@ gets 507. `hours=` helps, since it asks for fewer tables.
 | `track_skill_percent`, `wind_skill_percent` | How much of the baseline's error the model avoids. Null if the baseline had none |
 | `habits` | `runs_slow`, `runs_fast`, `veers_left`, `veers_right`, `too_weak` or `too_strong` |
 
-The storm's motion at a fix is measured from the last fix that's at least six hours earlier. The
-baseline continues the motion at the round's start along a great circle, at the same wind. A habit
-takes at least ten cases, three quarters of them off by 10 km or 2.5 kt or more in the same way, and
-a bias that agrees. That isn't a test of significance, and the rounds of one storm can be enough.
+The storm's motion at a fix, posted or filled in, is measured from the last posted fix that's at least
+six hours earlier. If there's none, it has no direction. The baseline continues the motion at the
+round's start along a great circle, at the same wind. A habit takes at least ten cases, three quarters
+of them off by 10 km or 2.5 kt or more in the same way, and a bias that agrees. That isn't a test of
+significance, and the rounds of one storm can be enough.
 
 A miss is split by the storm's direction at the one fix that was forecast. So a model that follows a
 bend exactly, but late, can show as veering as well as running slow.
@@ -213,12 +230,22 @@ nor tested.
   nearest meter or 0.1 kt. Errors along the track, across it and of wind each go to their own means,
   biases and habits. Ranks and skill come from the exact totals, and the best rank is first. The
   order of tied rows isn't proved.
-- A miss is measured from the observed fix at exactly the time that was forecast. The baseline starts
-  from the fix at the round's start, and the last one that's at least six hours before.
+- A miss is measured from the posted or filled-in fix at exactly the time that was forecast. The
+  baseline starts from the posted fix at the round's start, and the last one that's at least six
+  hours before.
 - The misses beside a forecast are measured just as the tables' are.
 
 Measuring one miss is only tested: its distance, the storm's direction of travel, and how the miss is
 split along and across that, with which signs. So is the path that the baseline follows.
+
+**Gaps.**
+- A fix is filled in at just the times inside a gap of up to 12 hours, and just the points that are
+  scored there have `filled_in`. Nothing is scored before the first fix, after the last, or inside a
+  longer gap.
+- A filled-in latitude, longitude and wind are in proportion to the time, rounded as described above,
+  and never outside the two fixes' values. The longitude goes the short way around.
+- At a posted fix, a miss comes from just that fix and the last posted one that's at least six hours
+  earlier, as it did before gaps were filled in.
 
 **A head-to-head.**
 - It's refused just when its two models are the same, or a model or a storm is unknown.
@@ -241,9 +268,9 @@ then falls.
 that would be the same for any track that agrees up to the round's start.
 
 The proofs about replies are of the functions that build them. That each route passes those the real
-caller, path and query, and sends the result as JSON, is only tested. So are each role's access to each
-route, and that an acknowledged forecast survives a crash or a power failure. test/season.py compares
-the built server's tables and a head-to-head with an independent calculation. With 100 storms of 40
-rounds, 30 models and 20 ranges, the tables took 0.7 s, a head-to-head 0.3 s, and the server about
-120 MB. With all 720 ranges, a head-to-head of 100 storms took 6 s, and one of 1,000 storms with the
-longest ids got 507.
+caller, path and query, and sends the result as JSON, is only tested. So are each role's access to
+each route, and that an acknowledged forecast survives a crash or a power failure. test/season.py
+compares the built server's tables and a head-to-head with an independent calculation, on tracks with
+gaps. With 100 storms of 40 rounds, 30 models and 20 ranges, the tables took 0.7 s, a head-to-head 0.3
+s, and the server about 120 MB. With all 720 ranges, a head-to-head of 100 storms took 6 s, and one of
+1,000 storms with the longest ids got 507.
