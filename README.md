@@ -271,6 +271,6 @@ The proofs about replies are of the functions that build them. That each route p
 caller, path and query, and sends the result as JSON, is only tested. So are each role's access to
 each route, and that an acknowledged forecast survives a crash or a power failure. test/season.py
 compares the built server's tables and a head-to-head with an independent calculation, on tracks with
-gaps. With 100 storms of 40 rounds, 30 models and 20 ranges, the tables took 0.7 s, a head-to-head 0.3
-s, and the server about 120 MB. With all 720 ranges, a head-to-head of 100 storms took 6 s, and one of
-1,000 storms with the longest ids got 507.
+gaps. With 100 storms of 40 rounds, 30 models and 20 ranges, the tables took 0.7 s, a head-to-head
+0.3 s, and the server about 120 MB. With all 720 ranges, a head-to-head of 100 storms took 6 s, and
+one of 1,000 storms with the longest ids got 507.
