@@ -188,8 +188,17 @@ A reply has an item for each storm at each range, so here too, `hours=` helps if
 
 ## What's proved, and what's tested
 
-The proofs trust the server library's sign-in and store. They cover the requests that don't panic:
-that the trigonometry never does is only tested.
+The proofs trust the server library's sign-in and store. They don't cover a request that panics, is
+too large, or finds the server too busy. These jobs are only tested:
+- Measuring one miss: its distance, the storm's direction of travel and whether it has one, and how
+  the miss is split along and across that, with which signs.
+- Working out the baseline's path, and that none of the trigonometry panics.
+- Reading a request's caller, path, query and body, rounding its numbers, and sending the JSON reply.
+- Saving the same track or cutoff that the analyst sent.
+- Letting only admitted members read, and only an admin give out roles.
+- Keeping an acknowledged forecast through a crash or a power failure.
+
+The rules below are proved, except where they say otherwise.
 
 **Who may change what.** This is proved for every route, and also checked as each change is saved.
 - No route can add, change or remove a forecast except for the model's own team, before the cutoff
@@ -197,19 +206,18 @@ that the trigonometry never does is only tested.
 - Only an analyst or an admin adds a storm or sets a cutoff, and a new cutoff is in the future.
 - Only an analyst or an admin opens a storm, and only after all of its cutoffs. It then stays opened,
   and its rounds and forecasts never change.
-- No account sets a cutoff or posts a track for a storm that its own model entered.
+- No account sets a cutoff or posts a track for a storm that its own model has already entered. An
+  analyst who's later made a team can still enter a round whose cutoff they set.
 
-It's also proved that the function which enters a forecast takes each one that those rules allow, and
-stores it as it is. Reading it from the request, and the rounding, are only tested.
+The function that enters a forecast takes each one that those rules allow, and stores it as it is.
 
 **The seal.**
-- The functions that read stored forecasts give nothing of a sealed one to anyone but its team. A
-  storm's list of models has just those that entered it, and only once it's opened.
-- The tables, and the reply for a single forecast, are exactly the same whatever sealed forecasts
-  other teams have or haven't entered, and that includes who's left out. So is a refusal of either,
-  or of a round's list.
-- Each item in a round's list is an opened forecast of that round. Which of them are on which page
-  is only tested.
+- The functions that read stored forecasts give nothing of a sealed one to anyone but its team.
+- Without `model=`, the tables list just the models that entered a chosen, opened storm.
+- Other teams' sealed forecasts make no difference to the tables, to who's left out of them, or to the
+  reply for a single forecast. Nor do they change a refusal of those, or of a round's list.
+- Each item in a round's list is an opened forecast of that round. That the pages have all of them,
+  each once, is only tested.
 
 That the other routes and the replies to writes give nothing away is only tested, by sending the same
 requests to a server with sealed forecasts and one without. How long a reply takes is neither proved
@@ -218,12 +226,12 @@ nor tested.
 **The tables.**
 - In a default table, no model has a row if it forecast half or fewer of any chosen storm's scorable
   cases. `left_out` has just those models and storms, and every other model is compared. With
-  `model=`, nobody is left out.
+  `model=`, nobody is left out. Skipping less than half can still change the ranks.
 - The compared models have the same counts and totals as if only they had been named with `model=`.
   That the two tables are then the same in every field but `left_out` is only tested.
 - Each round of each chosen, opened storm is looked at once. At each range that one of the compared
   models forecast, it's counted in exactly one of `cases`, `cases_skipped` and `cases_unobserved`, as
-  the table above says. `skipped_by` has just the models that missed a skipped case, and how many.
+  described above. `skipped_by` has just the models that missed a skipped case, and how many.
 - Every compared model and the baseline are scored on exactly the cases in `cases`, and on no others.
   `cases_with_direction` is the number behind the figures along and across the track.
 - If there are any cases, each compared model has one row, with the means of its own misses, to the
@@ -235,20 +243,17 @@ nor tested.
   hours before.
 - The misses beside a forecast are measured just as the tables' are.
 
-Measuring one miss is only tested: its distance, the storm's direction of travel, and how the miss is
-split along and across that, with which signs. So is the path that the baseline follows.
-
 **Gaps.**
-- A fix is filled in at just the times inside a gap of up to 12 hours, and just the points that are
-  scored there have `filled_in`. Nothing is scored before the first fix, after the last, or inside a
-  longer gap.
+- Every point in a gap of up to 12 hours gets a miss from a filled-in fix, and only those points have
+  `filled_in`. Nothing is scored before the first fix, after the last, or inside a longer gap.
 - A filled-in latitude, longitude and wind are in proportion to the time, rounded as described above,
   and never outside the two fixes' values. The longitude goes the short way around.
-- At a posted fix, a miss comes from just that fix and the last posted one that's at least six hours
-  earlier, as it did before gaps were filled in.
+- Filling in gaps changes no miss at a posted fix. That miss comes from just that fix, and the last
+  posted one that's at least six hours earlier.
 
 **A head-to-head.**
-- It's refused just when its two models are the same, or a model or a storm is unknown.
+- It's refused if its two models are the same, or a model or a storm is unknown. Any other valid
+  request is answered, within the server's limits.
 - It has the ranges and the three counts of the table that names both models, and its figures come
   from exactly the rounds that this table scores. Its storms' cases add up to `cases`, and so do
   `won`, `lost` and `tied`.
@@ -265,12 +270,9 @@ east together leaves the forecast's miss and the baseline's exactly the same, wh
 then falls.
 
 **No hindsight.** Each baseline miss, in a table or beside a forecast, is the miss of a prediction
-that would be the same for any track that agrees up to the round's start.
+that uses no fix from after the round's start.
 
-The proofs about replies are of the functions that build them. That each route passes those the real
-caller, path and query, and sends the result as JSON, is only tested. So are each role's access to
-each route, and that an acknowledged forecast survives a crash or a power failure. test/season.py
-compares the built server's tables and a head-to-head with an independent calculation, on tracks with
-gaps. With 100 storms of 40 rounds, 30 models and 20 ranges, the tables took 0.7 s, a head-to-head
-0.3 s, and the server about 120 MB. With all 720 ranges, a head-to-head of 100 storms took 6 s, and
-one of 1,000 storms with the longest ids got 507.
+**A whole season, only tested.** test/season.py compares the built server's tables and a head-to-head
+with an independent calculation, on tracks with gaps. With 100 storms of 40 rounds, 30 models and 20
+ranges, the tables took 0.7 s, a head-to-head 0.3 s, and the server about 120 MB. With all 720 ranges,
+a head-to-head of 100 storms took 6 s, and one of 1,000 storms with the longest ids got 507.
