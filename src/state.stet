@@ -63,8 +63,11 @@ pub State is saved_state.Stored {
   fn rules(before: State, after: State, edit tx: Tx) {
     // A new table won't compile until it's listed here.
     State { storms, rounds, models, forecasts, tracks: observed } = after
-    by_analyst = tx.role >= Int(Role.analyst)
-    by_team = tx.role == Int(Role.team)
+
+    // `tx.role` won't do here, since it's the role from when the request began.
+    role = tx.members.get(tx.user_id)?.role
+    by_analyst = role == Int(Role.analyst) or role == Int(Role.admin)
+    by_team = role == Int(Role.team)
 
     storms_added = storms.all_changes(before.storms, (_, was, _) => by_analyst and was is none)
     kept_storms_added =

@@ -1,5 +1,6 @@
 // These tests break each rule in `State.rules` on purpose. The routes never do, so nothing else
 // would notice if a rule were weakened.
+import server/members
 import ./globe
 
 const start = Moment.epoch()
@@ -11,8 +12,34 @@ fn forecast_for_hour(hours: tracks.Hours) -> Forecast {
   Forecast { points: [tracks.Prediction { hours, fix }] }
 }
 
+// The member has this role now, whichever one they had when their request began.
+fn change_by(name: Str, role: Role, now: Moment) -> Tx {
+  var joining = saved_state.fake_tx("", now)
+  id = members.add_account(edit joining, name, members.no_password(), database).to_member().id
+  members.set_role(edit joining, id, Int(role), members.allowed_by_app(), database)
+  var tx = saved_state.fake_tx(id, now, Int(each(Role.all)))
+  tx.members = joining.members
+  tx
+}
+
+// Only the caller has an account, so any other id will do for anyone else.
+fn id_of(name: Str, tx: Tx) -> Text { tx.members.by_name(name)?.id else name }
+
 // Returns whether the rules let this member make this edit, to a storm that has one round.
 // Ann has a model, and has entered its forecast.
+fn is_allowed_in(take tx: Tx, is_opened: Bool = false, make_edit: fn(edit State)) -> Bool {
+  var before = State {}
+  before.storms.put("ida", Storm { name: "Ida" })
+  before.rounds.put(("ida", start), Round { cutoff })
+  before.models.put("gale", Model { team: id_of("ann", tx) })
+  before.forecasts.put(("ida", start, "gale"), forecast_for_hour(12))
+  if is_opened { before.tracks.put("ida", Track { fixes: [] }) }
+  var after = copy before
+  make_edit(edit after)
+  saved_state.run_rules(before, after, edit tx)
+  tx.broken_rule is none
+}
+
 fn is_allowed(
   who: Str,
   role: Role,
@@ -20,16 +47,7 @@ fn is_allowed(
   is_opened: Bool = false,
   make_edit: fn(edit State),
 ) -> Bool {
-  var before = State {}
-  before.storms.put("ida", Storm { name: "Ida" })
-  before.rounds.put(("ida", start), Round { cutoff })
-  before.models.put("gale", Model { team: "ann" })
-  before.forecasts.put(("ida", start, "gale"), forecast_for_hour(12))
-  if is_opened { before.tracks.put("ida", Track { fixes: [] }) }
-  var after = copy before, tx = saved_state.fake_tx(who, now, Int(role))
-  make_edit(edit after)
-  saved_state.run_rules(before, after, edit tx)
-  tx.broken_rule is none
+  is_allowed_in(change_by(who, role, now), is_opened, make_edit)
 }
 
 test "a storm is added by an analyst, and then stays" {
@@ -57,7 +75,9 @@ test "a round closes at the very moment of its cutoff" {
 }
 
 fn may_set_model(who: Str, role: Role, model: Str, team: Str) -> Bool {
-  is_allowed(who, role, start, state => state.models.put(model, Model { team }))
+  tx = change_by(who, role, start)
+  owned = Model { team: id_of(team, tx) }
+  is_allowed_in(tx, state => state.models.put(model, owned))
 }
 
 test may_set_model {
