@@ -34,6 +34,7 @@
 14. Neither a sealed forecast nor a third model has any effect on a head-to-head.
 15. Filling in gaps changes no miss at a time that has a posted fix.
 16. Nothing is filled in before a track's first fix, after its last, or in a gap of over 12 hours.
+17. A forecast or a model is saved only for an account that's a team at the moment when it's saved.
 
 ## Other rules
 The owner has settled these seven, and README.md says what each means for users:

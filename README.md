@@ -43,7 +43,8 @@ api GET /tables
 
 Anyone can join, and is `waiting` until an admin makes them a `team` or an `analyst`. Those and admins
 are *admitted*. An admin can do all that an analyst can, and neither can compete. A team that's
-given one of those roles can't set the cutoffs or post the track of a storm that it entered.
+given one of those roles can't set the cutoffs or post the track of a storm that it entered. Nor can
+it finish a forecast or a model that it had begun to send: that gets 403, and nothing is saved.
 
 | Route | Who | Body |
 |-|-|-|
@@ -203,6 +204,7 @@ The rules below are proved, except where they say otherwise.
 **Who may change what.** This is proved for every route, and also checked as each change is saved.
 - No route can add, change or remove a forecast except for the model's own team, before the cutoff
   by the server's clock. A cutoff that has passed never moves, and a model never changes teams.
+- A forecast or a model is saved only for an account that's a team at that moment.
 - Only an analyst or an admin adds a storm or sets a cutoff, and a new cutoff is in the future.
 - Only an analyst or an admin opens a storm, and only after all of its cutoffs. It then stays opened,
   and its rounds and forecasts never change.

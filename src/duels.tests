@@ -1,9 +1,7 @@
 // Checks head-to-heads against a plain calculation from the ticket's words, on drawn seasons.
-import server/saved_state
-import ./fixtures { at_hour, fix_at, has_fix_or_short_gap, track_of }
+import ./fixtures { at_hour, fix_at, has_fix_or_short_gap, member_tx, track_of }
 import ./globe { Latitude }
 import ./head_to_head { Lead, RangeReply, Wanted }
-import ./roles { Role }
 import ./state { Model, Round, Storm, empty_state }
 import ./tables
 import ./tracks { Fix, Forecast, Prediction }
@@ -57,9 +55,9 @@ fn Season.observed_steps(self, storm: Int) -> List<Int> {
 // Without `has_others`, there's no third model and no sealed forecast.
 fn Season.stored(self, has_others: Bool = true) -> State {
   var stored = empty_state()
-  tx = saved_state.fake_tx("ann", at_hour(0), Int(Role.team))
+  tx = member_tx("ann", :team, at_hour(0))
   models = if has_others { 3 } else { 2 }
-  for model in 0..models { stored.models.put("m{model}", Model { team: "ann" }) }
+  for model in 0..models { stored.models.put("m{model}", Model { team: tx.user_id }) }
   for storm in 0..7 {
     stored.storms.put("s{storm}", Storm { name: "Storm" })
     for start in starts {

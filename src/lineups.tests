@@ -1,9 +1,7 @@
 // Checks which models the default tables compare against a plain count, on drawn seasons.
-import server/saved_state
 import ./choice { Selection }
-import ./fixtures { at_hour, fix_at, has_fix_or_short_gap, track_of }
+import ./fixtures { at_hour, fix_at, has_fix_or_short_gap, member_tx, track_of }
 import ./globe { Latitude }
-import ./roles { Role }
 import ./state { Model, Round, State, Storm, empty_state }
 import ./tables { Table }
 import ./tracks { Forecast, Prediction }
@@ -42,8 +40,8 @@ fn Season.observed_steps(self, storm: Int) -> List<Int> {
 
 fn Season.stored(self) -> State {
   var stored = empty_state()
-  tx = saved_state.fake_tx("ann", at_hour(0), Int(Role.team))
-  for model in few { stored.models.put("m{model}", Model { team: "ann" }) }
+  tx = member_tx("ann", :team, at_hour(0))
+  for model in few { stored.models.put("m{model}", Model { team: tx.user_id }) }
   for storm in few {
     stored.storms.put("s{storm}", Storm { name: "Storm" })
     for start in starts {

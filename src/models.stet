@@ -35,7 +35,7 @@ data NewModel is Json { id: Slug }
 
 fn create(member: Admitted, request: Request, new: NewModel) -> Response {
   database.write(request, member.caller, (state, tx) => {
-    roles.check_team(tx.role)
+    roles.check_team(tx)
     if state.models.has(new.id) { fail error.conflict("a model has that id", code: "taken") }
     if state.models.count_by(it => it.team, tx.user_id) >= max_models_per_team {
       fail error.conflict("a team has at most 100 models", code: "too_many_models")

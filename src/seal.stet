@@ -71,7 +71,7 @@ fn State.has_entered(self, member: Str, storm: Str) -> Bool {
 
 // Fails unless the caller may set this storm's cutoffs and post its track.
 pub fn State.check_judge(self, tx: Tx, storm: Str) {
-  roles.check_analyst(tx.role)
+  roles.check_analyst(tx)
   if not @storms.has(storm) { fail error.not_found() }
   if @has_entered(tx.user_id, storm) {
     fail error.forbidden("a model of yours has entered that storm", code: "own_forecast")
@@ -88,7 +88,7 @@ pub fn State.check_not_opened(self, storm: Str) {
 pub fn State.enter_forecast(edit self, tx: Tx, key: ForecastKey, take forecast: Forecast) {
   // A team's forecast that comes in time is always taken, and is saved just as it is.
   claim succeeds
-    == (tx.role == Int(Role.team)
+    == (tx.members.get(tx.user_id)?.role == Int(Role.team)
       and (old self).models.row(key.2)?.team == tx.user_id
       and (old self).tracks.row(key.0) is none
       and (old self).rounds.row((key.0, key.1)) is some(entered)
@@ -98,7 +98,7 @@ pub fn State.enter_forecast(edit self, tx: Tx, key: ForecastKey, take forecast: 
   }
 
   (storm, start, model) = key
-  roles.check_team(tx.role)
+  roles.check_team(tx)
   round = error.found(@rounds.get((storm, start)))
   if error.found(@models.get(model)).team != tx.user_id {
     fail error.forbidden("that model is another team's", code: "not_your_model")

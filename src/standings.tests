@@ -1,8 +1,6 @@
 // Checks the search for cases against a plain one, which is written from the spec's words.
-import server/saved_state
-import ./fixtures { at_hour, has_fix_or_short_gap, track_of }
+import ./fixtures { at_hour, has_fix_or_short_gap, member_tx, track_of }
 import ./globe { Degrees, Position }
-import ./roles { Role }
 import ./state { Model, Round, Storm, empty_state }
 import ./tracks { Forecast, Prediction }
 
@@ -52,8 +50,8 @@ fn Season.position(self, storm: Int, step: Int) -> Position {
 
 fn Season.stored(self) -> State {
   var stored = empty_state()
-  tx = saved_state.fake_tx("ann", at_hour(0), Int(Role.team))
-  for model in 0..2 { stored.models.put("m{model}", Model { team: "ann" }) }
+  tx = member_tx("ann", :team, at_hour(0))
+  for model in 0..2 { stored.models.put("m{model}", Model { team: tx.user_id }) }
   for storm in 0..2 {
     stored.storms.put("s{storm}", Storm { name: "Storm" })
     for round in 0..2 {

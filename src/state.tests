@@ -1,6 +1,6 @@
 // These tests break each rule in `State.rules` on purpose. The routes never do, so nothing else
 // would notice if a rule were weakened.
-import server/members
+import ./fixtures { member_tx }
 import ./globe
 
 const start = Moment.epoch()
@@ -14,12 +14,7 @@ fn forecast_for_hour(hours: tracks.Hours) -> Forecast {
 
 // The member has this role now, whichever one they had when their request began.
 fn change_by(name: Str, role: Role, now: Moment) -> Tx {
-  var joining = saved_state.fake_tx("", now)
-  id = members.add_account(edit joining, name, members.no_password(), database).to_member().id
-  members.set_role(edit joining, id, Int(role), members.allowed_by_app(), database)
-  var tx = saved_state.fake_tx(id, now, Int(each(Role.all)))
-  tx.members = joining.members
-  tx
+  member_tx(name, role, now, began_as: each(Role.all))
 }
 
 // Only the caller has an account, so any other id will do for anyone else.

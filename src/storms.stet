@@ -33,7 +33,7 @@ data NewStorm is Json { id: Slug, name: StormName }
 
 fn create(analyst: Analyst, request: Request, new: NewStorm) -> Response {
   database.write(request, analyst.caller, (state, tx) => {
-    roles.check_analyst(tx.role)
+    roles.check_analyst(tx)
     if state.storms.has(new.id) { fail error.conflict("a storm has that id", code: "taken") }
     state.storms.insert(new.id, Storm { name: new.name })
     Created(StormReply { id: new.id, name: new.name, opened: false }).respond()
