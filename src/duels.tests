@@ -74,7 +74,7 @@ fn Season.stored(self, has_others: Bool = true) -> State {
     }
 
     track = track_of(@observed_steps(storm).map(step => (6 * step, observed())))
-    if @sealed != storm { stored.tracks.put("s{storm}", track) }
+    if @sealed != storm { stored.put_track("s{storm}", track) }
   }
 
   stored

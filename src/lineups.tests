@@ -59,7 +59,7 @@ fn Season.stored(self) -> State {
     }
 
     track = track_of(@observed_steps(storm).map(step => (6 * step, fix_at(0, 0))))
-    if @sealed != storm { stored.tracks.put("s{storm}", track) }
+    if @sealed != storm { stored.put_track("s{storm}", track) }
   }
 
   stored

@@ -1,5 +1,5 @@
-// A trial of past storms, which Ann's model gale forecasts. Her other model, breeze, enters nothing.
-// Hours count from 2025-09-01T00:00:00Z, and every wind is 50 kt.
+// A trial of past storms, which Ann's model gale forecasts. Her other model, breeze, enters
+// nothing. Hours count from 2025-09-01T00:00:00Z, and every wind is 50 kt.
 import server/scenarios { TestClient, hour, wait }
 import ./scenes { add_model, add_storm, analyst, point, post_fixes, set_cutoff, submit, team }
 
@@ -39,6 +39,9 @@ pub fn play(storms: [PastStorm]) -> TestClient {
   }
 
   wait(hour)
-  for storm in storms { expect post_fixes(ana, storm.id, storm.fixes).status() == 200 }
+  for storm in storms {
+    expect post_fixes(ana, storm.id, storm.fixes).status() == 200
+  }
+
   ana
 }

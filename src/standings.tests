@@ -68,7 +68,7 @@ fn Season.stored(self) -> State {
     }
 
     track = track_of(@observed_steps().map(step => (6 * step, @observed(storm, step))))
-    if @sealed != storm { stored.tracks.put("s{storm}", track) }
+    if @sealed != storm { stored.put_track("s{storm}", track) }
   }
 
   stored

@@ -49,7 +49,29 @@ pub type State {
   pub rounds: store.Table<RoundKey, Round> = store.Table(),
   pub models: store.Table<Text, Model, store.InMemory, ModelIndexes> = store.Table(),
   forecasts: store.Table<ForecastKey, Forecast> = store.Table(),
-  pub tracks: store.Table<Text, Track> = store.Table(),  // A storm that has one is opened.
+  pub readonly tracks: store.Table<Text, Track> = store.Table(),  // A storm that has one is opened.
+}
+
+// The only way for another module to change a track. `State.rules` can't keep this rule, since it
+// doesn't see what the analyst sent.
+pub fn State.put_track(edit self, storm: Str, take track: Track, drop_fixes: Bool = false) {
+  // No storm loses fixes unless that was asked for.
+  claim every id: Text {
+    if (old self).tracks.row(id) is some(was) and not (drop_fixes and id == storm) {
+      @tracks.row(id) is some(now) and now.fixes.size >= was.fixes.size
+    }
+  }
+
+  // Any other track is taken, in place of the whole of the old one.
+  claim if succeeds { @tracks.row(storm) == old track }
+  claim if fails {
+    not drop_fixes
+      and identical(self, old self)
+      and @tracks.row(storm) is some(kept)
+      and (old track).fixes.size < kept.fixes.size
+  }
+
+  @tracks.put(storm, track)
 }
 
 pub State is store.Tables

@@ -5,7 +5,7 @@ import server/http { Created, Request, Response }
 import server/verbs { Verbs }
 import ./paging { Page, Wanted }
 import ./roles { Admitted, Analyst }
-import ./state { database, Round, Slug, Storm, StormName }
+import ./state { database, Round, Slug, State, Storm, StormName }
 import ./wire { SentTime, SentTrack, TrackReply }
 
 const max_rounds_per_storm = 1000
@@ -83,6 +83,8 @@ fn show_track(_: Admitted, request: Request, storm: Str) -> TrackReply {
 
 // Opens the storm's forecasts for good, or corrects a track that was already posted.
 fn post_track(analyst: Analyst, request: Request, storm: Str, sent: SentTrack) -> Response {
+  claim before State.put_track(_, _, _, drop_fixes) { drop_fixes == sent.drop_fixes }
+
   track = sent.read()
   database.write(request, analyst.caller, (state, tx) => {
     state.check_judge(tx, storm)
@@ -93,7 +95,7 @@ fn post_track(analyst: Analyst, request: Request, storm: Str, sent: SentTrack) -
 
     has_happened = track.fixes.all(seen => seen.time <= tx.now)
     error.check(has_happened, "an observed fix can't be in the future", code: "fix_in_future")
-    state.tracks.put(storm, track)
+    state.put_track(storm, track, sent.drop_fixes)
     http.json_of(200, wire.describe_track(track))
   })
 }

@@ -54,7 +54,7 @@ pub data SentFix is Json {
 }
 
 pub type SentFixes = List<SentFix> where not it.is_empty(), "can't be empty"
-pub data SentTrack is Json { fixes: SentFixes }
+pub data SentTrack is Json { fixes: SentFixes, drop_fixes: Bool = false }
 
 pub fn SentTrack.read(self) -> Track {
   fixes = @fixes.map(sent => {
