@@ -35,6 +35,7 @@
 15. Filling in gaps changes no miss at a time that has a posted fix.
 16. Nothing is filled in before a track's first fix, after its last, or in a gap of over 12 hours.
 17. A forecast or a model is saved only for an account that's a team at the moment when it's saved.
+18. A storm's track never comes to have fewer fixes, unless the analyst sent `"drop_fixes": true`.
 
 ## Other rules
 The owner has settled these seven, and README.md says what each means for users:
@@ -52,7 +53,7 @@ The rest:
 - A forecast can be replaced but not withdrawn. Nothing is ever deleted: no account, model, storm or
   round. A round that nobody enters affects no table.
 - A storm takes no new round once its track is posted, so post it when the storm is over. A corrected
-  track replaces the whole of the old one, and changes the scores at once.
+  track changes the scores at once.
 - An observed fix can't be in the future.
 - A gap of up to 12 hours is filled in for scoring. Its longitude goes the short way around, by rule
   6, and east if the two fixes are exactly 180° apart.

@@ -57,7 +57,7 @@ it finish a forecast or a model that it had begun to send: that gets 403, and no
 | `POST /storms` | analyst | `{id, name}` |
 | `PUT /storms/:storm/rounds/:start` | analyst | `{cutoff}`. Adds a round, or moves a cutoff that hasn't passed |
 | `PUT /storms/:storm/rounds/:start/forecasts/:model` | the model's team | `{points: [{hours, lat, lon, wind_kt}]}`. It can be replaced until the cutoff |
-| `PUT /storms/:storm/track` | analyst | `{fixes: [{time, lat, lon, wind_kt}]}`. After the last cutoff, this *opens* the storm for good. Send it again to correct it |
+| `PUT /storms/:storm/track` | analyst | `{fixes: [{time, lat, lon, wind_kt}]}`, and optionally `drop_fixes`. After the last cutoff, this *opens* the storm for good. Send it again to correct it |
 | `GET /models`, `/storms`, `/storms/:storm/rounds`, `/storms/:storm/track` | admitted | |
 | `GET /storms/:storm/rounds/:start/forecasts` | admitted, once opened | Each point has its `miss` and the `baseline_miss`, and `"filled_in": true` if it's scored in a gap |
 | `GET /storms/:storm/rounds/:start/forecasts/:model` | the same, or its team at any time | |
@@ -77,6 +77,16 @@ positive, and a longitude may be -180 to 360. A list is `{items, next}`, and tak
   can replace a forecast until the round closes.
 - The server's clock decides what's late. If it's set back to before a cutoff, that round takes
   forecasts again, unless its storm is opened. So keep that clock right.
+
+## Correcting a track
+
+A correction replaces the whole track, so send every fix, and not just those that changed. One with
+fewer fixes than the stored track gets 409 `fewer_fixes` and changes nothing, unless its body has
+`"drop_fixes": true`. That field is optional, is true or false, and has no other effect. Every other
+refusal comes first.
+
+Only the number of fixes is checked, so a wrong correction with enough of them is still accepted. No
+route shows the old track, or that it changed, so save a copy before you correct it.
 
 ## Gaps in the observed track
 
@@ -212,6 +222,10 @@ The rules below are proved, except where they say otherwise.
   analyst who's later made a team can still enter a round whose cutoff they set.
 
 The function that enters a forecast takes each one that those rules allow, and stores it as it is.
+
+**Corrections.** No track comes to have fewer fixes unless `drop_fixes` was true. The one function that
+saves a track refuses no other, and changes nothing when it refuses. The reply that it then gives, and
+that other refusals come first, are only tested.
 
 **The seal.**
 - The functions that read stored forecasts give nothing of a sealed one to anyone but its team.

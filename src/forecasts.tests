@@ -120,7 +120,8 @@ test "an opened forecast shows each miss beside the baseline's, and follows a co
     expect opened.json_at("points.1") == `{"hours":9,"lat":0.0000,"lon":180.0000,"wind_kt":50.0}`
     expect bo.get("{first_round}/forecasts").json_at("items.0") == opened.body
 
-    expect post_fixes(ana, "ida", [fix("20T12", 0.0, 179.5, 60.0)]).status() == 200
+    one_fix = [fix("20T12", 0.0, 179.5, 60.0)]
+    expect post_fixes(ana, "ida", one_fix, drop_fixes: "true").status() == 200
     corrected = bo.get("{first_round}/forecasts/gale")
     expect corrected.json_at("points.0.miss")
       == `{"track_km":0.000,"along_km":null,"cross_km":null,"wind_kt":0.0}`

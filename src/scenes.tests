@@ -73,6 +73,8 @@ pub fn fix(time: Str, lat: F64, lon: F64, wind: F64 = 50.0) -> Text {
   "\{\"time\":\"2027-02-{time}:00:00Z\",\"lat\":{lat},\"lon\":{lon},\"wind_kt\":{wind}}"
 }
 
-pub fn post_fixes(by: TestClient, storm: Str, fixes: [Text]) -> Reply {
-  by.put("/storms/{storm}/track", "\{\"fixes\":[{fixes.join(",")}]}")
+// `drop_fixes` is that field's JSON.
+pub fn post_fixes(by: TestClient, storm: Str, fixes: [Text], drop_fixes: Str? = none) -> Reply {
+  more = if drop_fixes is some(value) { ",\"drop_fixes\":{value}" } else { "" }
+  by.put("/storms/{storm}/track", "\{\"fixes\":[{fixes.join(",")}]{more}}")
 }

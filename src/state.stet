@@ -71,6 +71,14 @@ pub fn State.put_track(edit self, storm: Str, take track: Track, drop_fixes: Boo
       and (old track).fixes.size < kept.fixes.size
   }
 
+  sent = track.fixes.size
+  if not drop_fixes and @tracks.get(storm)?.fixes.size is some(stored) and sent < stored {
+    fail error.conflict(
+      "the stored track has {stored} fixes, and this one has only {sent}. A correction replaces the whole track, so send every fix, or set drop_fixes to true",
+      code: "fewer_fixes",
+    )
+  }
+
   @tracks.put(storm, track)
 }
 
