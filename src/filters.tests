@@ -1,0 +1,42 @@
+// Query parameters that /tables and /head-to-head don't take.
+import server/scenarios { Reply, anonymous }
+import ./replay { play, steady_storm }
+import ./scenes { join_as, with_server }
+
+with scenarios
+
+const duel = "/head-to-head?model=gale&against=breeze"
+
+fn expect_refused(reply: Reply, name: Str) {
+  expect reply.status() == 400 and reply.text_at("message").contains(name)
+}
+
+test "a misspelled filter is refused by name, even if a storm is unknown or a model is missing" {
+  with_server(() => {
+    ana = play([steady_storm("ida"), steady_storm("joe")])
+    expect ana.get("/tables?storm=ida").int_at("tables.0.cases") == 10
+    expect ana.get("/tables").int_at("tables.0.cases") == 20
+
+    expect_refused(ana.get("/tables?storms=ida"), "storms")
+    expect_refused(ana.get("/tables?storm[]=ida"), "storm[]")
+    expect_refused(ana.get("/tables?Storm=ida"), "Storm")
+    expect_refused(ana.get("/tables?against=gale"), "against")
+    expect_refused(ana.get("/tables?storm=nope&hour=6"), "hour")
+    expect_refused(ana.get("{duel}&storms=ida"), "storms")
+    expect_refused(ana.get("{duel}&storm=nope&hour=6"), "hour")
+    expect_refused(ana.get("/head-to-head?modle=gale&against=breeze"), "modle")
+  })
+}
+
+test "a 401 or a 403 comes first, and other routes still ignore what they don't take" {
+  with_server(() => {
+    (ana, wes) = (play([steady_storm()]), join_as("wes", "waiting").client)
+    for path in ["/tables?storms=ida", "{duel}&storms=ida"] {
+      expect anonymous().get(path).status() == 401 and wes.get(path).status() == 403
+    }
+
+    for path in ["/models", "/storms", "/storms/ida/rounds", "/storms/ida/track"] {
+      expect ana.get("{path}?storms=ida").status() == 200
+    }
+  })
+}
