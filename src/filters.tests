@@ -40,3 +40,22 @@ test "a 401 or a 403 comes first, and other routes still ignore what they don't 
     }
   })
 }
+
+// No filter can take "nope", so a 200 would mean that the parameter was ignored.
+test "no parameter is ignored, whatever its name, place or escapes" (drawn: List<Text>) {
+  with_server(() => {
+    ana = play([])
+    for name in drawn + ["storm", "model", "against", "hours", "storm ", "storm=", "a&storm"] {
+      all_escaped = name.bytes.map(byte => "%{byte.hex(2)}").join("")
+      for spelled in [name.percent_encode(), all_escaped] {
+        for (path, ids) in [
+          ("/tables?{spelled}=nope&hours=6", Set.of(["storm", "model"])),
+          ("{duel}&{spelled}=nope", Set.of(["storm"])),
+        ] {
+          reply = ana.get(path)
+          if ids.has(name) { expect reply.status() == 404 } else { expect_refused(reply, name) }
+        }
+      }
+    }
+  })
+}
