@@ -66,6 +66,8 @@ The rest:
 - A mean or a margin that's exactly halfway is rounded to the even digit.
 - A sealed storm adds nothing to the tables or to a head-to-head, even if it's named in `storm=`.
 - A head-to-head's 400 comes before its 404, so naming an unknown model twice gets 400.
+- If `/tables` or `/head-to-head` is given several parameters that it doesn't take, the first is named.
+  That comes before any other fault in the query.
 - A model belongs to one account for good. Nobody can reset a forgotten password, since that would
   let an admin read the team's sealed forecasts. An admin can't change an admin's role.
 - A storm's or a model's id has 1 to 64 lower-case letters, digits, hyphens or underscores, and a

@@ -69,6 +69,10 @@ Times are RFC 3339, and a point's `hours` count from its round's `:start`. North
 positive, and a longitude may be -180 to 360. A list is `{items, next}`, and takes `limit` and
 `from`, which is the last page's `next`. A refusal is `{error, message}`.
 
+On `/tables` and `/head-to-head`, a query parameter that the route doesn't take, such as `storms=`,
+gets 400, with a message that names it. That comes after a 401 or a 403, and before a 404. Other routes
+ignore such a parameter.
+
 ## Cutoffs
 
 - A cutoff may follow the times that are forecast, so that a past storm can be replayed. Teams may
@@ -205,6 +209,7 @@ too large, or finds the server too busy. These jobs are only tested:
   the miss is split along and across that, with which signs.
 - Working out the baseline's path, and that none of the trigonometry panics.
 - Reading a request's caller, path, query and body, rounding its numbers, and sending the JSON reply.
+- Refusing a query parameter that `/tables` or `/head-to-head` doesn't take.
 - Saving the same track or cutoff that the analyst sent.
 - Letting only admitted members read, and only an admin give out roles.
 - Keeping an acknowledged forecast through a crash or a power failure.

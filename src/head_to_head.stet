@@ -11,6 +11,7 @@ import ./differences { Gap, count_in, total_in, total_of }
 import ./duels { Duel, StormTotals }
 import ./lineups
 import ./margins { Evidence, square }
+import ./queries
 import ./ranges { Range }
 import ./roles { Admitted }
 import ./scorecard { Difference, Scorecard }
@@ -63,7 +64,9 @@ pub data Lead<D: Decimal> {
 
 pub Lead<D: Decimal + Json> is Json { writes_null = true }
 
-fn show(_: Admitted, request: Request, wanted: Wanted) -> HeadToHead {
+fn show(_: Admitted, request: Request, query: http.Later<Wanted>) -> HeadToHead {
+  queries.check_names(request, ["model", "against", "storm", "hours"])
+  wanted = query.read()
   database.read(request, state => reply(state, wanted))
 }
 

@@ -9,6 +9,7 @@ import ./choice { Selection, chosen_rounds, required_storms }
 import ./comparison { Comparison }
 import ./habits { Habit }
 import ./lineups
+import ./queries
 import ./ranges { Range }
 import ./roles { Admitted }
 import ./scoring { Kilometers, Miss }
@@ -66,7 +67,9 @@ Table is Json { writes_null = true }
 Row is Json { writes_null = true }
 Means is Json { writes_null = true }
 
-fn show(_: Admitted, request: Request, wanted: Wanted) -> TablesReply {
+fn show(_: Admitted, request: Request, query: http.Later<Wanted>) -> TablesReply {
+  queries.check_names(request, ["storm", "model", "hours"])
+  wanted = query.read()
   selection = Selection { storms: wanted.storm, models: wanted.model, hours: wanted.hours }
   database.read(request, state => reply(state, selection))
 }
