@@ -182,6 +182,27 @@ pub proof fn nothing_is_scored_far_from_a_fix(
   }
 }
 
+// A miss is split along and across the track just when the fix that the direction is measured from
+// is at most 24 hours earlier, and at least 5 km away. `predicted` may be a model's or the
+// baseline's.
+pub proof fn no_miss_is_split_by_an_old_or_close_fix(
+  track: Track,
+  start: Moment,
+  hours: Hours,
+  predicted: Fix,
+  earlier: Observation?,
+) {
+  require track.is_start_of_motion(earlier, start + 1h * hours)
+
+  claim if miss_on(track, start, hours, predicted) is some(miss) {
+    (miss.parts is not none)
+      == (earlier is some(from)
+        and start + 1h * hours - from.time <= 24h
+        and track.estimate_at(start + 1h * hours) is some(here)
+        and here.now.fix.position.course_to(from.fix.position).meters >= 5000.0)
+  }
+}
+
 // Moving a whole track and a forecast east together changes no part of the forecast's miss.
 pub proof fn no_miss_depends_on_the_date_line(
   track: Track,
