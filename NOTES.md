@@ -36,6 +36,8 @@
 16. Nothing is filled in before a track's first fix, after its last, or in a gap of over 12 hours.
 17. A forecast or a model is saved only for an account that's a team at the moment when it's saved.
 18. A storm's track never comes to have fewer fixes, unless the analyst sent `"drop_fixes": true`.
+19. No miss is split along and across the track by a fix that's over 24 hours earlier or under 5 km
+    away.
 
 ## Other rules
 The owner has settled these seven, and README.md says what each means for users:

@@ -136,7 +136,7 @@ gets 507. `hours=` helps, since it asks for fewer tables.
 | Field | Meaning |
 |-|-|
 | `cases` | The number of cases behind every figure, apart from those along and across the track |
-| `cases_with_direction` | The number behind those. A storm that stood still has no direction |
+| `cases_with_direction` | The number behind those. A storm has no direction if it stalled, or just after a long gap (see below) |
 | `cases_skipped`, `skipped_by` | Cases that don't count because only some of the compared models forecast them, and how many each missed |
 | `cases_unobserved` | Cases that don't count because the track has no fix for that time, posted or filled in, or gives no baseline |
 | `left_out` | Each model that's left out, with the storms where it fell short, in ascending order. It's `{}` if there are none, and always with `model=` |
@@ -149,10 +149,17 @@ gets 507. `hours=` helps, since it asks for fewer tables.
 | `habits` | `runs_slow`, `runs_fast`, `veers_left`, `veers_right`, `too_weak` or `too_strong` |
 
 The storm's motion at a fix, posted or filled in, is measured from the last posted fix that's at least
-six hours earlier. If there's none, it has no direction. The baseline continues the motion at the
-round's start along a great circle, at the same wind. A habit takes at least ten cases, three quarters
-of them off by 10 km or 2.5 kt or more in the same way, and a bias that agrees. That isn't a test of
-significance, and the rounds of one storm can be enough.
+six hours earlier. It has no direction if there's no such fix, or if that fix is more than 24 hours
+earlier or less than 5 km away. Such a case counts in `cases` but not in `cases_with_direction`, and its
+`along_km` and `cross_km` are null, for the baseline too. A wobble of 5 km, or a turn within the 24
+hours, can still give a misleading direction.
+
+The baseline continues the motion at the round's start along a great circle, at the same wind, however
+old or close the earlier fix is.
+
+A habit takes at least ten cases, three quarters of them off by 10 km or 2.5 kt or more in the same way,
+and a bias that agrees. For timing and direction, only the cases with a direction count. That isn't a
+test of significance, and the rounds of one storm can be enough.
 
 A miss is split by the storm's direction at the one fix that was forecast. So a model that follows a
 bend exactly, but late, can show as veering as well as running slow.
@@ -205,8 +212,8 @@ A reply has an item for each storm at each range, so here too, `hours=` helps if
 
 The proofs trust the server library's sign-in and store. They don't cover a request that panics, is
 too large, or finds the server too busy. These jobs are only tested:
-- Measuring one miss: its distance, the storm's direction of travel and whether it has one, and how
-  the miss is split along and across that, with which signs.
+- Measuring one miss: its distance, how far the storm has come and in which direction, and how the
+  miss is split along and across that, with which signs.
 - Working out the baseline's path, and that none of the trigonometry panics.
 - Reading a request's caller, path, query and body, rounding its numbers, and sending the JSON reply.
 - Refusing a query parameter that `/tables` or `/head-to-head` doesn't take.
@@ -262,6 +269,9 @@ nor tested.
 - A miss is measured from the posted or filled-in fix at exactly the time that was forecast. The
   baseline starts from the posted fix at the round's start, and the last one that's at least six
   hours before.
+- A miss, a model's or the baseline's, is split along and across the track just when the last posted
+  fix that's at least six hours earlier is at most 24 hours earlier, and is measured as 5 km away or
+  more. Measuring that distance is only tested.
 - The misses beside a forecast are measured just as the tables' are.
 
 **Gaps.**

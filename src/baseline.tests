@@ -19,6 +19,11 @@ test "a longer gap between fixes means a lower speed" {
   expect predicted([(0, fix_at(10, -60)), (12, fix_at(11, -60))], 24) == fix_at(13, -60)
 }
 
+test "it continues a motion that's too old or too small to give a direction" {
+  expect predicted([(-36, fix_at(10, -60)), (12, fix_at(12, -60))], 24) == fix_at(13, -60)
+  expect predicted([(6, fix_at(10, -60)), (12, fix_at(10.001, -60))], 24) == fix_at(10.005, -60)
+}
+
 test "it takes the short way over the date line" {
   expect predicted([(6, fix_at(0, 179.5)), (12, fix_at(0, -179.5))], 9) == fix_at(0, -178)
   expect predicted([(6, fix_at(0, -178)), (12, fix_at(0, -179))], 12) == fix_at(0, 179)

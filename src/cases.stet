@@ -162,7 +162,7 @@ pub proof fn filling_in_changes_no_posted_miss(
   require track.fixes.has(posted) and posted.time == start + 1h * hours
   require track.is_start_of_motion(earlier, posted.time)
 
-  claim if Truth(posted.fix, earlier?.fix.position).miss(predicted) returns miss {
+  claim if Truth(posted, earlier).miss(predicted) returns miss {
     miss_on(track, start, hours, predicted) == miss
   }
 }

@@ -1,5 +1,5 @@
 // How far one predicted fix is from the observed one, and in what way.
-import ./globe { Position }
+import ./globe
 import ./tracks { Fix, Knots, Observation, Sighting, Track }
 
 // To the meter. Misses are whole numbers, so that their totals don't depend on their order.
@@ -15,10 +15,10 @@ pub data Miss { distance: Kilometers, parts: Parts?, wind: Knots }
 // An observed or filled-in fix, and the storm's direction of travel there, as a bearing.
 pub data Truth { fix: Fix, heading: F64?, is_filled_in: Bool = false }
 
-pub fn Truth.new(fix: Fix, came_from: Position?, is_filled_in: Bool = false) -> Truth {
+pub fn Truth.new(now: Observation, earlier: Observation?, is_filled_in: Bool = false) -> Truth {
   Truth {
-    fix,
-    heading: if came_from is some(from) { heading_at(fix.position, from) } else { none },
+    fix: now.fix,
+    heading: if earlier is some(from) { heading_at(now, from) } else { none },
     is_filled_in,
   }
 }
@@ -33,13 +33,18 @@ pub fn truth_at(track: Track, time: Moment) -> Truth? {
   claim result?.fix == track.estimate_at(time)?.now.fix
 
   Sighting { now, earlier, is_filled_in } = try track.estimate_at(time)
-  Truth(now.fix, earlier?.fix.position, is_filled_in)
+  Truth(now, earlier, is_filled_in)
 }
 
+// An older fix may be from before a turn, and a closer one shows only a stalled storm's drift.
+const longest_heading_time = 24h
+const least_heading_meters = 5000.0
+
 // A great circle's bearing changes along its length, so this is measured where the storm is now.
-fn heading_at(here: Position, came_from: Position) -> F64? {
-  onward = here.course_to(came_from).reversed()
-  if onward.meters < 1.0 { none } else { onward.bearing }
+fn heading_at(now: Observation, earlier: Observation) -> F64? {
+  if now.time - earlier.time > longest_heading_time { return none }
+  onward = now.fix.position.course_to(earlier.fix.position).reversed()
+  if onward.meters >= least_heading_meters { onward.bearing } else { none }
 }
 
 pub fn Truth.miss(self, predicted: Fix) -> Miss {
@@ -63,8 +68,8 @@ fn kilometers(meters: F64) -> Kilometers {
 
 // A storm and its forecast get the same miss wherever the date line falls.
 pub proof fn a_miss_ignores_the_date_line(
-  came_from: Position,
-  observed: Fix,
+  came_from: Observation,
+  observed: Observation,
   predicted: Fix,
   east: globe.Longitude,
 ) {
@@ -75,6 +80,6 @@ pub proof fn a_miss_ignores_the_date_line(
     }
   }
 
-  globe.the_date_line_changes_nothing(observed.position, came_from, east)
-  globe.the_date_line_changes_nothing(observed.position, predicted.position, east)
+  globe.the_date_line_changes_nothing(observed.fix.position, came_from.fix.position, east)
+  globe.the_date_line_changes_nothing(observed.fix.position, predicted.position, east)
 }

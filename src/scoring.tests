@@ -45,6 +45,21 @@ test "the direction comes from the last fix that's at least six hours earlier" {
   expect truth_at(track, at_hour(9))?.fix == fix_at(-0.4, 0.06)
 }
 
+test "the 24 hours and the 5 km count from the fix itself, even if it's filled in" {
+  gap = track_of([(0, fix_at(0, 0)), (22, fix_at(0, 4)), (30, fix_at(0, 5))])
+  expect truth_at(gap, at_hour(24))?.heading is not none
+  expect truth_at(gap, at_hour(24) + 1us) is some(late) and late.heading is none
+
+  slow = track_of([(0, fix_at(0, 0)), (12, fix_at(0, 0.06))])
+  expect truth_at(slow, at_hour(8)) is some(close) and close.heading is none
+  expect truth_at(slow, at_hour(9))?.heading is not none
+}
+
+test "an older fix doesn't stand in for one that's too close, even across the date line" {
+  track = track_of([(0, fix_at(0, 179)), (6, fix_at(0, 179.99)), (12, fix_at(0, -179.99))])
+  expect truth_at(track, at_hour(12)) is some(stalled) and stalled.heading is none
+}
+
 test "the two parts of a miss make up its distance" (from: Fix, to: Fix, predicted: Fix) {
   miss = miss_after(from, to, predicted)
   parts = miss.parts else return
