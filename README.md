@@ -304,6 +304,6 @@ then falls.
 that uses no fix from after the round's start.
 
 **A whole season, only tested.** test/season.py compares the built server's tables and a head-to-head
-with an independent calculation, on tracks with gaps. With 100 storms of 40 rounds, 30 models and 20
+with an independent calculation, on tracks with gaps and stalls. With 100 storms of 40 rounds, 30 models and 20
 ranges, the tables took 0.7 s, a head-to-head 0.3 s, and the server about 120 MB. With all 720 ranges,
 a head-to-head of 100 storms took 6 s, and one of 1,000 storms with the longest ids got 507.

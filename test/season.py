@@ -19,7 +19,9 @@ from fractions import Fraction
 
 STORMS, ROUNDS, MODELS = map(int, sys.argv[1:]) if sys.argv[1:] else (6, 12, 5)
 RANGES = sorted([*range(6, 121, 6), 3, 7, 21, 63])
-UNPOSTED = [18, 48, 54]  # Fixes are six hours apart, so these leave gaps of 12 and 18 hours.
+# Fixes are six hours apart, so these leave gaps of 12, 18 and 30 hours.
+UNPOSTED = [18, 48, 54, 102, 108, 114, 120]
+STALLED = [30, 36, 72]  # These fixes are about 2 to 8 km from the ones before.
 RADIUS_KM = 6371
 STUDENT_T = {5: 2.776, 6: 2.571, 31: 2.042}  # by the number of storms
 rng = random.Random(1)
@@ -110,10 +112,16 @@ def axes(track, hour):
     return up, cross(up, right), right
 
 
+def has_direction(track, hour):
+    earlier = motion_start(track, hour)
+    return hour - earlier <= 24 and angle(vector(observed(track, hour)), vector(track[earlier])) * RADIUS_KM >= 5
+
+
 def miss(track, hour, place, wind):
     up, ahead, right = axes(track, hour)
     km, side = angle(up, place) * RADIUS_KM, math.atan2(dot(place, right), dot(place, ahead))
-    return km, km * math.cos(side), km * math.sin(side), wind - observed(track, hour)["wind_kt"]
+    parts = (km * math.cos(side), km * math.sin(side)) if has_direction(track, hour) else (None, None)
+    return km, *parts, wind - observed(track, hour)["wind_kt"]
 
 
 def baseline_miss(track, start, hours):
@@ -126,9 +134,10 @@ def baseline_miss(track, start, hours):
 
 def check_means(got, misses):
     for i, (name, unit) in enumerate([("track", "km"), ("along", "km"), ("cross", "km"), ("wind", "kt")]):
-        wanted = {f"{name}_{unit}": sum(abs(m[i]) for m in misses) / len(misses)}
+        errors = [m[i] for m in misses if m[i] is not None]
+        wanted = {f"{name}_{unit}": sum(map(abs, errors)) / len(errors)}
         if name != "track":
-            wanted[f"{name}_bias_{unit}"] = sum(m[i] for m in misses) / len(misses)
+            wanted[f"{name}_bias_{unit}"] = sum(errors) / len(errors)
         for key, mean in wanted.items():
             # The server keeps a position to about 10 m, and rounds a wind's mean to 0.1 kt.
             assert abs(got[key] - mean) <= (0.01 if unit == "km" else 0.0501), (key, got, mean)
@@ -169,12 +178,13 @@ def can_score(track, start, hours):
 
 
 def play_storm(root, team, storm, cases, pairs):
-    """Adds the cases that every model forecasts to `cases`, and the misses that m1 and m0 share to
+    """Adds the storm's scorable cases to `cases`, and the misses that m1 and m0 share to
     `pairs`. Returns the observed track."""
     call(root, "POST", "/storms", {"id": storm, "name": storm})
     lat, lon, actual = rng.uniform(-30, 30), rng.uniform(165, 179), {}
     for hour in range(-6, 6 * ROUNDS + 120, 6):  # Each storm crosses the date line.
-        lat, lon = lat + rng.uniform(-0.4, 0.8), lon + rng.uniform(0.3, 1.2)
+        pace = 0.05 if hour in STALLED else 1
+        lat, lon = lat + pace * rng.uniform(-0.4, 0.8), lon + pace * rng.uniform(0.3, 1.2)
         actual[hour] = fix(lat, lon, rng.uniform(30, 140))
     track = {hour: seen for hour, seen in actual.items() if hour not in UNPOSTED}
 
@@ -197,11 +207,18 @@ def play_storm(root, team, storm, cases, pairs):
             call(team, "PUT", f"/storms/s0/rounds/{at_hour(start)}/forecasts/guest", {"points": points})
         set_cutoff(root, storm, start, 3)
         for hours in RANGES:
-            if len(misses[hours]) == MODELS:
-                cases[hours].append(dict(misses[hours], baseline=baseline_miss(track, start, hours)))
+            if storm == "s0" and f"m{MODELS - 1}" in misses[hours]:
+                misses[hours]["guest"] = misses[hours][f"m{MODELS - 1}"]
+            if misses[hours]:
+                case = dict(misses[hours], baseline=baseline_miss(track, start, hours))
+                cases[hours].setdefault(storm, []).append(case)
             if "m0" in misses[hours] and "m1" in misses[hours]:
                 pairs[hours].setdefault(storm, []).append((misses[hours]["m1"], misses[hours]["m0"]))
     return track
+
+
+def short_storms(model, by_storm):
+    return sorted(storm for storm, cases in by_storm.items() if 2 * sum(model in case for case in cases) <= len(cases))
 
 
 def post_track(root, storm, track):
@@ -238,7 +255,7 @@ try:
         call(team, "POST", "/models", {"id": f"m{number}"})
     call(team, "POST", "/models", {"id": "guest"})  # It enters only the first storm.
 
-    cases = {hours: [] for hours in RANGES}
+    cases = {hours: {} for hours in RANGES}
     pairs = {hours: {} for hours in RANGES}
     tracks = {f"s{n}": play_storm(root, team, f"s{n}", cases, pairs) for n in range(STORMS)}
     time.sleep(3.1)
@@ -251,16 +268,20 @@ try:
     tables = timed_get(team, "/tables")["tables"]
     assert [table["hours"] for table in tables] == list(RANGES)
     for table in tables:
-        assert table["left_out"] == {"guest": sorted(set(tracks) - {"s0"})}
-        shared = cases[table["hours"]]
+        by_storm = cases[table["hours"]]
+        short = {model: short_storms(model, by_storm) for model in ["guest", *(f"m{n}" for n in range(MODELS))]}
+        assert table["left_out"] == {model: storms for model, storms in short.items() if storms}
+        compared = [model for model, storms in short.items() if not storms]
+        shared = [case for storm in by_storm.values() for case in storm if all(model in case for model in compared)]
         scorable = STORMS * sum(can_score(tracks["s0"], 6 * n, table["hours"]) for n in range(ROUNDS))
         assert table["cases"] == len(shared) == scorable - table["cases_skipped"]
         assert table["cases_unobserved"] == STORMS * ROUNDS - scorable
+        assert table["cases_with_direction"] == sum(case["baseline"][1] is not None for case in shared)
         check_means(table["baseline"], [case["baseline"] for case in shared])
         for row in table["rows"]:
             check_means(row["means"], [case[row["model"]] for case in shared])
         means = [row["means"]["track_km"] for row in table["rows"]]
-        assert len(means) == MODELS and means == sorted(means)
+        assert len(means) == len(compared) and means == sorted(means)
 
     check_head_to_head(team, pairs)
     check_largest_inputs(root, team)
