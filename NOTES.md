@@ -1,11 +1,7 @@
 # Notes
 
 ## Open questions
-- Should a round whose *start* is in a short gap count in the tables? Today it doesn't. A filled-in
-  fix there is made from a later one, so a baseline that began from it would break rule 7. The round's
-  points show their `miss`, with no `baseline_miss`, and its cases are unobserved. So one missing fix
-  still costs the round that starts at it. Counting it would take a new rule for the baseline, such
-  as continuing from the last posted fix.
+None.
 
 ## Rules that must always hold
 1. Nobody else sees my team's forecast until the storm's observed track is posted, not even an
@@ -40,7 +36,7 @@
     away.
 
 ## Other rules
-The owner has settled these seven, and README.md says what each means for users:
+The owner has settled these, and README.md says what each means for users:
 - A cutoff may follow the times that are forecast, for replays.
 - An analyst may close a round without notice.
 - The server's clock decides what's late, even if it's set back.
@@ -48,14 +44,23 @@ The owner has settled these seven, and README.md says what each means for users:
 - A habit's thresholds are those in README.md.
 - A left-out model's forecasts still make a case scorable in the default tables.
 - `left_out` lists every storm, however large that makes a reply.
+- A round that starts in a gap doesn't count in the tables.
+- A turn or a peak of wind inside a short gap is missed.
+- A model that skips under half of a storm takes those cases from everyone, even if it's a spare.
+- A storm's first track ends its rounds for good, even if it's posted early.
+- No route shows a track as it was before a correction.
+- An analyst who's made a team can enter a round whose cutoff they set.
+- Two accounts' names can look alike.
+- Nobody can change an admin's role.
+- A token ends after 30 days or 20 newer logins, and a guesser can block logins from their address.
+- A data file that's cut short starts as an older trial.
 
 The rest:
 - At a range where no storm has a scorable case, nobody is left out, and nobody is ranked.
 - A forecast that's saved at the very moment of its cutoff is late, by the server's clock.
 - A forecast can be replaced but not withdrawn. Nothing is ever deleted: no account, model, storm or
   round. A round that nobody enters affects no table.
-- A storm takes no new round once its track is posted, so post it when the storm is over. A corrected
-  track changes the scores at once.
+- A corrected track changes the scores at once.
 - An observed fix can't be in the future.
 - A gap of up to 12 hours is filled in for scoring. Its longitude goes the short way around, by rule
   6, and east if the two fixes are exactly 180° apart.
@@ -71,7 +76,7 @@ The rest:
 - If `/tables` or `/head-to-head` is given several parameters that it doesn't take, the first is named.
   That comes before any other fault in the query.
 - A model belongs to one account for good. Nobody can reset a forgotten password, since that would
-  let an admin read the team's sealed forecasts. An admin can't change an admin's role.
+  let an admin read the team's sealed forecasts.
 - A storm's or a model's id has 1 to 64 lower-case letters, digits, hyphens or underscores, and a
   storm's name has up to 200 bytes. A range is 1 to 720 whole hours, and a wind is 0 to 500 kt. A
   team may have 100 models, a storm 1,000 rounds, a page 200 items and a request's body 1 MiB.

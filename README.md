@@ -9,7 +9,8 @@ models at each forecast range against a baseline that continues the recent motio
     stet build
     ADMIN_NAME=root ADMIN_PASSWORD='a long password' tmp/main
 
-It listens on `HOST`:`PORT` (127.0.0.1:8080), and keeps its data in the folder `DATA` (data).
+It listens on `HOST`:`PORT` (127.0.0.1:8080), and keeps its data in the folder `DATA` (data). If a
+data file is cut short, as by a bad copy, it starts without the later changes, and only its log says so.
 
 This plays a whole trial, with a cutoff five seconds away. It needs curl and python3.
 
@@ -73,6 +74,15 @@ On `/tables` and `/head-to-head`, a query parameter that the route doesn't take,
 gets 400, with a message that names it. That comes after a 401 or a 403, and before a 404. Other routes
 ignore such a parameter.
 
+## Accounts
+
+- Nobody can change an admin's role. So an admin can't be removed, and a team that's made one can never
+  enter its models again.
+- Two names can look alike, as with a Cyrillic "а". So ask a member for their id before you give a role.
+- A token ends 30 days after its login, even if it's in use. An account has up to 20, and another login
+  ends the one that was used least recently. So have a script log in again when it gets 401.
+- While someone guesses at a team's password, most of its logins from that same address get 429.
+
 ## Cutoffs
 
 - A cutoff may follow the times that are forecast, so that a past storm can be replayed. Teams may
@@ -81,6 +91,8 @@ ignore such a parameter.
   can replace a forecast until the round closes.
 - The server's clock decides what's late. If it's set back to before a cutoff, that round takes
   forecasts again, unless its storm is opened. So keep that clock right.
+- A storm takes no new round once its track is posted, even by mistake, and nothing undoes that. So
+  post it when the storm is over.
 
 ## Correcting a track
 
@@ -125,7 +137,8 @@ every model with an opened forecast in the chosen storms, and each range chooses
 So a model that skips a storm loses its rank, and the others keep their cases. To rank a model that
 joined late or retired, choose its storms with `storm=`. The rule has limits:
 - Skipping under half of a storm still removes those cases for everyone, and several models can each
-  skip a different part. `skipped_by` shows who did.
+  skip a different part. That can improve a rank, and a team's spare model can do the skipping.
+  `skipped_by` shows which model did.
 - A table made with `model=` can still lose a whole storm.
 - A case is scorable even if only a left-out model forecast it. So a storm that just one model
   entered leaves all the others out, until you choose other storms or name the models.

@@ -108,3 +108,8 @@ These are in addition to the list above. The worst is first.
    or if it's idle through 20 newer logins. README.md says neither. And while a stranger guessed at a
    team's password from the same address, as on a shared machine, 15 of the team's 16 logins got 429.
    Those from another address worked. These are the server library's defaults.
+
+## Since these reviews
+
+The second review's bug and its items 2, 3 and 4 are fixed, and so is the first review's item 3. The
+owner has settled every other point as it stands, and NOTES.md lists them.
