@@ -1,15 +1,15 @@
 // Corrections of a track that was already posted.
 import tasks
 import server/scenarios { anonymous }
-import ./replay { play, seen_at, steady_storm }
-import ./scenes { add_storm, analyst, post_fixes, team, with_server }
+import ./replay { play, steady_storm }
+import ./scenes { add_storm, analyst, fix, post_fixes, team, with_server }
 
 with scenarios
 
 test "a correction with only the fix that changed is refused, and the whole track is taken" {
   with_server(() => {
     ana = play([steady_storm()])
-    (posted, changed) = (ana.get("/storms/ida/track"), seen_at(12, 0.0, 12.1))
+    (posted, changed) = (ana.get("/storms/ida/track"), fix(12, 0.0, 12.1))
     refused = post_fixes(ana, "ida", [changed])
     expect refused.status() == 409 and refused.text_at("error") == "fewer_fixes"
     for part in ["has 12 fixes", "has only 1", "replaces the whole track", "drop_fixes"] {
@@ -50,7 +50,7 @@ test "fixes are dropped only with drop_fixes, which has no other effect" {
 
 test "every other refusal comes before fewer_fixes, and drop_fixes lifts none of them" {
   with_server(() => {
-    (ana, seen) = (play([steady_storm()]), seen_at(12, 0.0, 12.1))
+    (ana, seen) = (play([steady_storm()]), fix(12, 0.0, 12.1))
     drop_fixes = each<Str?>(none, "true")
     future = post_fixes(ana, "ida", [seen.replace("2025", "2028")], drop_fixes)
     expect future.status() == 400 and future.text_at("error") == "fix_in_future"

@@ -1,7 +1,7 @@
 // Misses at a fix where the track can't tell the storm's direction.
 import server/scenarios { Reply }
-import ./replay { PastStorm, play, round_at, seen_at }
-import ./scenes { point, with_server }
+import ./replay { PastStorm, play }
+import ./scenes { fix, point, round_at, with_server }
 
 with scenarios
 
@@ -11,7 +11,7 @@ fn miss_at(reply: Reply, path: Str) -> Text {
 
 test "after a long gap, a slow forecast isn't called left or right" {
   with_server(() => {
-    fixes = [seen_at(0, 10.0, -30.0), seen_at(120, 10.0, -50.0), seen_at(126, 11.0, -50.0)]
+    fixes = [fix(0, 10.0, -30.0), fix(120, 10.0, -50.0), fix(126, 11.0, -50.0)]
     points = [point(3, 10.25, -50.0), point(6, 10.5, -50.0)]
     ana = play([PastStorm { fixes, rounds: [(120, points)] }])
     shown = ana.get("{round_at("ida", 120)}/forecasts/gale")
@@ -28,7 +28,7 @@ test "after a long gap, a slow forecast isn't called left or right" {
 test "a storm that drifts 10 m in six hours gives a model no habit" {
   with_server(() => {
     drift = each(0.0001, -0.0001)
-    fixes = List.filled_by(12, i => seen_at(6 * i, 20.0, -60.0 + drift * F64(i)))
+    fixes = List.filled_by(12, i => fix(6 * i, 20.0, -60.0 + drift * F64(i)))
     stalled = PastStorm {
       fixes,
       rounds: List.filled_by(10, i => (6 + 6 * i, [point(6, 20.2, -60.0)])),
@@ -50,7 +50,7 @@ test "a storm that drifts 10 m in six hours gives a model no habit" {
 fn miss_after(hours: Int, storm_lon: F64, lat: F64, lon: F64) -> Text {
   var miss = ""
   with_server(() => {
-    fixes = [seen_at(0, 0.0, 9.0), seen_at(6, 0.0, 10.0), seen_at(6 + hours, 0.0, storm_lon)]
+    fixes = [fix(0, 0.0, 9.0), fix(6, 0.0, 10.0), fix(6 + hours, 0.0, storm_lon)]
     ana = play([PastStorm { fixes, rounds: [(6, [point(hours, lat, lon)])] }])
     miss = miss_at(ana.get("{round_at("ida", 6)}/forecasts/gale"), "points.0.miss")
   })

@@ -1,28 +1,24 @@
 // Forecasts for times in the gaps of a track. Ida goes east along the equator, in September 2025.
 import server/scenarios { Reply, TestClient, hour, wait }
 import ./scenes {
-  add_model, add_storm, analyst, point, post_fixes, set_cutoff, submit, team, with_server,
+  add_model, add_storm, analyst, fix, fix_dated, point, post_fixes, round_at, set_cutoff, submit,
+  team, with_server,
 }
 
 with scenarios
 
-// `time` is a day and a time of day, such as "01T06:00:00".
-fn fix(time: Str, lat: F64, lon: F64, wind: F64 = 50.0) -> Text {
-  "\{\"time\":\"2025-09-{time}Z\",\"lat\":{lat},\"lon\":{lon},\"wind_kt\":{wind}}"
-}
-
-fn ida(fourth_time: Str = "02T00:00:00") -> List<Text> {
+fn ida(fourth_time: Str = "2025-09-02T00:00:00Z") -> List<Text> {
   [
-    fix("01T00:00:00", 0.0, 10.0),
-    fix("01T06:00:00", 0.0, 11.0),
-    fix("01T12:00:00", 0.0, 12.0, 60.0),
-    fix(fourth_time, 0.0, 15.0, 75.0),
-    fix("02T18:00:00", 0.0, 18.0, 45.0),
+    fix(0, 0.0, 10.0),
+    fix(6, 0.0, 11.0),
+    fix(12, 0.0, 12.0, 60.0),
+    fix_dated(fourth_time, 0.0, 15.0, 75.0),
+    fix(42, 0.0, 18.0, 45.0),
   ]
 }
 
-const morning = "/storms/ida/rounds/2025-09-01T06:00:00Z"
-const noon = "/storms/ida/rounds/2025-09-01T12:00:00Z"
+const morning = round_at("ida", 6)
+const noon = round_at("ida", 12)
 
 data Entry { model: Text, round: Text, points: List<Text> }
 
@@ -130,7 +126,7 @@ test "a posted fix is used as it is, and a long gap or a time after the last fix
 test "a correction that makes a gap a second too long takes its cases away" {
   with_server(() => {
     ana = play([gale()], ida())
-    expect post_fixes(ana, "ida", ida(fourth_time: "02T00:00:01")).status() == 200
+    expect post_fixes(ana, "ida", ida(fourth_time: "2025-09-02T00:00:01Z")).status() == 200
     for hours in [7, 12] {
       expect scores(ana, hours) == "" and counts(ana, hours) == "0 scored, 1 unobserved"
     }
@@ -142,7 +138,7 @@ test "a correction that makes a gap a second too long takes its cases away" {
 test "a fix that's added in a gap replaces the filled-in one, and moves those beside it" {
   with_server(() => {
     ana = play([gale()], ida())
-    expect post_fixes(ana, "ida", ida() + [fix("01T18:00:00", 0.0, 14.0, 70.0)]).status() == 200
+    expect post_fixes(ana, "ida", ida() + [fix(18, 0.0, 14.0, 70.0)]).status() == 200
     expect scores(ana, 12)
       == "miss (0.000, 0.000, 0.000, 0.0), baseline_miss (111.195, -111.195, 0.000, -20.0)"
     expect scores(ana, 7)
@@ -172,11 +168,7 @@ test "a filled-in case counts toward who's left out, and in a head-to-head" {
 
 test "after a turn, the direction is from the last posted fix that's at least six hours earlier" {
   with_server(() => {
-    fixes = [
-      fix("01T00:00:00", 10.0, -50.0),
-      fix("01T06:00:00", 10.0, -51.0),
-      fix("01T12:00:00", 11.0, -51.0),
-    ]
+    fixes = [fix(0, 10.0, -50.0), fix(6, 10.0, -51.0), fix(12, 11.0, -51.0)]
 
     ana = play([Entry { ..gale(), points: [point(3, 11.0, -51.0)] }], fixes)
     expect scores(ana, 3).starts_with("miss (55.597, 25.107, 49.605, 0.0), ")
@@ -186,7 +178,7 @@ test "after a turn, the direction is from the last posted fix that's at least si
 // A filled-in start would tell the baseline where the storm was at midnight.
 test "a round that starts in a gap has misses, but no baseline and no case" {
   with_server(() => {
-    round = "/storms/ida/rounds/2025-09-01T18:00:00Z"
+    round = round_at("ida", 18)
     points = [point(3, 0.0, 14.25, 70.0), point(6, 0.0, 15.0, 70.0)]
     ana = play([Entry { model: "gale", round, points }], ida())
     expect scores(ana, 3, round) == "miss (0.000, 0.000, 0.000, -1.2)" + filled_in

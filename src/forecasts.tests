@@ -1,7 +1,7 @@
 import tasks
 import server/scenarios { TestClient, anonymous, hour, wait }
 import ./scenes {
-  Trial, first_round, fix, open_trial, point, post_fixes, signed_in, submit, with_server,
+  Trial, first_round, fix, open_trial, point, post_fixes, signed_in, submit, time_at, with_server,
 }
 
 with scenarios
@@ -66,7 +66,7 @@ test "nobody else can enter a model's forecast, or read it even after the cutoff
 // Calls every GET route, including any that's added later, with each of the trial's ids.
 fn all_seen_by(client: TestClient) -> List<Text> {
   reads = scenarios.served_routes().filter(((method, _)) => method == "GET")
-  ids: List<Text> = ["ida", "2027-02-20T06:00:00Z", "gale"]
+  ids: List<Text> = ["ida", time_at(6), "gale"]
   reads.flat_map(((_, pattern)) => scenarios.fill_in_path(pattern, ids)).map(path => {
     reply = client.get(path)
     "{path} {reply.status()} {reply.body}"
@@ -110,7 +110,7 @@ test "an opened forecast shows each miss beside the baseline's, and follows a co
     wait(hour)
 
     // The storm speeds up as it crosses the date line.
-    fixes = [fix("20T00", 0.0, 177.5), fix("20T06", 0.0, 178.0), fix("20T12", 0.0, -179.5, 70.0)]
+    fixes = [fix(0, 0.0, 177.5), fix(6, 0.0, 178.0), fix(12, 0.0, -179.5, 70.0)]
     expect post_fixes(ana, "ida", fixes).status() == 200
     opened = bo.get("{first_round}/forecasts/gale")
     expect opened.json_at("points.0.miss")
@@ -120,7 +120,7 @@ test "an opened forecast shows each miss beside the baseline's, and follows a co
     expect opened.json_at("points.1") == `{"hours":9,"lat":0.0000,"lon":180.0000,"wind_kt":50.0}`
     expect bo.get("{first_round}/forecasts").json_at("items.0") == opened.body
 
-    one_fix = [fix("20T12", 0.0, 179.5, 60.0)]
+    one_fix = [fix(12, 0.0, 179.5, 60.0)]
     expect post_fixes(ana, "ida", one_fix, drop_fixes: "true").status() == 200
     corrected = bo.get("{first_round}/forecasts/gale")
     expect corrected.json_at("points.0.miss")

@@ -3,7 +3,8 @@ import server/access_test { Customer }
 import server/request_search
 import server/scenarios { wait }
 import ./scenes {
-  add_model, add_storm, analyst, fix, join_as, point, post_fixes, set_cutoff, submit, with_server,
+  add_model, add_storm, analyst, fix, join_as, point, post_fixes, round_at, set_cutoff, submit,
+  with_server,
 }
 
 with scenarios
@@ -14,14 +15,14 @@ fn set_up_trial(name: Str) -> Customer {
   stranger = join_as("{name}-stranger", "waiting")
   expect add_model(entrant.client, name).status() == 201
   for (storm, open_for) in [("{name}-opened", 5s), ("{name}-sealed", 24h)] {
-    round = "/storms/{storm}/rounds/2027-02-20T06:00:00Z"
+    round = round_at(storm, 6)
     add_storm(ana, storm)
     expect set_cutoff(ana, round, "{Clock.now() + open_for}").status() == 200
     expect submit(entrant.client, round, name, [point(6, 21.0, -60.0)]).status() == 200
   }
 
   wait(6s)
-  fixes = [fix("20T00", 19.0, -60.0), fix("20T06", 20.0, -60.0), fix("20T12", 21.0, -61.0)]
+  fixes = [fix(0, 19.0, -60.0), fix(6, 20.0, -60.0), fix(12, 21.0, -61.0)]
   expect post_fixes(ana, "{name}-opened", fixes).status() == 200
 
   outside = "/* except /join /login /logout /password /healthz"

@@ -1,16 +1,8 @@
 // A trial of past storms, which Ann's model gale forecasts. Her other model, breeze, enters
 // nothing. Hours count from 2025-09-01T00:00:00Z, and every wind is 50 kt.
 import server/scenarios { TestClient, hour, wait }
-import ./scenes { add_model, add_storm, analyst, point, post_fixes, set_cutoff, submit, team }
-
-fn time_at(hours: Int) -> Text {
-  "2025-09-{(1 + hours / 24).zero_pad(2)}T{(hours % 24).zero_pad(2)}:00:00Z"
-}
-
-pub fn round_at(storm: Str, hours: Int) -> Text { "/storms/{storm}/rounds/{time_at(hours)}" }
-
-pub fn seen_at(hours: Int, lat: F64, lon: F64) -> Text {
-  "\{\"time\":\"{time_at(hours)}\",\"lat\":{lat},\"lon\":{lon},\"wind_kt\":50}"
+import ./scenes {
+  add_model, add_storm, analyst, fix, point, post_fixes, round_at, set_cutoff, submit, team,
 }
 
 // `rounds` has the hour of each round's start, and gale's points.
@@ -20,7 +12,7 @@ pub data PastStorm { id: Text = "ida", fixes: List<Text>, rounds: List<(Int, Lis
 pub fn steady_storm(id: Str = "ida") -> PastStorm {
   PastStorm {
     id,
-    fixes: List.filled_by(12, i => seen_at(6 * i, 0.0, F64(10 + i))),
+    fixes: List.filled_by(12, i => fix(6 * i, 0.0, F64(10 + i))),
     rounds: List.filled_by(10, i => (6 + 6 * i, [point(6, 0.0, F64(12 + i))])),
   }
 }

@@ -2,12 +2,11 @@
 import tasks
 import server/scenarios { Reply, TestClient, stored_rows, wait }
 import ./scenes {
-  add_model, add_storm, analyst, join_as, point, role_change, set_cutoff, submit, with_server,
+  add_model, add_storm, analyst, first_round, join_as, point, role_change, set_cutoff, submit,
+  with_server,
 }
 
 with scenarios
-
-const round = "/storms/ida/rounds/2025-09-01T06:00:00Z"
 
 // `meanwhile` runs after the request's headers are sent, and some four seconds before its body
 // ends.
@@ -28,19 +27,19 @@ test "a team that's promoted can't extend a cutoff, and then finish a forecast t
     (ana, ann, role) = (analyst("ana"), join_as("ann", "team"), each("analyst", "admin"))
     add_storm(ana, "ida")
     expect add_model(ann.client, "gale").status() == 201
-    expect set_cutoff(ana, round, "{Clock.now() + 2s}").status() == 200
+    expect set_cutoff(ana, first_round, "{Clock.now() + 2s}").status() == 200
 
     reply = held_back(
       ann.client,
-      slow => submit(slow, round, "gale", [point(6, 0.0, 12.0)]),
+      slow => submit(slow, first_round, "gale", [point(6, 0.0, 12.0)]),
       () => {
         expect role_change(ann.id, role).send().status() == 200
-        expect set_cutoff(ann.client, round, "{Clock.now() + 8s}").status() == 200
+        expect set_cutoff(ann.client, first_round, "{Clock.now() + 8s}").status() == 200
       },
     )
 
     expect reply.status() == 403 and reply.text_at("error") == "not_a_team"
-    expect ann.client.get("{round}/forecasts/gale").status() == 404
+    expect ann.client.get("{first_round}/forecasts/gale").status() == 404
   })
 }
 
@@ -63,14 +62,14 @@ test "a held forecast or model is saved just if its sender is a team by then" {
     (ana, ann) = (analyst("ana"), join_as("ann", "team"))
     add_storm(ana, "ida")
     expect add_model(ann.client, "gale").status() == 201
-    expect set_cutoff(ana, round, "{Clock.now() + 1h}").status() == 200
+    expect set_cutoff(ana, first_round, "{Clock.now() + 1h}").status() == 200
 
     (is_forecast, role) = (each(true, false), each(Role.all))
     reply = held_back(
       ann.client,
       slow => {
         if not is_forecast { return add_model(slow, "gust") }
-        submit(slow, round, "gale", [point(6, 0.0, 12.0)])
+        submit(slow, first_round, "gale", [point(6, 0.0, 12.0)])
       },
       () => { expect role_change(ann.id, role.name).send().status() == 200 },
     )

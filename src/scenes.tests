@@ -1,6 +1,8 @@
 // Steps for the tests that run the real server, on a simulated network, disk and clock. That clock
-// starts just after 09:00 UTC on 2027-03-01.
+// starts just after 09:00 UTC on 2027-03-01. Storms are in the past, and their hours count from
+// 2025-09-01T00:00:00Z.
 import json
+import time
 import server/scenarios { Call, Reply, TestClient, anonymous, as_user }
 import ./main
 
@@ -47,7 +49,14 @@ pub fn add_model(by: TestClient, id: Str) -> Reply {
   by.post("/models", json.object().put("id", id).finish())
 }
 
-pub const first_round = "/storms/ida/rounds/2027-02-20T06:00:00Z"
+const hour_zero = time.parse("2025-09-01T00:00:00Z") else panic("it's RFC 3339")
+
+pub fn time_at(hour: Int) -> Text { "{hour_zero + 1h * hour}" }
+
+// Returns the path of the round that starts at this hour.
+pub fn round_at(storm: Str, hour: Int) -> Text { "/storms/{storm}/rounds/{time_at(hour)}" }
+
+pub const first_round = round_at("ida", 6)
 
 pub data Trial { ana: TestClient, ann: TestClient, bo: TestClient }
 
@@ -68,9 +77,13 @@ pub fn submit(by: TestClient, round: Str, model: Str, points: [Text]) -> Reply {
   by.put("{round}/forecasts/{model}", "\{\"points\":[{points.join(",")}]}")
 }
 
-// `time` is a day and an hour in February 2027, such as "20T06".
-pub fn fix(time: Str, lat: F64, lon: F64, wind: F64 = 50.0) -> Text {
-  "\{\"time\":\"2027-02-{time}:00:00Z\",\"lat\":{lat},\"lon\":{lon},\"wind_kt\":{wind}}"
+pub fn fix(hour: Int, lat: F64, lon: F64, wind: F64 = 50.0) -> Text {
+  fix_dated(time_at(hour), lat, lon, wind)
+}
+
+// Sends the time just as it's written, for one that isn't a whole hour or may be refused.
+pub fn fix_dated(written: Str, lat: F64, lon: F64, wind: F64 = 50.0) -> Text {
+  "\{\"time\":\"{written}\",\"lat\":{lat},\"lon\":{lon},\"wind_kt\":{wind}}"
 }
 
 // `drop_fixes` is that field's JSON.

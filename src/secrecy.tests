@@ -3,22 +3,22 @@
 // a list, and writes. The library's two_worlds takes minutes on paths with three parameters.
 import server/scenarios { Reply, TestClient, anonymous, hour, wait }
 import ./scenes {
-  Trial, add_model, add_storm, first_round, fix, open_trial, point, post_fixes, set_cutoff,
-  signed_in, submit, with_server,
+  Trial, add_model, add_storm, first_round, fix, open_trial, point, post_fixes, round_at,
+  set_cutoff, signed_in, submit, time_at, with_server,
 }
 
 with scenarios
 
-const start = "2027-02-20T06:00:00Z"
+const start = time_at(6)
 
 // Ida is sealed. The opened storm's id is the beginning of hers, so their rows are side by side.
-const opened_round = "/storms/id/rounds/2027-02-20T06:00:00Z"
+const opened_round = round_at("id", 6)
 
 // Ann's models. Only gale has entered the opened storm, and the others come around Bo's in a list.
 const secret_models: List<Text> = ["gale", "gloom", "zephyr"]
 
 fn observed() -> List<Text> {
-  [fix("20T00", 19.0, -60.0), fix("20T06", 20.0, -60.0), fix("20T18", 22.0, -61.0)]
+  [fix(0, 19.0, -60.0), fix(6, 20.0, -60.0), fix(18, 22.0, -61.0)]
 }
 
 fn set_up() -> Trial {
@@ -82,8 +82,8 @@ fn try_writes(client: TestClient) -> List<(Text, Reply)> {
     }
   }
 
-  later_round = "/storms/ida/rounds/2027-02-20T12:00:00Z"
-  future = observed().map(sent => sent.replace("2027", "2028"))
+  later_round = round_at("ida", 12)
+  future = observed().map(sent => sent.replace("2025", "2028"))
   seen + [
     ("add ida", client.post("/storms", `{"id":"ida","name":"Ida"}`)),
     ("move the cutoff", set_cutoff(client, first_round, "2027-03-01T09:50:00Z")),

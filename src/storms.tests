@@ -2,8 +2,8 @@ import tasks
 import time
 import server/scenarios { Reply, TestClient, anonymous, hour, kill, move_clock, start, wait }
 import ./scenes {
-  Trial, add_model, add_storm, analyst, first_round, fix, join_as, open_trial, point, post_fixes,
-  role_change, set_cutoff, signed_in, submit, team, with_server,
+  Trial, add_model, add_storm, analyst, first_round, fix, fix_dated, join_as, open_trial, point,
+  post_fixes, role_change, round_at, set_cutoff, signed_in, submit, team, with_server,
 }
 
 with scenarios
@@ -65,7 +65,7 @@ test "an analyst's track opens the forecasts, once the last cutoff has passed" {
     Trial { ana, ann, bo } = open_trial()
     expect set_cutoff(ana, morning, "2027-03-01T11:00:00Z").status() == 200
     expect submit(ann, first_round, "gale", [point(12, 20.0, -60.0)]).status() == 200
-    fixes = [fix("20T18", 21.0, -60.0), fix("20T06", 20.0, -60.0)]
+    fixes = [fix(18, 21.0, -60.0), fix(6, 20.0, -60.0)]
 
     wait(hour)
     expect post_fixes(ana, "ida", fixes).text_at("error") == "round_open"
@@ -76,7 +76,7 @@ test "an analyst's track opens the forecasts, once the last cutoff has passed" {
 
     expect post_fixes(ana, "ida", fixes).status() == 200
     expect bo.get("/storms").json_at("items.0.opened") == "true"
-    expect bo.get("/storms/ida/track").text_at("fixes.0.time") == "2027-02-20T06:00:00.000Z"
+    expect bo.get("/storms/ida/track").text_at("fixes.0.time") == "2025-09-01T06:00:00.000Z"
     expect bo.get("{first_round}/forecasts/gale").int_at("points.0.hours") == 12
     expect bo.get("{first_round}/forecasts").int_at("items.size") == 1
   })
@@ -86,13 +86,13 @@ test "an opened storm takes no forecast or round, even if the clock is set back"
   with_server(() => {
     Trial { ana, ann, .. } = open_trial()
     wait(hour)
-    expect post_fixes(ana, "ida", [fix("20T18", 21.0, -60.0)]).status() == 200
+    expect post_fixes(ana, "ida", [fix(18, 21.0, -60.0)]).status() == 200
 
     move_clock(-30m)
     late = submit(ann, first_round, "gale", [point(12, 21.0, -60.0)])
     expect late.text_at("error") == "storm_opened"
     expect set_cutoff(ana, morning, "2027-03-01T12:00:00Z").text_at("error") == "storm_opened"
-    expect post_fixes(ana, "ida", [fix("20T18", 22.0, -60.0)]).status() == 200
+    expect post_fixes(ana, "ida", [fix(18, 22.0, -60.0)]).status() == 200
   })
 }
 
@@ -105,17 +105,17 @@ test "a team that's made an analyst can't judge a storm that it entered, but can
     expect role_change(cy.id, each("analyst", "admin")).send().status() == 200
 
     // Cy tries to shut the rivals out, and to make the forecast come true, before and after Ana.
-    fixes = [fix("20T18", 20.0, -60.0)]
+    fixes = [fix(18, 20.0, -60.0)]
     early = set_cutoff(cy.client, first_round, "2027-03-01T09:10:00Z")
     expect early.status() == 403 and early.text_at("error") == "own_forecast"
     wait(hour)
     expect post_fixes(cy.client, "ida", fixes).text_at("error") == "own_forecast"
-    expect post_fixes(ana, "ida", [fix("20T18", 25.0, -60.0)]).status() == 200
+    expect post_fixes(ana, "ida", [fix(18, 25.0, -60.0)]).status() == 200
     expect post_fixes(cy.client, "ida", fixes).text_at("error") == "own_forecast"
 
     // This id is the beginning of Ida's.
     add_storm(cy.client, "id")
-    other_round = "/storms/id/rounds/2027-02-20T06:00:00Z"
+    other_round = round_at("id", 6)
     expect set_cutoff(cy.client, other_round, "2027-03-01T11:00:00Z").status() == 200
     wait(hour)
     expect post_fixes(cy.client, "id", fixes).status() == 200
@@ -126,11 +126,11 @@ test "a track that can't have been observed is refused" {
   with_server(() => {
     ana = analyst("ana")
     add_storm(ana, "ida")
-    seen = fix("20T06", 20.0, -60.0)
+    seen = fix(6, 20.0, -60.0)
     expect post_fixes(ana, "jo", [seen]).status() == 404
     expect post_fixes(ana, "ida", []).text_at("field") == "fixes"
     expect post_fixes(ana, "ida", [seen, seen]).text_at("field") == "fixes"
-    expect post_fixes(ana, "ida", [seen.replace("2027", "2028")]).text_at("error")
+    expect post_fixes(ana, "ida", [seen.replace("2025", "2028")]).text_at("error")
       == "fix_in_future"
   })
 }
@@ -144,7 +144,7 @@ test "when a round and a track are sent at the same time, only one is saved" {
         return set_cutoff(ana, morning, "2027-03-01T12:00:00Z").status()
       }
 
-      post_fixes(ana, "ida", [fix("20T06", 20.0, -60.0)]).status()
+      post_fixes(ana, "ida", [fix(6, 20.0, -60.0)]).status()
     }))
 
     expect statuses.sorted() == [200, 409]
@@ -171,7 +171,7 @@ test "a time that's outside the years 0 to 9999 in UTC is refused" {
     (too_late, too_early) = ("9999-12-31T23:59:59-05:00", "0000-01-01T00:00:00+01:00")
     expect set_cutoff(ana, morning, too_late).status() == 400
     expect set_cutoff(ana, "/storms/ida/rounds/{too_late}", "2027-03-01T10:00:00Z").status() == 404
-    seen = fix("20T06", 20.0, -60.0).replace("2027-02-20T06:00:00Z", too_early)
+    seen = fix_dated(too_early, 20.0, -60.0)
     expect post_fixes(ana, "ida", [seen]).text_at("field") == "fixes[0].time"
   })
 }
@@ -187,7 +187,7 @@ fn check_time(by: TestClient, storm: Str, sent: Moment) {
   (text, rounds) = ("{sent}", "/storms/{storm}/rounds")
   (is_rfc_3339, is_past) = (time.parse(text) is not none, sent < Clock.now())
   add_storm(by, "{storm}-seen")
-  seen = fix("20T06", 20.0, -60.0).replace("2027-02-20T06:00:00Z", text)
+  seen = fix_dated(text, 20.0, -60.0)
   as_fix = post_fixes(by, "{storm}-seen", [seen])
   expect takes(as_fix, "fixes.0.time", sent) == (is_rfc_3339 and is_past)
 

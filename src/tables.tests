@@ -1,12 +1,12 @@
 import server/scenarios { TestClient, hour, wait }
 import ./scenes {
-  Trial, add_storm, first_round, fix, open_trial, point, post_fixes, set_cutoff, submit,
+  Trial, add_storm, first_round, fix, open_trial, point, post_fixes, round_at, set_cutoff, submit,
   with_server,
 }
 
 with scenarios
 
-const jo_round = "/storms/jo/rounds/2027-02-20T06:00:00Z"
+const jo_round = round_at("jo", 6)
 
 // Ida and Jo take the same track west along the equator. At 12 hours, gust is closer than gale on
 // Ida, and skips Jo, where gale does very badly. Only gale forecasts 24 hours.
@@ -21,12 +21,7 @@ fn play_two_storms() -> TestClient {
 
   wait(hour)
   expect bo.get("/tables").body == `{"models":[],"tables":[]}`
-  fixes = [
-    fix("20T00", 0.0, -60.0),
-    fix("20T06", 0.0, -60.0),
-    fix("20T18", 0.0, -64.0, 60.0),
-    fix("21T06", 0.0, -66.0),
-  ]
+  fixes = [fix(0, 0.0, -60.0), fix(6, 0.0, -60.0), fix(18, 0.0, -64.0, 60.0), fix(30, 0.0, -66.0)]
 
   for storm in ["ida", "jo"] { expect post_fixes(ana, storm, fixes).status() == 200 }
   bo
@@ -80,13 +75,13 @@ test "ten rounds of lagging to the south show that a model runs slow and veers l
 
     // The storm goes two degrees west each day.
     for day in 10..20 {
-      round = "/storms/ida/rounds/2027-02-{day}T00:00:00Z"
+      round = round_at("ida", 24 * day)
       expect set_cutoff(ana, round, "2027-03-01T10:00:00Z").status() == 200
       expect submit(ann, round, "gale", [point(24, -0.5, F64(-2 * day - 1))]).status() == 200
     }
 
     wait(hour)
-    fixes = List.filled_by(12, i => fix("{(9 + i).zero_pad(2)}T00", 0.0, F64(-2 * (9 + i))))
+    fixes = List.filled_by(12, i => fix(24 * (9 + i), 0.0, F64(-2 * (9 + i))))
     expect post_fixes(ana, "ida", fixes).status() == 200
     reply = ann.get("/tables")
     expect reply.int_at("tables.0.cases") == 10
@@ -104,12 +99,12 @@ fn scores_of_ida(east: F64, after_start: F64) -> List<Text> {
     expect submit(ann, first_round, "gale", [point(12, 12.0, east + 0.5, 65.0)]).status() == 200
     wait(hour)
     fixes = [
-      fix("20T00", 10.0, east + 0.75),
-      fix("20T06", 10.5, east + 1.25, 55.0),
-      fix("20T09", after_start, east + 1.5, 10.0 * after_start),
-      fix("20T12", 11.0, east + 1.5),
-      fix("20T18", 13.0, east + 1.5, 70.0),
-      fix("21T00", after_start, east),
+      fix(0, 10.0, east + 0.75),
+      fix(6, 10.5, east + 1.25, 55.0),
+      fix(9, after_start, east + 1.5, 10.0 * after_start),
+      fix(12, 11.0, east + 1.5),
+      fix(18, 13.0, east + 1.5, 70.0),
+      fix(24, after_start, east),
     ]
 
     expect post_fixes(ana, "ida", fixes).status() == 200
