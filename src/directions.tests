@@ -1,7 +1,7 @@
 // Misses at a fix where the track can't tell the storm's direction.
 import server/scenarios { Reply }
-import ./replay { PastStorm, play }
 import ./scenes { fix, point, round_at, with_server }
+import ./trials { Entry, PastStorm, play }
 
 with scenarios
 
@@ -13,7 +13,7 @@ test "after a long gap, a slow forecast isn't called left or right" {
   with_server(() => {
     fixes = [fix(0, 10.0, -30.0), fix(120, 10.0, -50.0), fix(126, 11.0, -50.0)]
     points = [point(3, 10.25, -50.0), point(6, 10.5, -50.0)]
-    ana = play([PastStorm { fixes, rounds: [(120, points)] }])
+    ana = play([PastStorm { fixes, starts: [120] }], [Entry { forecasts: [(120, points)] }])
     shown = ana.get("{round_at("ida", 120)}/forecasts/gale")
     expect miss_at(shown, "points.0.miss") == "27.799, null, null"
     expect miss_at(shown, "points.0.baseline_miss") == "79.210, null, null"
@@ -29,12 +29,9 @@ test "a storm that drifts 10 m in six hours gives a model no habit" {
   with_server(() => {
     drift = each(0.0001, -0.0001)
     fixes = List.filled_by(12, i => fix(6 * i, 20.0, -60.0 + drift * F64(i)))
-    stalled = PastStorm {
-      fixes,
-      rounds: List.filled_by(10, i => (6 + 6 * i, [point(6, 20.2, -60.0)])),
-    }
-
-    ranked = play([stalled]).get("/tables")
+    starts = List.filled_by(10, i => 6 + 6 * i)
+    gale = Entry { forecasts: starts.map(start => (start, [point(6, 20.2, -60.0)])) }
+    ranked = play([PastStorm { fixes, starts }], [gale]).get("/tables")
     expect ranked.json_at("tables.0.rows.0.habits") == "[]"
     expect ranked.int_at("tables.0.cases") == 10
     expect ranked.int_at("tables.0.cases_with_direction") == 0
@@ -51,7 +48,8 @@ fn miss_after(hours: Int, storm_lon: F64, lat: F64, lon: F64) -> Text {
   var miss = ""
   with_server(() => {
     fixes = [fix(0, 0.0, 9.0), fix(6, 0.0, 10.0), fix(6 + hours, 0.0, storm_lon)]
-    ana = play([PastStorm { fixes, rounds: [(6, [point(hours, lat, lon)])] }])
+    gale = Entry { forecasts: [(6, [point(hours, lat, lon)])] }
+    ana = play([PastStorm { fixes, starts: [6] }], [gale])
     miss = miss_at(ana.get("{round_at("ida", 6)}/forecasts/gale"), "points.0.miss")
   })
 

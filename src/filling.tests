@@ -1,59 +1,34 @@
 // Forecasts for times in the gaps of a track. Ida goes east along the equator, in September 2025.
-import server/scenarios { Reply, TestClient, hour, wait }
-import ./scenes {
-  add_model, add_storm, analyst, fix, fix_dated, point, post_fixes, round_at, set_cutoff, submit,
-  team, with_server,
-}
+import server/scenarios { Reply, TestClient }
+import ./scenes { first_round, fix, fix_dated, point, post_fixes, round_at, with_server }
+import ./trials { Entry, PastStorm, play }
 
 with scenarios
 
-fn ida(fourth_time: Str = "2025-09-02T00:00:00Z") -> List<Text> {
-  [
+const ida = PastStorm {
+  fixes: [
     fix(0, 0.0, 10.0),
     fix(6, 0.0, 11.0),
     fix(12, 0.0, 12.0, 60.0),
-    fix_dated(fourth_time, 0.0, 15.0, 75.0),
+    fix(24, 0.0, 15.0, 75.0),
     fix(42, 0.0, 18.0, 45.0),
-  ]
+  ],
+  starts: [6, 12, 18],
 }
 
-const morning = round_at("ida", 6)
-const noon = round_at("ida", 12)
+const gale_points: List<Text> = [
+  point(3, 0.5, 11.5, 50.0),
+  point(6, 0.0, 12.2, 60.0),
+  point(7, 0.0, 12.25, 60.0),
+  point(12, 0.0, 14.0, 70.0),
+  point(24, 0.0, 16.0, 65.0),
+  point(39, 0.0, 18.5, 40.0),
+]
 
-data Entry { model: Text, round: Text, points: List<Text> }
-
-fn gale() -> Entry {
-  Entry {
-    model: "gale",
-    round: morning,
-    points: [
-      point(3, 0.5, 11.5, 50.0),
-      point(6, 0.0, 12.2, 60.0),
-      point(7, 0.0, 12.25, 60.0),
-      point(12, 0.0, 14.0, 70.0),
-      point(24, 0.0, 16.0, 65.0),
-      point(39, 0.0, 18.5, 40.0),
-    ],
-  }
-}
-
-// Returns the analyst, once the track is posted.
-fn play(entries: [Entry], fixes: [Text]) -> TestClient {
-  (ana, ann) = (analyst("ana"), team("ann"))
-  add_storm(ana, "ida")
-  for model in ["gale", "breeze"] { expect add_model(ann, model).status() == 201 }
-  for entry in entries {
-    expect set_cutoff(ana, entry.round, "2027-03-01T10:00:00Z").status() == 200
-    expect submit(ann, entry.round, entry.model, entry.points).status() == 200
-  }
-
-  wait(hour)
-  expect post_fixes(ana, "ida", fixes).status() == 200
-  ana
-}
+const gale = Entry { forecasts: [(6, gale_points)] }
 
 // Returns the misses of gale's point at this range, and its `filled_in`.
-fn scores(client: TestClient, hours: Int, round: Str = morning) -> Text {
+fn scores(client: TestClient, hours: Int, round: Str = first_round) -> Text {
   reply = client.get("{round}/forecasts/gale")
   paths = List.filled_by(reply.int_at("points.size"), i => "points.{i}")
   at = paths.first_where(path => reply.int_at("{path}.hours") == hours)
@@ -83,7 +58,7 @@ const at_6 = "miss (22.239, 22.239, 0.000, 0.0), baseline_miss (0.000, 0.000, 0.
 
 test "a time in a gap of up to 12 hours is scored, and the track shows only what was posted" {
   with_server(() => {
-    ana = play([gale()], ida())
+    ana = play([ida], [gale])
     expect scores(ana, 3) == at_3
     expect scores(ana, 12)
       == "miss (55.597, 55.597, 0.000, 2.5), baseline_miss (55.597, -55.597, 0.000, -17.5)"
@@ -95,9 +70,9 @@ test "a time in a gap of up to 12 hours is scored, and the track shows only what
 
 test "a round's list marks the filled-in points too, and no other reply has the field" {
   with_server(() => {
-    ana = play([gale(), Entry { ..gale(), model: "breeze" }], ida())
-    listed = ana.get("{morning}/forecasts")
-    expect listed.json_at("items.1") == ana.get("{morning}/forecasts/gale").body
+    ana = play([ida], [gale, Entry { ..gale, model: "breeze" }])
+    listed = ana.get("{first_round}/forecasts")
+    expect listed.json_at("items.1") == ana.get("{first_round}/forecasts/gale").body
     expect listed.body.count(`"filled_in":true`) == 6
     for path in ["/tables", "/head-to-head?model=gale&against=breeze", "/storms/ida/track"] {
       reply = ana.get(path)
@@ -108,14 +83,14 @@ test "a round's list marks the filled-in points too, and no other reply has the 
 
 test "a rise of 1.25 kt is rounded to 1.2" {
   with_server(() => {
-    expect scores(play([gale()], ida()), 7)
+    expect scores(play([ida], [gale]), 7)
       == "miss (0.000, 0.000, 0.000, -1.2), baseline_miss (9.263, -9.263, 0.000, -11.2)" + filled_in
   })
 }
 
 test "a posted fix is used as it is, and a long gap or a time after the last fix isn't scored" {
   with_server(() => {
-    ana = play([gale()], ida())
+    ana = play([ida], [gale])
     expect scores(ana, 6) == at_6
     for hours in [24, 39] {
       expect scores(ana, hours) == "" and counts(ana, hours) == "0 scored, 1 unobserved"
@@ -125,8 +100,10 @@ test "a posted fix is used as it is, and a long gap or a time after the last fix
 
 test "a correction that makes a gap a second too long takes its cases away" {
   with_server(() => {
-    ana = play([gale()], ida())
-    expect post_fixes(ana, "ida", ida(fourth_time: "2025-09-02T00:00:01Z")).status() == 200
+    ana = play([ida], [gale])
+    var fixes = copy ida.fixes
+    fixes[3] = fix_dated("2025-09-02T00:00:01Z", 0.0, 15.0, 75.0)
+    expect post_fixes(ana, "ida", fixes).status() == 200
     for hours in [7, 12] {
       expect scores(ana, hours) == "" and counts(ana, hours) == "0 scored, 1 unobserved"
     }
@@ -137,8 +114,8 @@ test "a correction that makes a gap a second too long takes its cases away" {
 
 test "a fix that's added in a gap replaces the filled-in one, and moves those beside it" {
   with_server(() => {
-    ana = play([gale()], ida())
-    expect post_fixes(ana, "ida", ida() + [fix(18, 0.0, 14.0, 70.0)]).status() == 200
+    ana = play([ida], [gale])
+    expect post_fixes(ana, "ida", ida.fixes + [fix(18, 0.0, 14.0, 70.0)]).status() == 200
     expect scores(ana, 12)
       == "miss (0.000, 0.000, 0.000, 0.0), baseline_miss (111.195, -111.195, 0.000, -20.0)"
     expect scores(ana, 7)
@@ -149,9 +126,9 @@ test "a fix that's added in a gap replaces the filled-in one, and moves those be
 
 test "a filled-in case counts toward who's left out, and in a head-to-head" {
   with_server(() => {
-    breeze = Entry { model: "breeze", round: morning, points: [point(3, 0.2, 11.5, 55.0)] }
-    later = Entry { model: "gale", round: noon, points: [point(3, 0.1, 12.75, 65.0)] }
-    ana = play([gale(), breeze, later], ida())
+    breeze = Entry { model: "breeze", forecasts: [(6, [point(3, 0.2, 11.5, 55.0)])] }
+    later = Entry { model: "gale", forecasts: [(12, [point(3, 0.1, 12.75, 65.0)])] }
+    ana = play([ida], [gale, breeze, later])
     ranked = ana.get("/tables?hours=3")
     expect ranked.int_at("tables.0.cases") == 2
     expect ranked.json_at("tables.0.left_out") == `{"breeze":["ida"]}`
@@ -170,7 +147,7 @@ test "after a turn, the direction is from the last posted fix that's at least si
   with_server(() => {
     fixes = [fix(0, 10.0, -50.0), fix(6, 10.0, -51.0), fix(12, 11.0, -51.0)]
 
-    ana = play([Entry { ..gale(), points: [point(3, 11.0, -51.0)] }], fixes)
+    ana = play([PastStorm { ..ida, fixes }], [Entry { forecasts: [(6, [point(3, 11.0, -51.0)])] }])
     expect scores(ana, 3).starts_with("miss (55.597, 25.107, 49.605, 0.0), ")
   })
 }
@@ -180,7 +157,7 @@ test "a round that starts in a gap has misses, but no baseline and no case" {
   with_server(() => {
     round = round_at("ida", 18)
     points = [point(3, 0.0, 14.25, 70.0), point(6, 0.0, 15.0, 70.0)]
-    ana = play([Entry { model: "gale", round, points }], ida())
+    ana = play([ida], [Entry { forecasts: [(18, points)] }])
     expect scores(ana, 3, round) == "miss (0.000, 0.000, 0.000, -1.2)" + filled_in
     expect scores(ana, 6, round) == "miss (0.000, 0.000, 0.000, -5.0)"
     for hours in [3, 6] { expect counts(ana, hours) == "0 scored, 1 unobserved" }

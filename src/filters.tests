@@ -1,7 +1,7 @@
 // Query parameters that /tables and /head-to-head don't take.
 import server/scenarios { Reply, anonymous }
-import ./replay { play, steady_storm }
 import ./scenes { join_as, with_server }
+import ./trials { long_entry, long_storm, play }
 
 with scenarios
 
@@ -13,7 +13,7 @@ fn expect_refused(reply: Reply, name: Str) {
 
 test "a misspelled filter is refused by name, even if a storm is unknown or a model is missing" {
   with_server(() => {
-    ana = play([steady_storm("ida"), steady_storm("joe")])
+    ana = play([long_storm("ida"), long_storm("joe")], [long_entry("ida"), long_entry("joe")])
     expect ana.get("/tables?storm=ida").int_at("tables.0.cases") == 10
     expect ana.get("/tables").int_at("tables.0.cases") == 20
 
@@ -30,7 +30,7 @@ test "a misspelled filter is refused by name, even if a storm is unknown or a mo
 
 test "a 401 or a 403 comes first, and other routes still ignore what they don't take" {
   with_server(() => {
-    (ana, wes) = (play([steady_storm()]), join_as("wes", "waiting").client)
+    (ana, wes) = (play([long_storm()], [long_entry()]), join_as("wes", "waiting").client)
     for path in ["/tables?storms=ida", "{duel}&storms=ida"] {
       expect anonymous().get(path).status() == 401 and wes.get(path).status() == 403
     }
@@ -44,7 +44,7 @@ test "a 401 or a 403 comes first, and other routes still ignore what they don't 
 // No filter can take "nope", so a 200 would mean that the parameter was ignored.
 test "no parameter is ignored, whatever its name, place or escapes" (drawn: List<Text>) {
   with_server(() => {
-    ana = play([])
+    ana = play([], [])
     for name in drawn + ["storm", "model", "against", "hours", "storm ", "storm=", "a&storm"] {
       all_escaped = name.bytes.map(byte => "%{byte.hex(2)}").join("")
       for spelled in [name.percent_encode(), all_escaped] {

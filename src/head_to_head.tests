@@ -1,27 +1,26 @@
 // Gale against breeze, in a trial of six storms along the equator.
-import server/scenarios { Reply, TestClient, anonymous }
-import ./equator { Entry }
+import server/scenarios { Reply, anonymous }
 import ./scenes { join_as, with_server }
+import ./trials { Entry, PastStorm, equator_entry, equator_storm, play }
 
 with scenarios
 
-const storms: List<Text> = ["ida", "joy", "kay", "lee", "may", "ned"]
+const storms: List<PastStorm> =
+  ["ida", "joy", "kay", "lee", "may", "ned"].map(id => equator_storm(id))
 
 const breeze: List<Entry> =
-  storms.map(storm => Entry { model: "breeze", storm, lat: 0.5, wind: 55.0 })
+  storms.map(storm => equator_entry("breeze", storm.id, lat: 0.5, wind: 55.0))
 
 const gale: List<Entry> = [
-  Entry { model: "gale", storm: "ida", lat: 0.1, wind: 50.0 },
-  Entry { model: "gale", storm: "joy", lat: 0.2, wind: 45.0 },
-  Entry { model: "gale", storm: "kay", lat: 0.2, wind: 60.0 },
-  Entry { model: "gale", storm: "lee", lat: 0.3, wind: 38.0 },
-  Entry { model: "gale", storm: "may", lat: 0.2, wind: 52.0 },
-  Entry { model: "gale", storm: "ned", lat: 0.4, wind: 55.0 },
+  equator_entry("gale", "ida", lat: 0.1, wind: 50.0),
+  equator_entry("gale", "joy", lat: 0.2, wind: 45.0),
+  equator_entry("gale", "kay", lat: 0.2, wind: 60.0),
+  equator_entry("gale", "lee", lat: 0.3, wind: 38.0),
+  equator_entry("gale", "may", lat: 0.2, wind: 52.0),
+  equator_entry("gale", "ned", lat: 0.4, wind: 55.0),
 ]
 
 const gale_first = "/head-to-head?model=gale&against=breeze"
-
-fn play(entries: [Entry]) -> TestClient { equator.play(entries, opened: storms) }
 
 fn counts(reply: Reply, range: Int) -> Text {
   at = "ranges.{range}"
@@ -47,7 +46,7 @@ fn lead(reply: Reply, range: Int, measure: Str = "track_km") -> Text {
 
 test "gale is better on the track, and the wind is too close to call" {
   with_server(() => {
-    reply = play(gale + breeze).get(gale_first)
+    reply = play(storms, gale + breeze).get(gale_first)
     expect reply.text_at("model") == "gale" and reply.text_at("against") == "breeze"
     expect reply.int_at("ranges.size") == 2
     expect counts(reply, 0) == "12 hours: 24 cases, 0 skipped, 0 unobserved"
@@ -71,7 +70,7 @@ test "gale is better on the track, and the wind is too close to call" {
 
 test "naming breeze first turns the differences around" {
   with_server(() => {
-    reply = play(gale + breeze).get("/head-to-head?model=breeze&against=gale&hours=12")
+    reply = play(storms, gale + breeze).get("/head-to-head?model=breeze&against=gale&hours=12")
     expect reply.int_at("ranges.size") == 1
     expect lead(reply, 0)
       == `difference 29.652, won 0, lost 24, tied 0, margin 12.054, better "gale"`
@@ -81,7 +80,8 @@ test "naming breeze first turns the differences around" {
 
 test "one bad storm makes a lead in twenty cases too uncertain" {
   with_server(() => {
-    reply = play(gale[..5] + [Entry { ..gale[5], lat: 1.5 }] + breeze).get(gale_first)
+    bad = equator_entry("gale", "ned", lat: 1.5, wind: 55.0)
+    reply = play(storms, gale[..5] + [bad] + breeze).get(gale_first)
     expect lead(reply, 0) == `difference -9.266, won 20, lost 4, tied 0, margin 62.379, better null`
     expect reply.json_at("ranges.0.track_km.worst") == first_three("ned", "111.195")
   })
@@ -89,7 +89,7 @@ test "one bad storm makes a lead in twenty cases too uncertain" {
 
 test "a model that skips a storm isn't called better, unless that storm isn't chosen" {
   with_server(() => {
-    ana = play(gale[..5] + breeze)
+    ana = play(storms, gale[..5] + breeze)
     reply = ana.get(gale_first)
     expect counts(reply, 0) == "12 hours: 20 cases, 4 skipped, 0 unobserved"
     expect reply.int_at("ranges.0.storms.size") == 5
@@ -110,7 +110,7 @@ test "a model that skips a storm isn't called better, unless that storm isn't ch
 
 test "a model can be called better when it's the rival that fell short" {
   with_server(() => {
-    reply = play(gale + breeze[..5]).get(gale_first)
+    reply = play(storms, gale + breeze[..5]).get(gale_first)
     expect reply.json_at("ranges.0.fell_short") == `{"breeze":["ned"]}`
     expect lead(reply, 0)
       == `difference -33.358, won 20, lost 0, tied 0, margin 9.761, better "gale"`
@@ -119,7 +119,8 @@ test "a model can be called better when it's the rival that fell short" {
 
 test "exactly half of a storm falls short, and its shared cases still count" {
   with_server(() => {
-    reply = play([Entry { ..gale[0], rounds: 2 }] + gale[1..] + breeze).get(gale_first)
+    half = equator_entry("gale", "ida", lat: 0.1, rounds: 2)
+    reply = play(storms, [half] + gale[1..] + breeze).get(gale_first)
     expect counts(reply, 0) == "12 hours: 22 cases, 2 skipped, 0 unobserved"
     expect reply.json_at("ranges.0.fell_short") == `{"gale":["ida"]}`
     expect lead(reply, 0)
@@ -141,14 +142,12 @@ test "a lead that's only as large as its margin has no winner" {
 
 test "a sealed storm and a third model change nothing" {
   var plain = ""
-  with_server(() => plain = play(gale + breeze).get(gale_first).body)
+  with_server(() => plain = play(storms, gale + breeze).get(gale_first).body)
   with_server(() => {
-    others = [
-      Entry { model: "gale", storm: "ora", lat: 3.0 },
-      Entry { model: "guest", storm: "pia", lat: 0.5 },
-    ]
+    others = [equator_entry("gale", "ora", lat: 3.0), equator_entry("guest", "pia", lat: 0.5)]
 
-    ana = equator.play(gale + breeze + others, opened: storms + ["pia"], sealed: ["ora"])
+    ora = PastStorm { ..equator_storm("ora"), is_sealed: true }
+    ana = play(storms + [equator_storm("pia"), ora], gale + breeze + others)
     expect ana.get(gale_first).body == plain
     expect ana.get("{gale_first}&storm=ora").json_at("ranges") == "[]"
 
@@ -166,7 +165,7 @@ test "a sealed storm and a third model change nothing" {
 
 test "a head-to-head needs two different models that exist, and a caller who's admitted" {
   with_server(() => {
-    ana = play(gale + breeze)
+    ana = play(storms, gale + breeze)
     for query in [
       "model=gale",
       "against=breeze",

@@ -1,14 +1,16 @@
 // What skipping does to the tables, in a trial of two storms along the equator.
 import server/scenarios { Reply }
-import ./equator { Entry, play }
 import ./scenes { with_server }
+import ./trials { Entry, PastStorm, equator_entry, equator_storm, play }
 
 with scenarios
 
-const breeze_ida = Entry { model: "breeze", storm: "ida", lat: 0.3 }
-const breeze_joy = Entry { model: "breeze", storm: "joy", lat: 0.3 }
-const gale_ida = Entry { model: "gale", storm: "ida", lat: 1.0 }
-const gale_joy = Entry { model: "gale", storm: "joy", lat: 0.1 }
+const storms: List<PastStorm> = [equator_storm("ida"), equator_storm("joy")]
+
+const breeze_ida = equator_entry("breeze", "ida", lat: 0.3)
+const breeze_joy = equator_entry("breeze", "joy", lat: 0.3)
+const gale_ida = equator_entry("gale", "ida", lat: 1.0)
+const gale_joy = equator_entry("gale", "joy", lat: 0.1)
 const everything: List<Entry> = [breeze_ida, breeze_joy, gale_ida, gale_joy]
 
 // Returns a table's four counts, and each row's rank, model and mean track error.
@@ -39,7 +41,7 @@ const breeze_at_12 = "8 cases, 8 with direction, 0 skipped, 0 unobserved: 1 bree
 
 test "breeze beats gale when both enter everything" {
   with_server(() => {
-    reply = play(everything).get("/tables")
+    reply = play(storms, everything).get("/tables")
     expect summary(reply, 0) == both_at_12 and summary(reply, 1) == both_at_24
     expect left_out(reply) == [`{}`, `{}`]
   })
@@ -47,7 +49,7 @@ test "breeze beats gale when both enter everything" {
 
 test "a model that skips its bad storm has no rank, and its rival keeps every case" {
   with_server(() => {
-    ana = play([breeze_ida, breeze_joy, gale_joy])
+    ana = play(storms, [breeze_ida, breeze_joy, gale_joy])
     reply = ana.get("/tables")
     expect summary(reply, 0) == breeze_at_12
     expect left_out(reply) == [`{"gale":["ida"]}`, `{"gale":["ida"]}`]
@@ -63,7 +65,7 @@ test "a model that skips its bad storm has no rank, and its rival keeps every ca
 
 test "a second model that enters only the good storm changes nobody's rank" {
   with_server(() => {
-    ana = play(everything + [Entry { model: "gale2", storm: "joy", lat: 0.5 }])
+    ana = play(storms, everything + [equator_entry("gale2", "joy", lat: 0.5)])
     reply = ana.get("/tables")
     expect summary(reply, 0) == both_at_12 and summary(reply, 1) == both_at_24
     expect left_out(reply) == [`{"gale2":["ida"]}`, `{"gale2":["ida"]}`]
@@ -78,7 +80,8 @@ test "a second model that enters only the good storm changes nobody's rank" {
 
 test "a model that skips under half of a storm is compared, and those cases count for nobody" {
   with_server(() => {
-    reply = play([breeze_ida, breeze_joy, Entry { ..gale_ida, rounds: 3 }, gale_joy]).get("/tables")
+    partial = equator_entry("gale", "ida", lat: 1.0, rounds: 3)
+    reply = play(storms, [breeze_ida, breeze_joy, partial, gale_joy]).get("/tables")
     expect summary(reply, 0)
       == "7 cases, 7 with direction, 1 skipped, 0 unobserved: 1 breeze 33.358, 2 gale 54.009"
     expect reply.json_at("tables.0.skipped_by") == `{"gale":1}`
@@ -88,7 +91,8 @@ test "a model that skips under half of a storm is compared, and those cases coun
 
 test "exactly half is too few, and a round that can't be scored isn't held against a model" {
   with_server(() => {
-    reply = play([breeze_ida, breeze_joy, Entry { ..gale_ida, rounds: 2 }, gale_joy]).get("/tables")
+    partial = equator_entry("gale", "ida", lat: 1.0, rounds: 2)
+    reply = play(storms, [breeze_ida, breeze_joy, partial, gale_joy]).get("/tables")
     expect summary(reply, 0) == breeze_at_12
     expect summary(reply, 1)
       == "5 cases, 5 with direction, 1 skipped, 2 unobserved: 1 breeze 33.358, 2 gale 51.149"
@@ -98,8 +102,8 @@ test "exactly half is too few, and a round that can't be scored isn't held again
 
 test "a model of short range is ranked there, and doesn't empty the longer tables" {
   with_server(() => {
-    short = ["joy", "ida"].map(storm => Entry { model: "short", storm, lat: 0.2, ranges: [12] })
-    ana = play(everything + short)
+    short = ["joy", "ida"].map(storm => equator_entry("short", storm, lat: 0.2, ranges: [12]))
+    ana = play(storms, everything + short)
     reply = ana.get("/tables")
     expect summary(reply, 0)
       == "8 cases, 8 with direction, 0 skipped, 0 unobserved: "
@@ -115,7 +119,7 @@ test "a model of short range is ranked there, and doesn't empty the longer table
 
 test "a table that leaves every model out is still listed" {
   with_server(() => {
-    reply = play([breeze_ida, gale_joy]).get("/tables")
+    reply = play(storms, [breeze_ida, gale_joy]).get("/tables")
     rest = `"cases":0,"cases_with_direction":0,"cases_skipped":0,"cases_unobserved":0,`
       + `"skipped_by":{},"left_out":{"breeze":["joy"],"gale":["ida"]},"baseline":null,"rows":[]`
     expect reply.json_at("tables") == "[\{\"hours\":12,{rest}},\{\"hours\":24,{rest}}]"
@@ -124,8 +128,8 @@ test "a table that leaves every model out is still listed" {
 
 test "a storm that only a guest entered leaves the others out, and naming them gets them back" {
   with_server(() => {
-    guest = Entry { model: "guest", storm: "kay", lat: 0.5 }
-    ana = play(everything + [guest], opened: ["ida", "joy", "kay"])
+    guest = equator_entry("guest", "kay", lat: 0.5)
+    ana = play(storms + [equator_storm("kay")], everything + [guest])
     expect left_out(ana.get("/tables?hours=12"))
       == [`{"breeze":["kay"],"gale":["kay"],"guest":["ida","joy"]}`]
     expect summary(ana.get("/tables?model=breeze&model=gale"), 0) == both_at_12
@@ -135,10 +139,11 @@ test "a storm that only a guest entered leaves the others out, and naming them g
 
 test "a sealed storm, or one that nobody entered, leaves nobody out" {
   var plain = ""
-  with_server(() => plain = play(everything).get("/tables").body)
+  with_server(() => plain = play(storms, everything).get("/tables").body)
   with_server(() => {
+    kay = PastStorm { ..equator_storm("kay"), is_sealed: true }
     entries = everything + [Entry { ..gale_joy, storm: "kay" }]
-    ana = play(entries, opened: ["ida", "joy", "lee"], sealed: ["kay"])
+    ana = play(storms + [equator_storm("lee"), kay], entries)
     expect ana.get("/tables").body == plain
   })
 }
