@@ -1,11 +1,11 @@
 // Checks head-to-heads against a plain calculation from the ticket's words, on drawn seasons.
-import ./fixtures { at_hour, fix_at, has_fix_or_short_gap, member_tx, track_of }
+import ./choice { Selection }
+import ./fixtures { at_hour, fix_at }
 import ./globe { Latitude }
 import ./head_to_head { Lead, RangeReply, Wanted }
-import ./state { Model, Round, Storm, empty_state }
+import ./seasons { has_fix_or_short_gap, stored_season }
 import ./tables
-import ./tracks { Fix, Forecast, Prediction }
-import ./choice { Selection }
+import ./tracks { Fix }
 
 // There are seven storms, which stand still, and three models. Time goes in steps of six hours, and
 // a storm's rounds start at steps 1 to 4. A forecast is for one or two steps ahead.
@@ -16,7 +16,6 @@ type Step = Int where 0 <= it <= 6
 type Off = Int where -3 <= it <= 3
 
 const starts: List<Int> = [1, 2, 3, 4]
-const aheads: List<Int> = [1, 2]
 
 // Some rounds of a storm that a model didn't forecast. A range that's none means both.
 data Skip { storm: StormNumber, model: Few, ahead: Ahead?, is_entered: [Bool; 4] }
@@ -54,30 +53,17 @@ fn Season.observed_steps(self, storm: Int) -> List<Int> {
 
 // Without `has_others`, there's no third model and no sealed forecast.
 fn Season.stored(self, has_others: Bool = true) -> State {
-  var stored = empty_state()
-  tx = member_tx("ann", :team, at_hour(0))
-  models = if has_others { 3 } else { 2 }
-  for model in 0..models { stored.models.put("m{model}", Model { team: tx.user_id }) }
-  for storm in 0..7 {
-    stored.storms.put("s{storm}", Storm { name: "Storm" })
-    for start in starts {
-      time = at_hour(6 * start)
-      stored.rounds.put(("s{storm}", time), Round { cutoff: time })
-      for model in 0..models {
-        points = aheads.filter_map(ahead => {
-          @predicted(storm, model, start, ahead).map(fix => Prediction { hours: 6 * ahead, fix })
-        })
-
-        if points.is_empty() or (@sealed == storm and not has_others) { continue }
-        stored.enter_forecast(tx, ("s{storm}", time, "m{model}"), Forecast { points })
-      }
-    }
-
-    track = track_of(@observed_steps(storm).map(step => (6 * step, observed())))
-    if @sealed != storm { stored.put_track("s{storm}", track) }
-  }
-
-  stored
+  stored_season(
+    storms: 7,
+    models: if has_others { 3 } else { 2 },
+    starts: starts,
+    sealed: @sealed,
+    predicted: (storm, model, start, ahead) => {
+      if @sealed == storm and not has_others { return none }
+      @predicted(storm, model, start, ahead)
+    },
+    observed: storm => @observed_steps(storm).map(step => (step, observed())),
+  )
 }
 
 fn Season.query(self, model: Int, against: Int) -> Wanted {

@@ -1,10 +1,10 @@
 // Checks which models the default tables compare against a plain count, on drawn seasons.
 import ./choice { Selection }
-import ./fixtures { at_hour, fix_at, has_fix_or_short_gap, member_tx, track_of }
+import ./fixtures { fix_at }
 import ./globe { Latitude }
-import ./state { Model, Round, State, Storm, empty_state }
+import ./seasons { aheads, has_fix_or_short_gap, stored_season }
+import ./state { State }
 import ./tables { Table }
-import ./tracks { Forecast, Prediction }
 
 // There are three storms and three models. Time goes in steps of six hours, and a storm's rounds
 // start at steps 1 to 4. A forecast is for one or two steps ahead.
@@ -14,7 +14,6 @@ type Step = Int where 0 <= it <= 6
 
 const few: List<Int> = [0, 1, 2]
 const starts: List<Int> = [1, 2, 3, 4]
-const aheads: List<Int> = [1, 2]
 
 // Some rounds of a storm that weren't forecast. A model or a range that's none means all of them.
 data Skip { storm: Few, model: Few?, ahead: Ahead?, is_entered: [Bool; 4] }
@@ -39,30 +38,19 @@ fn Season.observed_steps(self, storm: Int) -> List<Int> {
 }
 
 fn Season.stored(self) -> State {
-  var stored = empty_state()
-  tx = member_tx("ann", :team, at_hour(0))
-  for model in few { stored.models.put("m{model}", Model { team: tx.user_id }) }
-  for storm in few {
-    stored.storms.put("s{storm}", Storm { name: "Storm" })
-    for start in starts {
-      time = at_hour(6 * start)
-      stored.rounds.put(("s{storm}", time), Round { cutoff: time })
-      for model in few {
-        // Each forecast has a miss of its own, so a table shows which ones went into it.
-        fix = fix_at(Latitude.units(10_000 * model + 1000 * storm + 100 * start), 0)
-        points = aheads
-          .filter(ahead => @has_forecast(storm, model, start, ahead))
-          .map(ahead => Prediction { hours: 6 * ahead, fix })
-        if points.is_empty() { continue }
-        stored.enter_forecast(tx, ("s{storm}", time, "m{model}"), Forecast { points })
-      }
-    }
+  stored_season(
+    storms: few.size,
+    models: few.size,
+    starts: starts,
+    sealed: @sealed,
+    predicted: (storm, model, start, ahead) => {
+      if not @has_forecast(storm, model, start, ahead) { return none }
 
-    track = track_of(@observed_steps(storm).map(step => (6 * step, fix_at(0, 0))))
-    if @sealed != storm { stored.put_track("s{storm}", track) }
-  }
-
-  stored
+      // Each forecast has a miss of its own, so a table shows which ones went into it.
+      fix_at(Latitude.units(10_000 * model + 1000 * storm + 100 * start), 0)
+    },
+    observed: storm => @observed_steps(storm).map(step => (step, fix_at(0, 0))),
+  )
 }
 
 fn Season.chosen_storms(self) -> List<Int> {

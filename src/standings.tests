@@ -1,8 +1,6 @@
 // Checks the search for cases against a plain one, which is written from the spec's words.
-import ./fixtures { at_hour, has_fix_or_short_gap, member_tx, track_of }
 import ./globe { Degrees, Position }
-import ./state { Model, Round, Storm, empty_state }
-import ./tracks { Forecast, Prediction }
+import ./seasons { has_fix_or_short_gap, stored_season }
 
 // There are few of each, so that forecasts often share a case. Time goes in steps of six hours.
 type Few = Int where 0 <= it <= 1
@@ -12,7 +10,6 @@ type Step = Int where 0 <= it <= 5
 data Gap { storm: Few, round: Few, model: Few, range: Few }
 data Season { gaps: List<Gap>, unobserved: [Step?; 2], sealed: Few?, places: [Fix; 7] }
 
-fn start_hour(round: Int) -> Int { 6 * (1 + round) }
 fn range_hours(range: Int) -> Hours { 6 * (1 + range) }
 
 fn Season.has_forecast(self, storm: Int, round: Int, model: Int, range: Int) -> Bool {
@@ -49,29 +46,18 @@ fn Season.position(self, storm: Int, step: Int) -> Position {
 }
 
 fn Season.stored(self) -> State {
-  var stored = empty_state()
-  tx = member_tx("ann", :team, at_hour(0))
-  for model in 0..2 { stored.models.put("m{model}", Model { team: tx.user_id }) }
-  for storm in 0..2 {
-    stored.storms.put("s{storm}", Storm { name: "Storm" })
-    for round in 0..2 {
-      start = at_hour(start_hour(round))
-      stored.rounds.put(("s{storm}", start), Round { cutoff: start })
-      for model in 0..2 {
-        points = [0, 1].filter(range => @has_forecast(storm, round, model, range)).map(range => {
-          Prediction { hours: range_hours(range), fix: @predicted(storm, round, model, range) }
-        })
-
-        if points.is_empty() { continue }
-        stored.enter_forecast(tx, ("s{storm}", start, "m{model}"), Forecast { points })
-      }
-    }
-
-    track = track_of(@observed_steps().map(step => (6 * step, @observed(storm, step))))
-    if @sealed != storm { stored.put_track("s{storm}", track) }
-  }
-
-  stored
+  stored_season(
+    storms: 2,
+    models: 2,
+    starts: [1, 2],
+    sealed: @sealed,
+    predicted: (storm, model, start, ahead) => {
+      (round, range) = (start - 1, ahead - 1)
+      if not @has_forecast(storm, round, model, range) { return none }
+      @predicted(storm, round, model, range)
+    },
+    observed: storm => @observed_steps().map(step => (step, @observed(storm, step))),
+  )
 }
 
 const all_rounds: List<(Int, Int)> = [(0, 0), (0, 1), (1, 0), (1, 1)]
