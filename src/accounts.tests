@@ -1,5 +1,5 @@
 import server/scenarios { as_user }
-import ./scenes { join_as, signed_in, role_change, send_login, team, with_server }
+import ./helpers/scenes { join_as, signed_in, role_change, send_login, team, with_server }
 
 with scenarios
 

@@ -1,4 +1,4 @@
-import ./fixtures { at_hour, fix_at, track_of }
+import ./helpers/fixtures { at_hour, fix_at, track_of }
 
 // The baseline's forecast from hour 12.
 fn predicted(fixes: [(Int, Fix)], hours: Hours) -> Fix? {

@@ -1,4 +1,4 @@
-import ./fixtures { fix_at }
+import ./helpers/fixtures { fix_at }
 
 const northward = Truth { fix: fix_at(0, 0), heading: 0.0 }
 

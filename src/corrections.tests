@@ -1,8 +1,8 @@
 // Corrections of a track that was already posted.
 import tasks
 import server/scenarios { anonymous }
-import ./scenes { add_storm, analyst, fix, post_fixes, signed_in, with_server }
-import ./trials { long_entry, long_storm, play }
+import ./helpers/scenes { add_storm, analyst, fix, post_fixes, signed_in, with_server }
+import ./helpers/trials { long_entry, long_storm, play }
 
 with scenarios
 

@@ -1,7 +1,7 @@
 // Misses at a fix where the track can't tell the storm's direction.
 import server/scenarios { Reply }
-import ./scenes { fix, point, round_at, with_server }
-import ./trials { Entry, PastStorm, play }
+import ./helpers/scenes { fix, point, round_at, with_server }
+import ./helpers/trials { Entry, PastStorm, play }
 
 with scenarios
 

@@ -1,9 +1,9 @@
 // Checks head-to-heads against a plain calculation from the ticket's words, on drawn seasons.
 import ./choice { Selection }
-import ./fixtures { at_hour, fix_at }
 import ./globe { Latitude }
 import ./head_to_head { Lead, RangeReply, Wanted }
-import ./seasons { has_fix_or_short_gap, stored_season }
+import ./helpers/fixtures { at_hour, fix_at }
+import ./helpers/seasons { has_fix_or_short_gap, stored_season }
 import ./tables
 import ./tracks { Fix }
 

@@ -1,7 +1,7 @@
 // Forecasts for times in the gaps of a track. Ida goes east along the equator, in September 2025.
 import server/scenarios { Reply, TestClient }
-import ./scenes { first_round, fix, fix_dated, point, post_fixes, round_at, with_server }
-import ./trials { Entry, PastStorm, play }
+import ./helpers/scenes { first_round, fix, fix_dated, point, post_fixes, round_at, with_server }
+import ./helpers/trials { Entry, PastStorm, play }
 
 with scenarios
 

@@ -1,7 +1,7 @@
 // Query parameters that /tables and /head-to-head don't take.
 import server/scenarios { Reply, anonymous }
-import ./scenes { join_as, with_server }
-import ./trials { long_entry, long_storm, play }
+import ./helpers/scenes { join_as, with_server }
+import ./helpers/trials { long_entry, long_storm, play }
 
 with scenarios
 

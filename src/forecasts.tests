@@ -1,6 +1,6 @@
 import tasks
 import server/scenarios { TestClient, anonymous, hour, wait }
-import ./scenes {
+import ./helpers/scenes {
   Trial, first_round, fix, open_trial, point, post_fixes, signed_in, submit, time_at, with_server,
 }
 

@@ -1,7 +1,7 @@
 // Gale against breeze, in a trial of six storms along the equator.
 import server/scenarios { Reply, anonymous }
-import ./scenes { join_as, with_server }
-import ./trials { Entry, PastStorm, equator_entry, equator_storm, play }
+import ./helpers/scenes { join_as, with_server }
+import ./helpers/trials { Entry, PastStorm, equator_entry, equator_storm, play }
 
 with scenarios
 

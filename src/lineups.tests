@@ -1,8 +1,8 @@
 // Checks which models the default tables compare against a plain count, on drawn seasons.
 import ./choice { Selection }
-import ./fixtures { fix_at }
 import ./globe { Latitude }
-import ./seasons { aheads, has_fix_or_short_gap, stored_season }
+import ./helpers/fixtures { fix_at }
+import ./helpers/seasons { aheads, has_fix_or_short_gap, stored_season }
 import ./state { State }
 import ./tables { Table }
 

@@ -2,7 +2,7 @@
 import server/access_test { Customer }
 import server/request_search
 import server/scenarios { wait }
-import ./scenes {
+import ./helpers/scenes {
   add_model, add_storm, analyst, fix, join_as, point, post_fixes, round_at, set_cutoff, submit,
   with_server,
 }

@@ -1,6 +1,6 @@
 import tasks
 import server/scenarios
-import ./scenes { add_model, analyst, team, with_server }
+import ./helpers/scenes { add_model, analyst, team, with_server }
 
 with scenarios
 

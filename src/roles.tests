@@ -1,7 +1,7 @@
 // A caller's role changes while the body of their request is still on its way.
 import tasks
 import server/scenarios { Reply, TestClient, stored_rows, wait }
-import ./scenes {
+import ./helpers/scenes {
   add_model, add_storm, analyst, first_round, join_as, point, role_change, set_cutoff, submit,
   with_server,
 }

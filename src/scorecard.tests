@@ -1,4 +1,4 @@
-import ./fixtures { at_hour }
+import ./helpers/fixtures { at_hour }
 import ./tracks { Knots }
 
 // There are few of each, so that cases often tie.

@@ -1,4 +1,4 @@
-import ./fixtures { at_hour, fix_at, track_of }
+import ./helpers/fixtures { at_hour, fix_at, track_of }
 
 // The miss of a forecast for a storm that went from one fix to another in six hours.
 fn miss_after(from: Fix, to: Fix, predicted: Fix) -> Miss {

@@ -2,7 +2,7 @@
 // that everyone else is sent. This covers what secrecy.stet can't: the routes themselves, pages of
 // a list, and writes. The library's two_worlds takes minutes on paths with three parameters.
 import server/scenarios { Reply, TestClient, anonymous, hour, wait }
-import ./scenes {
+import ./helpers/scenes {
   Trial, add_model, add_storm, first_round, fix, open_trial, point, post_fixes, round_at,
   set_cutoff, signed_in, submit, time_at, with_server,
 }
@@ -100,7 +100,7 @@ fn transcribe(client: TestClient, seen: [(Text, Reply)]) -> List<Text> {
 }
 
 // Ann enters these points for each of her models, unless there are none.
-fn play(secret: [Text]) -> World {
+fn world_with(secret: [Text]) -> World {
   var world = World { by_ann: [], by_others: [] }
   with_server(() => {
     Trial { ana, ann, bo } = set_up()
@@ -125,8 +125,8 @@ fn play(secret: [Text]) -> World {
 }
 
 test "nobody else can tell whether Ann entered a sealed storm, by any read or write" {
-  without = play([])
-  entered = play([point(12, 20.0, -60.0), point(24, 30.0, -70.0, 120.0)])
+  without = world_with([])
+  entered = world_with([point(12, 20.0, -60.0), point(24, 30.0, -70.0, 120.0)])
   expect entered.by_ann != without.by_ann
   expect entered.by_others.size == without.by_others.size
   for i, line in entered.by_others { expect line == without.by_others[i] }

@@ -1,7 +1,7 @@
 // What skipping does to the tables, in a trial of two storms along the equator.
 import server/scenarios { Reply }
-import ./scenes { with_server }
-import ./trials { Entry, PastStorm, equator_entry, equator_storm, play }
+import ./helpers/scenes { with_server }
+import ./helpers/trials { Entry, PastStorm, equator_entry, equator_storm, play }
 
 with scenarios
 

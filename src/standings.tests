@@ -1,6 +1,6 @@
 // Checks the search for cases against a plain one, which is written from the spec's words.
 import ./globe { Degrees, Position }
-import ./seasons { has_fix_or_short_gap, stored_season }
+import ./helpers/seasons { has_fix_or_short_gap, stored_season }
 
 // There are few of each, so that forecasts often share a case. Time goes in steps of six hours.
 type Few = Int where 0 <= it <= 1

@@ -1,7 +1,7 @@
 // These tests break each rule in `State.rules` on purpose. The routes never do, so nothing else
 // would notice if a rule were weakened.
-import ./fixtures { member_tx }
 import ./globe
+import ./helpers/fixtures { member_tx }
 
 const start = Moment.epoch()
 const cutoff = start + 3h

@@ -1,7 +1,7 @@
 import tasks
 import time
 import server/scenarios { Reply, TestClient, anonymous, hour, kill, move_clock, start, wait }
-import ./scenes {
+import ./helpers/scenes {
   Trial, add_model, add_storm, analyst, first_round, fix, fix_dated, join_as, open_trial, point,
   post_fixes, role_change, round_at, set_cutoff, signed_in, submit, team, with_server,
 }

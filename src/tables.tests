@@ -1,5 +1,5 @@
 import server/scenarios { TestClient, hour, wait }
-import ./scenes {
+import ./helpers/scenes {
   Trial, add_storm, first_round, fix, open_trial, point, post_fixes, round_at, set_cutoff, submit,
   with_server,
 }

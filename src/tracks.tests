@@ -1,4 +1,4 @@
-import ./fixtures { at_hour, fix_at, track_of }
+import ./helpers/fixtures { at_hour, fix_at, track_of }
 
 // The fix at this hour, in a gap of 12 hours.
 fn filled(from: Fix, to: Fix, hour: Int) -> Fix? {

@@ -4,7 +4,7 @@
 import json
 import time
 import server/scenarios { Call, Reply, TestClient, anonymous, as_user }
-import ./main
+import ../main
 
 pub fn with_server(scene: fn()) {
   scenarios.run(main.main, settings: ["ADMIN_NAME=root", "ADMIN_PASSWORD=root password"], scene)

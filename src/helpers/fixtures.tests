@@ -1,10 +1,10 @@
 // Short ways to write positions, tracks and callers in tests.
 import server/members
 import server/saved_state { Tx }
-import ./globe { Latitude, Longitude, Position }
-import ./roles { Role }
-import ./state { database }
-import ./tracks { Fix, Observation, Track, Wind }
+import ../globe { Latitude, Longitude, Position }
+import ../roles { Role }
+import ../state { database }
+import ../tracks { Fix, Observation, Track, Wind }
 
 pub fn fix_at(lat: Latitude, lon: Longitude, wind: Wind = 50) -> Fix {
   Fix { position: Position { lat, lon }, wind }

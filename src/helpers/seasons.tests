@@ -1,7 +1,7 @@
 // Stores a drawn season without running the server. Time goes in steps of six hours.
+import ../state { Model, Round, State, Storm, empty_state }
+import ../tracks { Fix, Forecast, Prediction }
 import ./fixtures { at_hour, member_tx, track_of }
-import ./state { Model, Round, State, Storm, empty_state }
-import ./tracks { Fix, Forecast, Prediction }
 
 // A forecast is for one or two steps ahead.
 pub const aheads: List<Int> = [1, 2]
