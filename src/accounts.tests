@@ -37,3 +37,11 @@ test "a new password replaces the old one, and ends the old sessions" {
     expect send_login("/login", "ann", "a better password").text_at("role") == "team"
   })
 }
+
+test "logging out ends only the token that was used" {
+  with_server(() => {
+    (first, second) = (team("ann"), signed_in("ann"))
+    expect first.post("/logout", "").status() == 204
+    expect first.get("/models").status() == 401 and second.get("/models").status() == 200
+  })
+}

@@ -1,7 +1,7 @@
 // Misses at a fix where the track can't tell the storm's direction.
 import server/scenarios { Reply }
-import ./helpers/scenes { fix, point, round_at, with_server }
-import ./helpers/trials { Entry, PastStorm, play }
+import ./helpers/scenes { fix, point, post_fixes, round_at, with_server }
+import ./helpers/trials { Entry, PastStorm, long_entry, long_storm, play }
 
 with scenarios
 
@@ -40,6 +40,23 @@ test "a storm that drifts 10 m in six hours gives a model no habit" {
       expect ranked.json_at("tables.0.rows.0.means.{field}") == "null"
       expect ranked.json_at("tables.0.baseline.{field}") == "null"
     }
+  })
+}
+
+test "a habit of direction takes ten cases with a direction, and one of wind takes any ten" {
+  with_server(() => {
+    ana = play([long_storm()], [long_entry(lat: 0.2, wind: 55.0)])
+    moving = ana.get("/tables")
+    expect moving.int_at("tables.0.cases") == 10
+    expect moving.int_at("tables.0.cases_with_direction") == 10
+    expect moving.json_at("tables.0.rows.0.habits") == `["veers_left","too_strong"]`
+
+    fixes = long_storm().fixes[..11] + [fix(66, 0.0, 20.0)]
+    expect post_fixes(ana, "ida", fixes).status() == 200
+    stalled = ana.get("/tables")
+    expect stalled.int_at("tables.0.cases") == 10
+    expect stalled.int_at("tables.0.cases_with_direction") == 9
+    expect stalled.json_at("tables.0.rows.0.habits") == `["too_strong"]`
   })
 }
 

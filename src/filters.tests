@@ -28,6 +28,14 @@ test "a misspelled filter is refused by name, even if a storm is unknown or a mo
   })
 }
 
+test "only the first unknown parameter is named, ahead of any other fault" {
+  with_server(() => {
+    reply = play([], []).get("{each("/tables", "/head-to-head")}?hours=0&zone=1&basin=2")
+    expect reply.status() == 400 and reply.text_at("field") == "zone"
+    expect not reply.contains("basin")
+  })
+}
+
 test "a 401 or a 403 comes first, and other routes still ignore what they don't take" {
   with_server(() => {
     (ana, wes) = (play([long_storm()], [long_entry()]), join_as("wes", "waiting").client)

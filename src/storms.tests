@@ -1,3 +1,4 @@
+import json
 import tasks
 import time
 import server/scenarios { Reply, TestClient, anonymous, hour, kill, move_clock, start, wait }
@@ -5,6 +6,7 @@ import ./helpers/scenes {
   Trial, add_model, add_storm, analyst, first_round, fix, fix_dated, join_as, open_trial, point,
   post_fixes, role_change, round_at, set_cutoff, signed_in, submit, team, with_server,
 }
+import ./helpers/trials { PastStorm, long_storm, play }
 
 with scenarios
 
@@ -35,6 +37,44 @@ test "storms are listed a page at a time" {
     first = ana.get("/storms?limit=1")
     expect first.json_at("items") == `[{"id":"ida","name":"ida","opened":false}]`
     expect ana.get("/storms?from={first.text_at("next")}").text_at("items.0.id") == "jo"
+  })
+}
+
+test "a storm's id has up to 64 letters, and its name up to 200 bytes" {
+  with_server(() => {
+    ana = analyst("ana")
+    sent: List<(Text, Text, Int)> = [
+      ("a".repeat(64), "Ida", 201),
+      ("a".repeat(65), "Ida", 400),
+      ("ida", "é".repeat(100), 201),
+      ("jo", "é".repeat(100) + "a", 400),
+    ]
+
+    for (id, name, status) in sent {
+      storm = json.object().put("id", id).put("name", name).finish()
+      expect ana.post("/storms", storm).status() == status
+    }
+  })
+}
+
+test "rounds are listed by their starts, 50 to a page unless the limit is 1 to 200" {
+  with_server(() => {
+    ana = analyst("ana")
+    add_storm(ana, "ida")
+    for i in reverse 0..51 {
+      expect set_cutoff(ana, round_at("ida", 6 * i), "2027-03-01T10:00:00Z").status() == 200
+    }
+
+    first = ana.get("/storms/ida/rounds")
+    expect first.int_at("items.size") == 50
+    last = ana.get("/storms/ida/rounds?from={first.text_at("next")}")
+    expect last.int_at("items.size") == 1 and last.json_at("next") == "null"
+    expect last.text_at("items.0.start") == "2025-09-13T12:00:00.000Z"
+
+    expect ana.get("/storms/ida/rounds?limit=200").int_at("items.size") == 51
+    for limit in [0, 201] {
+      expect ana.get("/storms/ida/rounds?limit={limit}").status() == 400
+    }
   })
 }
 
@@ -93,6 +133,15 @@ test "an opened storm takes no forecast or round, even if the clock is set back"
     expect late.text_at("error") == "storm_opened"
     expect set_cutoff(ana, morning, "2027-03-01T12:00:00Z").text_at("error") == "storm_opened"
     expect post_fixes(ana, "ida", [fix(18, 22.0, -60.0)]).status() == 200
+  })
+}
+
+test "a track that's posted before any round ends the storm's trial" {
+  with_server(() => {
+    ana = play([PastStorm { ..long_storm(), starts: [] }], [])
+    refused = set_cutoff(ana, first_round, "2027-03-01T12:00:00Z")
+    expect refused.status() == 409 and refused.text_at("error") == "storm_opened"
+    expect ana.get("/tables").body == `{"models":[],"tables":[]}`
   })
 }
 

@@ -1,8 +1,9 @@
-import server/scenarios { TestClient, hour, wait }
+import server/scenarios { Reply, TestClient, hour, wait }
 import ./helpers/scenes {
   Trial, add_storm, first_round, fix, open_trial, point, post_fixes, round_at, set_cutoff, submit,
   with_server,
 }
+import ./helpers/trials { Entry, equator_entry, long_entry, long_storm, play }
 
 with scenarios
 
@@ -123,4 +124,38 @@ test "no figure depends on where the date line falls" {
 
 test "no baseline figure depends on other fixes after the start" {
   expect scores_of_ida(-60.0, 20.0) == scores_of_ida(-60.0, 11.0)
+}
+
+// Returns one field of each row in the first table.
+fn column(reply: Reply, field: Str) -> Text {
+  rows = reply.int_at("tables.0.rows.size")
+  List.filled_by(rows, i => reply.json_at("tables.0.rows.{i}.{field}")).join(", ")
+}
+
+test "tied models share a rank, and come in the order of their ids" {
+  with_server(() => {
+    entries = [
+      equator_entry("zephyr", "ida", lat: 0.1, wind: 55.0, rounds: 1, ranges: [6]),
+      equator_entry("gale", "ida", lat: -0.1, wind: 45.0, rounds: 1, ranges: [6]),
+      equator_entry("breeze", "ida", lat: 0.2, wind: 50.0, rounds: 1, ranges: [6]),
+    ]
+
+    reply = play([long_storm()], entries).get("/tables")
+    expect column(reply, "model") == `"gale", "zephyr", "breeze"`
+    expect column(reply, "rank") == "1, 1, 3" and column(reply, "wind_rank") == "2, 2, 1"
+    expect column(reply, "means.track_km") == "11.119, 11.119, 22.239"
+  })
+}
+
+test "a mean that's halfway goes to the even digit, and ranks go by the exact totals" {
+  with_server(() => {
+    entries = [("breeze", 50.0), ("gale", 50.1), ("zephyr", 50.3)].map(((model, wind)) => {
+      Entry { model, forecasts: [(6, [point(6, 0.0, 12.0, wind)]), (12, [point(6, 0.0, 13.0)])] }
+    })
+
+    reply = play([long_storm()], entries).get("/tables")
+    expect column(reply, "model") == `"breeze", "gale", "zephyr"`
+    expect column(reply, "means.wind_kt") == "0.0, 0.0, 0.2"
+    expect column(reply, "wind_rank") == "1, 2, 3"
+  })
 }
