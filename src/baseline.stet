@@ -52,10 +52,11 @@ pub proof fn the_baseline_ignores_the_date_line(
   east: Longitude,
   hours: Hours,
 ) {
-  require moved.now == recent.now.turned(east) and moved.earlier == recent.earlier.turned(east)
+  require moved.now == recent.now.moved_east(east)
+    and moved.earlier == recent.earlier.moved_east(east)
 
   claim if recent.predict(hours) returns fix and moved.predict(hours) returns other {
-    other == fix.turned(east)
+    other == fix.moved_east(east)
   }
 
   here = recent.now.fix.position

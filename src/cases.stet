@@ -115,8 +115,8 @@ pub fn baseline_miss_on(track: Track, start: Moment, hours: Hours) -> Miss? {
   miss_on(track, start, hours, recent.predict(hours))
 }
 
-pub spec fn those(found: [Case], wanted: Outcome) -> [Case] {
-  found.filter(case => case.outcome() == wanted)
+pub spec fn those(found: [Case], outcome: Outcome) -> [Case] {
+  found.filter(case => case.outcome() == outcome)
 }
 
 pub spec fn count_skipped_by(found: [Case], model: Int) -> Int {
@@ -212,9 +212,9 @@ pub proof fn no_miss_depends_on_the_date_line(
   hours: Hours,
   predicted: Fix,
 ) {
-  require tracks.is_turned(track, moved, east)
+  require tracks.is_moved_east(track, moved, east)
 
-  claim miss_on(moved, start, hours, predicted.turned(east))
+  claim miss_on(moved, start, hours, predicted.moved_east(east))
     == miss_on(track, start, hours, predicted)
 
   tracks.an_estimate_moves_with_its_track(track, moved, east, start + 1h * hours)
@@ -234,7 +234,7 @@ pub proof fn no_baseline_miss_depends_on_the_date_line(
   start: Moment,
   hours: Hours,
 ) {
-  require tracks.is_turned(track, moved, east)
+  require tracks.is_moved_east(track, moved, east)
 
   claim if baseline_miss_on(track, start, hours) returns miss
       and baseline_miss_on(moved, start, hours) returns other {

@@ -34,7 +34,7 @@ pub fn chosen_rounds(state: State, selection: Selection) -> List<RoundKey> {
   claim result.all_distinct(round => round)
   claim every round: RoundKey {
     result.has(round)
-      == (state.rounds.row(round) is not none and is_chosen(state, selection, round.0))
+      == (state.rounds.row(round) is not none and is_chosen_storm(state, selection, round.0))
   }
 
   rounds_of(state.rounds, opened_storms(state.tracks, selection.storms))
@@ -42,7 +42,9 @@ pub fn chosen_rounds(state: State, selection: Selection) -> List<RoundKey> {
 
 pub fn chosen_storms(state: State, selection: Selection) -> List<Text> {
   claim result.strictly_sorted((a, b) => a < b)
-  claim every storm: Text { result.has(storm) == is_chosen(state, selection, storm) }
+  claim every storm: Text {
+    result.has(storm) == is_chosen_storm(state, selection, storm)
+  }
 
   distinct(opened_storms(state.tracks, selection.storms))
 }
@@ -52,7 +54,7 @@ pub fn chosen_storms(state: State, selection: Selection) -> List<Text> {
 pub fn required_storms(state: State, selection: Selection) -> List<Text> {
   claim result.strictly_sorted((a, b) => a < b)
   claim every storm: Text {
-    result.has(storm) == (selection.models.is_empty() and is_chosen(state, selection, storm))
+    result.has(storm) == (selection.models.is_empty() and is_chosen_storm(state, selection, storm))
   }
 
   if selection.models.is_empty() { chosen_storms(state, selection) } else { [] }
@@ -99,9 +101,13 @@ fn distinct(ids: [Text]) -> List<Text> {
   Set.of(ids).keys().sorted()
 }
 
-spec fn is_chosen(state: State, selection: Selection, storm: Text) -> Bool {
+spec fn is_chosen_storm(state: State, selection: Selection, storm: Text) -> Bool {
   state.tracks.row(storm) is not none
     and (selection.storms.is_empty() or selection.storms.has(storm))
+}
+
+pub spec fn is_chosen_range(chosen_hours: [Hours], hours: Hours) -> Bool {
+  chosen_hours.is_empty() or chosen_hours.has(hours)
 }
 
 // Each model comes once. A model that has only entered sealed storms is there only if it's named.
@@ -110,7 +116,7 @@ pub spec fn are_chosen_models(models: [Text], state: State, selection: Selection
     models.has(model)
       == if selection.models.is_empty() {
         any storm: Text {
-          is_chosen(state, selection, storm) and state.has_opened_entry(storm, model)
+          is_chosen_storm(state, selection, storm) and state.has_opened_entry(storm, model)
         }
       } else {
         selection.models.has(model)

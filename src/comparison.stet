@@ -3,7 +3,7 @@ import ./scoring { Truth }
 import ./tally { Tally }
 import ./tracks { Fix }
 
-// `skipped` counts the cases that were left out because this model didn't forecast them.
+// `skipped` counts the cases that weren't scored because this model didn't forecast them.
 pub data Entrant { tally: Tally = Tally(), skipped: Int = 0 }
 
 pub type Comparison {

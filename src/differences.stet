@@ -9,11 +9,11 @@ import ./tracks { Hours }
 pub type Measure = track | wind
 
 // One shared case, and its difference in meters or tenths of a knot.
-pub data Gap { round: RoundKey, difference: i128 }
+pub data SharedCase { round: RoundKey, difference: i128 }
 
-// There's one gap for each of these rounds that the two models share, and no other.
-pub spec fn are_gaps_of(
-  gaps: [Gap],
+// There's one case for each of these rounds that the two models share, and no other.
+pub spec fn are_cases_of(
+  shared: [SharedCase],
   state: State,
   model: Text,
   against: Text,
@@ -21,8 +21,8 @@ pub spec fn are_gaps_of(
   rounds: [RoundKey],
   measure: Measure,
 ) -> Bool {
-  gaps.map(gap => gap.round) == shared_in(state, model, against, hours, rounds)
-    and every gap in gaps { gap.is_between(state, model, against, hours, measure) }
+  shared.map(case => case.round) == shared_in(state, model, against, hours, rounds)
+    and every case in shared { case.is_between(state, model, against, hours, measure) }
 }
 
 pub spec fn shared_in(
@@ -52,7 +52,7 @@ pub spec fn is_shared(
 }
 
 // The difference is that of the two misses which are shown beside the forecasts.
-pub spec fn Gap.is_between(
+pub spec fn SharedCase.is_between(
   self,
   state: State,
   model: Text,
@@ -77,46 +77,52 @@ pub spec fn size_of(miss: Miss, measure: Measure) -> Int {
   }
 }
 
-pub spec fn total_of(gaps: [Gap]) -> Int { gaps.sum(gap => gap.difference) }
+pub spec fn total_of(shared: [SharedCase]) -> Int { shared.sum(case => case.difference) }
 
-pub spec fn count_in(gaps: [Gap], storm: Text) -> Int { gaps.count(gap => gap.round.0 == storm) }
+pub spec fn count_in(shared: [SharedCase], storm: Text) -> Int {
+  shared.count(case => case.round.0 == storm)
+}
 
-pub spec fn total_in(gaps: [Gap], storm: Text) -> Int {
-  gaps.sum(gap => if gap.round.0 == storm { gap.difference } else { 0 })
+pub spec fn total_in(shared: [SharedCase], storm: Text) -> Int {
+  shared.sum(case => if case.round.0 == storm { case.difference } else { 0 })
 }
 
 // The larger difference comes first, then the earlier storm id, and then the earlier start.
-pub spec fn is_worse(gap: Gap, other: Gap) -> Bool {
-  gap.difference > other.difference
-    or (gap.difference == other.difference and gap.round < other.round)
+pub spec fn is_worse(case: SharedCase, other: SharedCase) -> Bool {
+  case.difference > other.difference
+    or (case.difference == other.difference and case.round < other.round)
 }
 
-// Up to three losses, in order. A loss is only left out if three worse ones are listed.
-pub spec fn are_worst_of(listed: [Gap], gaps: [Gap]) -> Bool {
+// Up to three losses, in order. Any other loss comes after all three.
+pub spec fn are_worst_of(listed: [SharedCase], shared: [SharedCase]) -> Bool {
   listed.size <= 3
     and (every i in 1..listed.size { is_worse(listed[i - 1], listed[i]) })
-    and (every loss in listed { loss.difference > 0 and gaps.has(loss) })
-    and every gap in gaps {
-      gap.difference <= 0 or listed.has(gap) or (listed.size == 3 and is_worse(listed[2], gap))
+    and (every loss in listed { loss.difference > 0 and shared.has(loss) })
+    and every case in shared {
+      case.difference <= 0 or listed.has(case) or (listed.size == 3 and is_worse(listed[2], case))
     }
 }
 
-pub proof fn only_one_list_is_the_worst(one: [Gap], other: [Gap], gaps: [Gap]) {
-  require are_worst_of(one, gaps) and are_worst_of(other, gaps)
+pub proof fn only_one_list_is_the_worst(
+  one: [SharedCase],
+  other: [SharedCase],
+  shared: [SharedCase],
+) {
+  require are_worst_of(one, shared) and are_worst_of(other, shared)
 
   claim one == other
 }
 
-pub proof fn a_storm_with_no_case_adds_nothing(gaps: [Gap], storm: Text) {
-  require every gap in gaps { gap.round.0 != storm }
+pub proof fn a_storm_with_no_case_adds_nothing(shared: [SharedCase], storm: Text) {
+  require every case in shared { case.round.0 != storm }
 
-  claim count_in(gaps, storm) == 0 and total_in(gaps, storm) == 0
+  claim count_in(shared, storm) == 0 and total_in(shared, storm) == 0
 }
 
-pub proof fn one_more_gap(gaps: [Gap], gap: Gap, storm: Text) {
-  claim count_in(gaps + [gap], storm) == count_in(gaps, storm) + Int(gap.round.0 == storm)
-  claim total_in(gaps + [gap], storm)
-    == total_in(gaps, storm) + if gap.round.0 == storm { gap.difference } else { 0 }
+pub proof fn one_more_case(shared: [SharedCase], case: SharedCase, storm: Text) {
+  claim count_in(shared + [case], storm) == count_in(shared, storm) + Int(case.round.0 == storm)
+  claim total_in(shared + [case], storm)
+    == total_in(shared, storm) + if case.round.0 == storm { case.difference } else { 0 }
 }
 
 pub spec fn is_pair(models: [Text], model: Text, against: Text) -> Bool {
@@ -152,9 +158,9 @@ pub proof fn the_shared_cases_are_the_tables(
   }
 }
 
-pub proof fn same_gaps(
-  first: [Gap],
-  second: [Gap],
+pub proof fn same_differences(
+  first: [SharedCase],
+  second: [SharedCase],
   one: State,
   other: State,
   model: Text,
@@ -164,11 +170,11 @@ pub proof fn same_gaps(
   measure: Measure,
 ) {
   require standings.agree_on(one, other, [model, against])
-  require are_gaps_of(first, one, model, against, hours, rounds, measure)
-  require are_gaps_of(second, other, model, against, hours, rounds, measure)
+  require are_cases_of(first, one, model, against, hours, rounds, measure)
+  require are_cases_of(second, other, model, against, hours, rounds, measure)
 
   claim first == second
-  claim if rounds.all_distinct(round => round) { first.all_distinct(gap => gap.round) }
+  claim if rounds.all_distinct(round => round) { first.all_distinct(case => case.round) }
 
   filter_same(
     rounds,
@@ -178,15 +184,15 @@ pub proof fn same_gaps(
 }
 
 // The same cases, as the rival sees them.
-pub spec fn are_opposite(gaps: [Gap], turned: [Gap]) -> Bool {
-  gaps.size == turned.size and every k, gap in gaps {
-    turned[k].round == gap.round and turned[k].difference == -gap.difference
+pub spec fn are_opposite(shared: [SharedCase], negated: [SharedCase]) -> Bool {
+  shared.size == negated.size and every k, case in shared {
+    negated[k].round == case.round and negated[k].difference == -case.difference
   }
 }
 
-pub proof fn swapping_turns_each_gap(
-  gaps: [Gap],
-  turned: [Gap],
+pub proof fn swapping_negates_each_difference(
+  shared: [SharedCase],
+  negated: [SharedCase],
   state: State,
   model: Text,
   against: Text,
@@ -194,10 +200,10 @@ pub proof fn swapping_turns_each_gap(
   rounds: [RoundKey],
   measure: Measure,
 ) {
-  require are_gaps_of(gaps, state, model, against, hours, rounds, measure)
-  require are_gaps_of(turned, state, against, model, hours, rounds, measure)
+  require are_cases_of(shared, state, model, against, hours, rounds, measure)
+  require are_cases_of(negated, state, against, model, hours, rounds, measure)
 
-  claim are_opposite(gaps, turned)
+  claim are_opposite(shared, negated)
 
   filter_same(
     rounds,
@@ -206,16 +212,16 @@ pub proof fn swapping_turns_each_gap(
   )
 }
 
-pub proof fn opposite_gaps_have_opposite_totals(gaps: [Gap], turned: [Gap]) {
-  require are_opposite(gaps, turned)
+pub proof fn opposite_cases_have_opposite_totals(shared: [SharedCase], negated: [SharedCase]) {
+  require are_opposite(shared, negated)
 
-  claim total_of(turned) == -total_of(gaps)
+  claim total_of(negated) == -total_of(shared)
   claim every storm: Text {
-    count_in(turned, storm) == count_in(gaps, storm)
-      and total_in(turned, storm) == -total_in(gaps, storm)
+    count_in(negated, storm) == count_in(shared, storm)
+      and total_in(negated, storm) == -total_in(shared, storm)
   }
 
-  if not gaps.is_empty() {
-    opposite_gaps_have_opposite_totals(gaps[..gaps.size - 1], turned[..gaps.size - 1])
+  if not shared.is_empty() {
+    opposite_cases_have_opposite_totals(shared[..shared.size - 1], negated[..shared.size - 1])
   }
 }

@@ -3,7 +3,8 @@ part proofs/duels
 
 import ./baseline
 import ./cases
-import ./differences { Gap, Measure, are_gaps_of, count_in, total_in }
+import ./choice { is_chosen_range }
+import ./differences { Measure, SharedCase, are_cases_of, count_in, total_in }
 import ./scorecard { Difference, Scorecard }
 import ./scoring { Kilometers, Miss }
 import ./standings
@@ -27,8 +28,8 @@ pub type Duel {
   claim every storm, totals in @by_storm {
     totals.storm == storm and totals.are_of(@track.added, @wind.added)
   }
-  claim every gap in @track.added { @by_storm.has(gap.round.0) }
-  claim every gap in @wind.added { @by_storm.has(gap.round.0) }
+  claim every case in @track.added { @by_storm.has(case.round.0) }
+  claim every case in @wind.added { @by_storm.has(case.round.0) }
 
 pub fn Duel.new() -> Duel {
   claim result.track.added.is_empty() and result.wind.added.is_empty()
@@ -38,9 +39,11 @@ pub fn Duel.new() -> Duel {
 
 fn Duel.add(edit self, round: RoundKey, own: Miss, rival: Miss) {
   claim @track.added
-    == old @track.added + [Gap { round, difference: own.distance.units - rival.distance.units }]
+    == old @track.added
+      + [SharedCase { round, difference: own.distance.units - rival.distance.units }]
   claim @wind.added
-    == old @wind.added + [Gap { round, difference: own.wind.units.abs() - rival.wind.units.abs() }]
+    == old @wind.added
+      + [SharedCase { round, difference: own.wind.units.abs() - rival.wind.units.abs() }]
 
   spec was = self
   (storm, start) = round
@@ -54,8 +57,8 @@ fn Duel.add(edit self, round: RoundKey, own: Miss, rival: Miss) {
   totals.track += track
   totals.wind += wind
   prove every id, kept in @by_storm { kept.are_of(@track.added, @wind.added) } by {
-    differences.one_more_gap(was.track.added, Gap { round, difference: track.units }, id)
-    differences.one_more_gap(was.wind.added, Gap { round, difference: wind.units }, id)
+    differences.one_more_case(was.track.added, SharedCase { round, difference: track.units }, id)
+    differences.one_more_case(was.wind.added, SharedCase { round, difference: wind.units }, id)
     if not was.by_storm.has(id) {
       differences.a_storm_with_no_case_adds_nothing(was.track.added, id)
       differences.a_storm_with_no_case_adds_nothing(was.wind.added, id)
@@ -70,29 +73,29 @@ pub fn Duel.storms(self) -> List<StormTotals> {
   @by_storm.values().sorted_by(totals => totals.storm[..])
 }
 
-// There's a duel for each wanted range at which the two models share a case that can be scored.
+// There's a duel for each chosen range at which the two models share a case that can be scored.
 pub fn duels_of(
   state: State,
   model: Text,
   against: Text,
-  wanted: [Hours],
+  chosen_hours: [Hours],
   rounds: [RoundKey],
 ) -> Map<Hours, Duel> {
-  claim are_duels_of(result, state, model, against, wanted, rounds)
+  claim are_duels_of(result, state, model, against, chosen_hours, rounds)
 
   var by_hours = Map<Hours, Duel>()
   for at, round in rounds {
-    invariant are_duels_of(by_hours, state, model, against, wanted, rounds[..at])
+    invariant are_duels_of(by_hours, state, model, against, chosen_hours, rounds[..at])
 
     spec was = by_hours
     _ = state.tracks.read(
       round.0,
-      track => add_round(edit by_hours, state, model, against, wanted, round, track),
+      track => add_round(edit by_hours, state, model, against, chosen_hours, round, track),
     )
 
     prove every hours: Hours {
-      if standings.is_wanted(wanted, hours) {
-        has_gaps(by_hours.get(hours), state, model, against, hours, rounds[..at + 1])
+      if is_chosen_range(chosen_hours, hours) {
+        has_cases(by_hours.get(hours), state, model, against, hours, rounds[..at + 1])
       }
     } by {
       one_more_round(by_hours.get(hours), was.get(hours), state, model, against, hours, rounds, at)
@@ -107,13 +110,13 @@ fn add_round(
   state: State,
   model: Text,
   against: Text,
-  wanted: [Hours],
+  chosen_hours: [Hours],
   round: RoundKey,
   track: Track,
 ) {
   proved require state.tracks.row(round.0) == track
   claim every hours: Hours {
-    if standings.is_wanted(wanted, hours) {
+    if is_chosen_range(chosen_hours, hours) {
       has_added(
         by_hours.get(hours),
         (old by_hours).get(hours),
@@ -136,7 +139,7 @@ fn add_round(
 
   for hours, predicted in predictions {
     invariant every other: Hours {
-      if standings.is_wanted(wanted, other) {
+      if is_chosen_range(chosen_hours, other) {
         has_added(
           by_hours.get(other),
           (old by_hours).get(other),
@@ -150,7 +153,7 @@ fn add_round(
       }
     }
 
-    if not wanted.is_empty() and not wanted.has(hours) { continue }
+    if not chosen_hours.is_empty() and not chosen_hours.has(hours) { continue }
     [some(own), some(rival)] = predicted else continue
     truth = scoring.truth_at(track, start + 1h * hours) else continue
     by_hours.get_or_insert_by(hours, () => Duel()).add(round, truth.miss(own), truth.miss(rival))

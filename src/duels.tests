@@ -23,7 +23,7 @@ type Skips = List<Skip> where it.size <= 5
 type Gaps = List<(StormNumber, Step)> where it.size <= 4
 
 // Every model forecasts every case, and every step is observed, apart from these. Each error is one
-// of `noise`, plus its model's bias. `unnamed` is a storm that `storm=` leaves out.
+// of `noise`, plus its model's bias. `unnamed` is a storm that `storm=` doesn't name.
 data Season {
   skips: Skips,
   unobserved: Gaps,

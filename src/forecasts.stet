@@ -23,8 +23,8 @@ pub fn add_routes(edit router: http.Router<Text>) {
 
 pub data ForecastReply is Json { model: Text, points: List<PointReply> }
 
-// The misses are left out unless the observed track can score this point. `filled_in` is left
-// out unless it's true.
+// The misses are sent only if the observed track can score this point, and `filled_in` only if it's
+// true.
 pub data PointReply is Json {
   hours: Int,
   lat: Degrees,

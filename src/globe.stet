@@ -79,19 +79,19 @@ fn degrees(angle: F64) -> Degrees {
 }
 
 // Returns the place that's this much further east.
-pub fn Position.turned(self, east: Longitude) -> Position {
+pub fn Position.moved_east(self, east: Longitude) -> Position {
   Position { lat: @lat, lon: meridian(@lon + east) }
 }
 
 // Moving two places east by the same amount, so that the date line comes between them or no longer
 // does, changes neither their distance nor their bearing by a single bit.
 pub proof fn the_date_line_changes_nothing(a: Position, b: Position, east: Longitude) {
-  claim identical(a.turned(east).course_to(b.turned(east)), a.course_to(b))
+  claim identical(a.moved_east(east).course_to(b.moved_east(east)), a.course_to(b))
 }
 
 // A course ends just as far east of its start, whether or not it crosses the date line.
 pub proof fn following_ignores_the_date_line(from: Position, course: Course, east: Longitude) {
-  claim if from.follow(course) returns end and from.turned(east).follow(course) returns moved {
-    moved == end.turned(east)
+  claim if from.follow(course) returns end and from.moved_east(east).follow(course) returns moved {
+    moved == end.moved_east(east)
   }
 }

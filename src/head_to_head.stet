@@ -6,8 +6,8 @@ import json { Json }
 import server/http { Request }
 import server/verbs { Verbs }
 import ./cases
-import ./choice { Selection, chosen_rounds, chosen_storms }
-import ./differences { Gap, count_in, total_in, total_of }
+import ./choice { Selection, chosen_rounds, chosen_storms, is_chosen_range }
+import ./differences { SharedCase, count_in, total_in, total_of }
 import ./duels { Duel, StormTotals }
 import ./lineups
 import ./margins { Evidence, square }

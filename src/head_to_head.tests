@@ -68,7 +68,7 @@ test "gale is better on the track, and the wind is too close to call" {
   })
 }
 
-test "naming breeze first turns the differences around" {
+test "naming breeze first negates the differences" {
   with_server(() => {
     reply = play(storms, gale + breeze).get("/head-to-head?model=breeze&against=gale&hours=12")
     expect reply.int_at("ranges.size") == 1

@@ -1,11 +1,11 @@
 // How one model has done against another by one measure, which is track or wind. A case's
 // difference is the size of the model's miss minus the size of its rival's, so negative is a win.
-import ./differences { Gap }
+import ./differences { SharedCase }
 
 pub data Difference<D: Decimal> { storm: Text, start: Moment, difference: D }
 
-pub spec fn Difference.gap<D: Decimal>(self) -> Gap {
-  Gap { round: (@storm, @start), difference: @difference.units }
+pub spec fn Difference.as_case<D: Decimal>(self) -> SharedCase {
+  SharedCase { round: (@storm, @start), difference: @difference.units }
 }
 
 // The larger comes first, then the earlier storm id, and then the earlier start.
@@ -23,15 +23,15 @@ pub type Scorecard<D: Decimal> {
   pub readonly lost: Int = 0,
   pub readonly tied: Int = 0,
   pub readonly worst: List<Difference<D>> = [],
-  pub readonly added: ProofOnly<List<Gap>> = proof_only([]),
+  pub readonly added: ProofOnly<List<SharedCase>> = proof_only([]),
 }
   claim @total.units == differences.total_of(@added)
-  claim @won == @added.count(gap => gap.difference < 0)
-  claim @lost == @added.count(gap => gap.difference > 0)
-  claim @tied == @added.count(gap => gap.difference == 0)
+  claim @won == @added.count(case => case.difference < 0)
+  claim @lost == @added.count(case => case.difference > 0)
+  claim @tied == @added.count(case => case.difference == 0)
   claim @won + @lost + @tied == @added.size
-  claim if @added.all_distinct(gap => gap.round) {
-    differences.are_worst_of(@worst.map(loss => loss.gap()), @added)
+  claim if @added.all_distinct(case => case.round) {
+    differences.are_worst_of(@worst.map(loss => loss.as_case()), @added)
   }
 
 pub fn Scorecard.new<D: Decimal>() -> Scorecard<D> {
@@ -41,9 +41,9 @@ pub fn Scorecard.new<D: Decimal>() -> Scorecard<D> {
 }
 
 pub fn Scorecard.add<D: Decimal>(edit self, take case: Difference<D>) {
-  claim @added == old @added + [(old case).gap()]
+  claim @added == old @added + [(old case).as_case()]
 
-  @added = proof_only(@added + [case.gap()])
+  @added = proof_only(@added + [case.as_case()])
   @total += case.difference
   if case.difference.units < 0 {
     @won += 1

@@ -74,8 +74,8 @@ pub proof fn a_miss_ignores_the_date_line(
   east: globe.Longitude,
 ) {
   claim if Truth(observed, came_from).miss(predicted) returns miss {
-    if Truth(observed.turned(east), came_from.turned(east))
-        .miss(predicted.turned(east)) returns moved {
+    if Truth(observed.moved_east(east), came_from.moved_east(east))
+        .miss(predicted.moved_east(east)) returns moved {
       moved == miss
     }
   }

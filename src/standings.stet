@@ -3,7 +3,9 @@ part proofs/skipping, proofs/standings
 
 import ./baseline
 import ./cases { Case }
-import ./choice { Selection, are_chosen_models, chosen_models, chosen_rounds, required_storms }
+import ./choice {
+  Selection, are_chosen_models, chosen_models, chosen_rounds, is_chosen_range, required_storms,
+}
 import ./lineups { Lineup, Turnout }
 import ./ranges { Range }
 import ./state { ForecastKey, RoundKey, State }
@@ -30,33 +32,30 @@ pub fn compile(state: State, selection: Selection) -> Standings {
   Standings { models, ranges: ranges_of(state, models, selection.hours, rounds, turnout) }
 }
 
-// There's one range for each wanted number of hours that has a case. It compares the models that
+// There's one range for each chosen number of hours that has a case. It compares the models that
 // fall short in none of `storms`, and has just their cases.
 pub spec fn are_ranges_of(
   listed: [Range],
   state: State,
   models: [Text],
-  wanted: [Hours],
+  chosen_hours: [Hours],
   rounds: [RoundKey],
   storms: [Text],
 ) -> Bool {
   listed.strictly_sorted((a, b) => a.hours < b.hours)
     and (every range in listed {
-      is_wanted(wanted, range.hours)
+      is_chosen_range(chosen_hours, range.hours)
         and not cases.cases_in(state, models, range.hours, rounds).is_empty()
         and range.lineup.short_in == cases.short_in(state, models, range.hours, rounds, storms)
         and range.lineup.is_from(models)
         and range.added == cases.cases_in(state, range.lineup.models, range.hours, rounds)
     })
     and every hours: Hours {
-      if is_wanted(wanted, hours) and not cases.cases_in(state, models, hours, rounds).is_empty() {
+      if is_chosen_range(chosen_hours, hours)
+          and not cases.cases_in(state, models, hours, rounds).is_empty() {
         listed.any(range => range.hours == hours)
       }
     }
-}
-
-pub spec fn is_wanted(wanted: [Hours], hours: Hours) -> Bool {
-  wanted.is_empty() or wanted.has(hours)
 }
 
 // Counts each storm's scorable cases, and who forecast them. If no storm is required, nobody can
@@ -64,11 +63,11 @@ pub spec fn is_wanted(wanted: [Hours], hours: Hours) -> Bool {
 pub fn turnout_of(
   state: State,
   models: [Text],
-  wanted: [Hours],
+  chosen_hours: [Hours],
   rounds: [RoundKey],
   storms: [Text],
 ) -> Turnout {
-  claim result.storms == storms and is_turnout(result, state, models, wanted, rounds)
+  claim result.storms == storms and is_turnout(result, state, models, chosen_hours, rounds)
 
   var turnout = Turnout(models, storms)
   if storms.is_empty() { return turnout }
@@ -76,7 +75,7 @@ pub fn turnout_of(
     invariant turnout.models == models and turnout.storms == storms
     invariant every hours: Hours {
       every storm: Text {
-        if is_wanted(wanted, hours) {
+        if is_chosen_range(chosen_hours, hours) {
           has_counted(
             turnout,
             state,
@@ -91,12 +90,12 @@ pub fn turnout_of(
 
     _ = state.tracks.read(
       round.0,
-      track => count_round(edit turnout, state, models, wanted, round, track),
+      track => count_round(edit turnout, state, models, chosen_hours, round, track),
     )
   }
 
   prove every hours: Hours {
-    if is_wanted(wanted, hours) {
+    if is_chosen_range(chosen_hours, hours) {
       turnout.short_in(hours) == cases.short_in(state, models, hours, rounds, storms)
     }
   } by {
@@ -110,7 +109,7 @@ fn count_round(
   edit turnout: Turnout,
   state: State,
   models: [Text],
-  wanted: [Hours],
+  chosen_hours: [Hours],
   round: RoundKey,
   track: Track,
 ) {
@@ -118,7 +117,7 @@ fn count_round(
   claim turnout.models == models and turnout.storms == (old turnout).storms
   claim every hours: Hours {
     every storm: Text {
-      if is_wanted(wanted, hours) {
+      if is_chosen_range(chosen_hours, hours) {
         has_added(
           turnout,
           old turnout,
@@ -145,7 +144,7 @@ fn count_round(
     invariant turnout.models == models and turnout.storms == (old turnout).storms
     invariant every other: Hours {
       every storm: Text {
-        if is_wanted(wanted, other) {
+        if is_chosen_range(chosen_hours, other) {
           has_added(
             turnout,
             old turnout,
@@ -162,7 +161,7 @@ fn count_round(
       }
     }
 
-    if not wanted.is_empty() and not wanted.has(hours) { continue }
+    if not chosen_hours.is_empty() and not chosen_hours.has(hours) { continue }
     if track.estimate_at(start + 1h * hours) is not none { turnout.add(round.0, hours, predicted) }
   }
 }
@@ -170,18 +169,18 @@ fn count_round(
 fn ranges_of(
   state: State,
   models: [Text],
-  wanted: [Hours],
+  chosen_hours: [Hours],
   rounds: [RoundKey],
   turnout: Turnout,
 ) -> List<Range> {
-  proved require is_turnout(turnout, state, models, wanted, rounds)
-  claim are_ranges_of(result, state, models, wanted, rounds, turnout.storms)
+  proved require is_turnout(turnout, state, models, chosen_hours, rounds)
+  claim are_ranges_of(result, state, models, chosen_hours, rounds, turnout.storms)
 
   var by_hours = Map<Hours, Range>()
   for at, round in rounds {
-    invariant is_filed(by_hours, wanted, turnout)
+    invariant is_filed(by_hours, chosen_hours, turnout)
     invariant every hours: Hours {
-      if is_wanted(wanted, hours) {
+      if is_chosen_range(chosen_hours, hours) {
         by_hours.has(hours) == not cases.cases_in(state, models, hours, rounds[..at]).is_empty()
       }
     }
@@ -193,7 +192,7 @@ fn ranges_of(
     spec was = by_hours
     _ = state.tracks.read(
       round.0,
-      track => add_round(edit by_hours, state, models, wanted, turnout, round, track),
+      track => add_round(edit by_hours, state, models, chosen_hours, turnout, round, track),
     )
 
     // If a range is new, no model had a case there before, so its own models had none.
@@ -211,16 +210,16 @@ fn add_round(
   edit by_hours: Map<Hours, Range>,
   state: State,
   models: [Text],
-  wanted: [Hours],
+  chosen_hours: [Hours],
   turnout: Turnout,
   round: RoundKey,
   track: Track,
 ) {
   proved require state.tracks.row(round.0) == track and turnout.models == models
-  proved require is_filed(by_hours, wanted, turnout)
-  claim is_filed(by_hours, wanted, turnout)
+  proved require is_filed(by_hours, chosen_hours, turnout)
+  claim is_filed(by_hours, chosen_hours, turnout)
   claim every hours: Hours {
-    if is_wanted(wanted, hours) {
+    if is_chosen_range(chosen_hours, hours) {
       by_hours.has(hours)
         == ((old by_hours).has(hours) or not cases.case_at(state, models, hours, round).is_empty())
     }
@@ -244,9 +243,9 @@ fn add_round(
   }
 
   for hours, predicted in predictions {
-    invariant is_filed(by_hours, wanted, turnout)
+    invariant is_filed(by_hours, chosen_hours, turnout)
     invariant every other: Hours {
-      if is_wanted(wanted, other) {
+      if is_chosen_range(chosen_hours, other) {
         by_hours.has(other)
           == ((old by_hours).has(other) or (predictions.has(other) and not _rest.has(other)))
       }
@@ -263,7 +262,7 @@ fn add_round(
             }
     }
 
-    if not wanted.is_empty() and not wanted.has(hours) { continue }
+    if not chosen_hours.is_empty() and not chosen_hours.has(hours) { continue }
     edit range = by_hours.get_or_insert_by(hours, () => Range(hours, turnout.lineup_at(hours)))
     picked = range.lineup.pick(predicted)
     proof the_case_at(predicted, picked, state, models, range.lineup, hours, round, track)

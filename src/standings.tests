@@ -7,13 +7,13 @@ type Few = Int where 0 <= it <= 1
 type Step = Int where 0 <= it <= 5
 
 // Every model forecasts every case, and every step is observed, apart from these.
-data Gap { storm: Few, round: Few, model: Few, range: Few }
-data Season { gaps: List<Gap>, unobserved: [Step?; 2], sealed: Few?, places: [Fix; 7] }
+data Skip { storm: Few, round: Few, model: Few, range: Few }
+data Season { skips: List<Skip>, unobserved: [Step?; 2], sealed: Few?, places: [Fix; 7] }
 
 fn range_hours(range: Int) -> Hours { 6 * (1 + range) }
 
 fn Season.has_forecast(self, storm: Int, round: Int, model: Int, range: Int) -> Bool {
-  not @gaps.has(Gap { storm, round, model, range })
+  not @skips.has(Skip { storm, round, model, range })
 }
 
 fn Season.predicted(self, storm: Int, round: Int, model: Int, range: Int) -> Fix {
@@ -97,7 +97,7 @@ test "each table has exactly the cases that both models forecast" (season: Seaso
   }
 }
 
-test "each case that's left out is counted once, with its reason" (season: Season) {
+test "each case that isn't scored is counted once, with its reason" (season: Season) {
   found = compile(season.stored(), Selection { models: ["m1", "m0"], storms: ["s1", "s0", "s1"] })
   for range in 0..2 {
     var unobserved = 0, skipped = 0, skipped_by = [0, 0]

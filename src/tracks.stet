@@ -170,18 +170,18 @@ pub proof fn a_sighting_has_no_hindsight(a: Track, b: Track, time: Moment) {
   prove a.latest(time, least_motion_time) == b.latest(time, least_motion_time)
 }
 
-pub fn Fix.turned(self, east: Longitude) -> Fix {
-  Fix { position: @position.turned(east), wind: @wind }
+pub fn Fix.moved_east(self, east: Longitude) -> Fix {
+  Fix { position: @position.moved_east(east), wind: @wind }
 }
 
-pub fn Observation.turned(self, east: Longitude) -> Observation {
-  Observation { time: @time, fix: @fix.turned(east) }
+pub fn Observation.moved_east(self, east: Longitude) -> Observation {
+  Observation { time: @time, fix: @fix.moved_east(east) }
 }
 
 // `moved` is the same storm, this much further east.
-pub spec fn is_turned(track: Track, moved: Track, east: Longitude) -> Bool {
+pub spec fn is_moved_east(track: Track, moved: Track, east: Longitude) -> Bool {
   moved.fixes.size == track.fixes.size
-    and every i, seen in track.fixes { moved.fixes[i] == seen.turned(east) }
+    and every i, seen in track.fixes { moved.fixes[i] == seen.moved_east(east) }
 }
 
 pub proof fn a_sighting_moves_with_its_track(
@@ -190,10 +190,10 @@ pub proof fn a_sighting_moves_with_its_track(
   east: Longitude,
   time: Moment,
 ) {
-  require is_turned(track, moved, east)
+  require is_moved_east(track, moved, east)
 
-  claim moved.sighting_at(time)?.now == track.sighting_at(time)?.now.turned(east)
-  claim moved.sighting_at(time)?.earlier == track.sighting_at(time)?.earlier?.turned(east)
+  claim moved.sighting_at(time)?.now == track.sighting_at(time)?.now.moved_east(east)
+  claim moved.sighting_at(time)?.earlier == track.sighting_at(time)?.earlier?.moved_east(east)
 
   // A sighting is made of these two fixes.
   the_latest_moves_with_its_track(track, moved, east, time, 0s)
@@ -207,7 +207,7 @@ proof fn the_latest_moves_with_its_track(
   time: Moment,
   age: Duration,
 ) {
-  require is_turned(track, moved, east)
+  require is_moved_east(track, moved, east)
 
-  claim moved.latest(time, age) == track.latest(time, age)?.turned(east)
+  claim moved.latest(time, age) == track.latest(time, age)?.moved_east(east)
 }

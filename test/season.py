@@ -135,10 +135,10 @@ def baseline_miss(track, start, hours):
 def check_means(got, misses):
     for i, (name, unit) in enumerate([("track", "km"), ("along", "km"), ("cross", "km"), ("wind", "kt")]):
         errors = [m[i] for m in misses if m[i] is not None]
-        wanted = {f"{name}_{unit}": sum(map(abs, errors)) / len(errors)}
+        expected = {f"{name}_{unit}": sum(map(abs, errors)) / len(errors)}
         if name != "track":
-            wanted[f"{name}_bias_{unit}"] = sum(errors) / len(errors)
-        for key, mean in wanted.items():
+            expected[f"{name}_bias_{unit}"] = sum(errors) / len(errors)
+        for key, mean in expected.items():
             # The server keeps a position to about 10 m, and rounds a wind's mean to 0.1 kt.
             assert abs(got[key] - mean) <= (0.01 if unit == "km" else 0.0501), (key, got, mean)
 

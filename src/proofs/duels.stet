@@ -1,7 +1,7 @@
 // What the duels and their storms' totals have to be.
 part of duels
 
-pub spec fn StormTotals.are_of(self, track: [Gap], wind: [Gap]) -> Bool {
+pub spec fn StormTotals.are_of(self, track: [SharedCase], wind: [SharedCase]) -> Bool {
   @cases > 0
     and @cases == count_in(track, @storm)
     and @cases == count_in(wind, @storm)
@@ -10,10 +10,10 @@ pub spec fn StormTotals.are_of(self, track: [Gap], wind: [Gap]) -> Bool {
 }
 
 // Each storm that has a case comes once, in order, and they add up to the whole.
-pub spec fn are_storms_of(storms: [StormTotals], track: [Gap], wind: [Gap]) -> Bool {
+pub spec fn are_storms_of(storms: [StormTotals], track: [SharedCase], wind: [SharedCase]) -> Bool {
   storms.strictly_sorted((a, b) => a.storm < b.storm)
     and (every totals in storms { totals.are_of(track, wind) })
-    and (every gap in track { storms.any(totals => totals.storm == gap.round.0) })
+    and (every case in track { storms.any(totals => totals.storm == case.round.0) })
     and storms.sum(totals => totals.cases) == track.size
     and storms.sum(totals => totals.track.units) == differences.total_of(track)
     and storms.sum(totals => totals.wind.units) == differences.total_of(wind)
@@ -24,17 +24,17 @@ pub spec fn are_duels_of(
   state: State,
   model: Text,
   against: Text,
-  wanted: [Hours],
+  chosen_hours: [Hours],
   rounds: [RoundKey],
 ) -> Bool {
   every hours: Hours {
-    if standings.is_wanted(wanted, hours) {
-      has_gaps(by_hours.get(hours), state, model, against, hours, rounds)
+    if is_chosen_range(chosen_hours, hours) {
+      has_cases(by_hours.get(hours), state, model, against, hours, rounds)
     }
   }
 }
 
-pub spec fn has_gaps(
+pub spec fn has_cases(
   found: Duel?,
   state: State,
   model: Text,
@@ -44,11 +44,11 @@ pub spec fn has_gaps(
 ) -> Bool {
   opaque
 
-  are_gaps_of(added_to(found, :track), state, model, against, hours, rounds, :track)
-    and are_gaps_of(added_to(found, :wind), state, model, against, hours, rounds, :wind)
+  are_cases_of(added_to(found, :track), state, model, against, hours, rounds, :track)
+    and are_cases_of(added_to(found, :wind), state, model, against, hours, rounds, :wind)
 }
 
-pub spec fn added_to(found: Duel?, measure: Measure) -> [Gap] {
+pub spec fn added_to(found: Duel?, measure: Measure) -> [SharedCase] {
   duel = found else return []
   match measure {
     :track => duel.track.added
@@ -72,10 +72,10 @@ spec fn has_added(
   }
 
   every measure: Measure {
-    added_to(found, measure).last() is some(gap)
-      and added_to(found, measure) == added_to(was, measure) + [gap]
-      and gap.round == round
-      and gap.is_between(state, model, against, hours, measure)
+    added_to(found, measure).last() is some(case)
+      and added_to(found, measure) == added_to(was, measure) + [case]
+      and case.round == round
+      and case.is_between(state, model, against, hours, measure)
   }
 }
 
@@ -89,10 +89,10 @@ proof fn one_more_round(
   rounds: [RoundKey],
   at: Int,
 ) {
-  require 0 <= at < rounds.size and has_gaps(was, state, model, against, hours, rounds[..at])
+  require 0 <= at < rounds.size and has_cases(was, state, model, against, hours, rounds[..at])
 
   claim if has_added(found, was, state, model, against, hours, rounds[at], true) {
-    has_gaps(found, state, model, against, hours, rounds[..at + 1])
+    has_cases(found, state, model, against, hours, rounds[..at + 1])
   }
 }
 
@@ -107,15 +107,15 @@ pub proof fn same_cases(
   rounds: [RoundKey],
 ) {
   require standings.agree_on(one, other, [model, against]) and rounds.all_distinct(round => round)
-  require has_gaps(found, one, model, against, hours, rounds)
-    and has_gaps(twin, other, model, against, hours, rounds)
+  require has_cases(found, one, model, against, hours, rounds)
+    and has_cases(twin, other, model, against, hours, rounds)
 
   claim added_to(found, :track) == added_to(twin, :track)
-    and added_to(found, :track).all_distinct(gap => gap.round)
+    and added_to(found, :track).all_distinct(case => case.round)
   claim added_to(found, :wind) == added_to(twin, :wind)
-    and added_to(found, :wind).all_distinct(gap => gap.round)
+    and added_to(found, :wind).all_distinct(case => case.round)
 
-  differences.same_gaps(
+  differences.same_differences(
     added_to(found, :track),
     added_to(twin, :track),
     one,
@@ -126,7 +126,7 @@ pub proof fn same_cases(
     rounds,
     :track,
   )
-  differences.same_gaps(
+  differences.same_differences(
     added_to(found, :wind),
     added_to(twin, :wind),
     one,

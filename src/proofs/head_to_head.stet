@@ -47,7 +47,12 @@ spec fn RangeReply.has_counts_of(self, range: Range) -> Bool {
     and @cases_unobserved == range.cases_unobserved
 }
 
-spec fn RangeReply.has_figures_of(self, wanted: Wanted, track: [Gap], wind: [Gap]) -> Bool {
+spec fn RangeReply.has_figures_of(
+  self,
+  wanted: Wanted,
+  track: [SharedCase],
+  wind: [SharedCase],
+) -> Bool {
   opaque
 
   lists_storms(@storms, track, wind)
@@ -56,9 +61,9 @@ spec fn RangeReply.has_figures_of(self, wanted: Wanted, track: [Gap], wind: [Gap
 }
 
 // Each storm that has a case comes once, in order, with the means of its own differences.
-spec fn lists_storms(listed: [StormReply], track: [Gap], wind: [Gap]) -> Bool {
+spec fn lists_storms(listed: [StormReply], track: [SharedCase], wind: [SharedCase]) -> Bool {
   listed.strictly_sorted((a, b) => a.storm < b.storm)
-    and (every gap in track { listed.any(item => item.storm == gap.round.0) })
+    and (every case in track { listed.any(item => item.storm == case.round.0) })
     and listed.sum(item => item.cases) == track.size
     and every item in listed {
       item.cases > 0
@@ -70,24 +75,24 @@ spec fn lists_storms(listed: [StormReply], track: [Gap], wind: [Gap]) -> Bool {
 
 spec fn Lead.shows<D: Decimal>(
   self,
-  gaps: [Gap],
+  shared: [SharedCase],
   storms: [StormReply],
   wanted: Wanted,
   fell_short: Map<Text, List<Text>>,
 ) -> Bool {
-  @counts(gaps)
-    and margins.is_margin(@margin?.units, storms.size, gaps.size, spread_in(gaps, storms))
+  @counts(shared)
+    and margins.is_margin(@margin?.units, storms.size, shared.size, spread_in(shared, storms))
     and @has_verdict(wanted, fell_short)
 }
 
-spec fn Lead.counts<D: Decimal>(self, gaps: [Gap]) -> Bool {
-  is_mean(@difference?.units, total_of(gaps), gaps.size)
-    and @won == gaps.count(gap => gap.difference < 0)
-    and @lost == gaps.count(gap => gap.difference > 0)
-    and @tied == gaps.count(gap => gap.difference == 0)
-    and @won + @lost + @tied == gaps.size
-    and if gaps.all_distinct(gap => gap.round) {
-      differences.are_worst_of(@worst.map(loss => loss.gap()), gaps)
+spec fn Lead.counts<D: Decimal>(self, shared: [SharedCase]) -> Bool {
+  is_mean(@difference?.units, total_of(shared), shared.size)
+    and @won == shared.count(case => case.difference < 0)
+    and @lost == shared.count(case => case.difference > 0)
+    and @tied == shared.count(case => case.difference == 0)
+    and @won + @lost + @tied == shared.size
+    and if shared.all_distinct(case => case.round) {
+      differences.are_worst_of(@worst.map(loss => loss.as_case()), shared)
     }
 }
 
@@ -108,8 +113,10 @@ spec fn Lead.has_verdict<D: Decimal>(
 }
 
 // n² × Σ(D − c×d)²
-spec fn spread_in(gaps: [Gap], storms: [StormReply]) -> Int {
-  storms.sum(item => square(total_in(gaps, item.storm) * gaps.size - item.cases * total_of(gaps)))
+spec fn spread_in(shared: [SharedCase], storms: [StormReply]) -> Int {
+  storms.sum(
+    item => square(total_in(shared, item.storm) * shared.size - item.cases * total_of(shared))
+  )
 }
 
 // `shown` is the mean to the nearest whole number, or the even one if it's halfway.
@@ -121,16 +128,20 @@ spec fn is_mean(shown: Int?, total: Int, count: Int) -> Bool {
   count > 0 and (off < count or (off == count and mean % 2 == 0))
 }
 
-proof fn the_evidence_is_the_storms(evidence: [Evidence], listed: [StormReply], gaps: [Gap]) {
+proof fn the_evidence_is_the_storms(
+  evidence: [Evidence],
+  listed: [StormReply],
+  shared: [SharedCase],
+) {
   require evidence.size == listed.size
   require every i, item in listed {
-    evidence[i].cases == item.cases and evidence[i].total == total_in(gaps, item.storm)
+    evidence[i].cases == item.cases and evidence[i].total == total_in(shared, item.storm)
   }
 
-  require evidence.sum(storm => storm.cases) == gaps.size
-    and evidence.sum(storm => storm.total) == total_of(gaps)
+  require evidence.sum(storm => storm.cases) == shared.size
+    and evidence.sum(storm => storm.total) == total_of(shared)
 
-  claim margins.spread_of(evidence) == spread_in(gaps, listed)
+  claim margins.spread_of(evidence) == spread_in(shared, listed)
 }
 
 proof fn a_mean_has_one_value(one: Int?, other: Int?, total: Int, count: Int) {

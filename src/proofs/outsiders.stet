@@ -55,7 +55,7 @@ proof fn same_reply(
   require rounds.all_distinct(round => round)
   require first.shows(one, wanted, found, by_hours, rounds, storms)
   require second.shows(other, wanted, found, twin_by_hours, rounds, storms)
-  require found.ranges.all(range => standings.is_wanted(wanted.hours, range.hours))
+  require found.ranges.all(range => is_chosen_range(wanted.hours, range.hours))
   require duels.are_duels_of(by_hours, one, wanted.model, wanted.against, wanted.hours, rounds)
   require duels.are_duels_of(
     twin_by_hours, other, wanted.model, wanted.against, wanted.hours, rounds,
@@ -98,8 +98,8 @@ proof fn same_range(
   require rounds.all_distinct(round => round)
   require first.shows(one, wanted, counted, models, duel, rounds, storms)
   require second.shows(other, wanted, counted, models, twin, rounds, storms)
-  require duels.has_gaps(duel, one, wanted.model, wanted.against, counted.hours, rounds)
-  require duels.has_gaps(twin, other, wanted.model, wanted.against, counted.hours, rounds)
+  require duels.has_cases(duel, one, wanted.model, wanted.against, counted.hours, rounds)
+  require duels.has_cases(twin, other, wanted.model, wanted.against, counted.hours, rounds)
 
   claim identical(first, second)
 
@@ -113,7 +113,12 @@ proof fn same_range(
   same_lead(first.wind_kt, second.wind_kt, wind, first.storms, wanted, first.fell_short)
 }
 
-proof fn same_storms(one: [StormReply], other: [StormReply], track: [Gap], wind: [Gap]) {
+proof fn same_storms(
+  one: [StormReply],
+  other: [StormReply],
+  track: [SharedCase],
+  wind: [SharedCase],
+) {
   require lists_storms(one, track, wind) and lists_storms(other, track, wind)
 
   claim identical(one, other)
@@ -128,8 +133,8 @@ proof fn is_listed_alike(
   item: StormReply,
   one: [StormReply],
   other: [StormReply],
-  track: [Gap],
-  wind: [Gap],
+  track: [SharedCase],
+  wind: [SharedCase],
 ) {
   require one.has(item) and lists_storms(one, track, wind) and lists_storms(other, track, wind)
 
@@ -154,28 +159,33 @@ proof fn is_listed_alike(
 proof fn same_lead<D: Decimal>(
   one: Lead<D>,
   other: Lead<D>,
-  gaps: [Gap],
+  shared: [SharedCase],
   storms: [StormReply],
   wanted: Wanted,
   fell_short: Map<Text, List<Text>>,
 ) {
-  require one.shows(gaps, storms, wanted, fell_short)
-    and other.shows(gaps, storms, wanted, fell_short)
-  require gaps.all_distinct(gap => gap.round)
+  require one.shows(shared, storms, wanted, fell_short)
+    and other.shows(shared, storms, wanted, fell_short)
+  require shared.all_distinct(case => case.round)
 
   claim identical(one, other)
 
-  a_mean_has_one_value(one.difference?.units, other.difference?.units, total_of(gaps), gaps.size)
+  a_mean_has_one_value(
+    one.difference?.units,
+    other.difference?.units,
+    total_of(shared),
+    shared.size,
+  )
   margins.a_margin_has_one_value(
     one.margin?.units,
     other.margin?.units,
     storms.size,
-    gaps.size,
-    spread_in(gaps, storms),
+    shared.size,
+    spread_in(shared, storms),
   )
   differences.only_one_list_is_the_worst(
-    one.worst.map(loss => loss.gap()),
-    other.worst.map(loss => loss.gap()),
-    gaps,
+    one.worst.map(loss => loss.as_case()),
+    other.worst.map(loss => loss.as_case()),
+    shared,
   )
 }

@@ -5,11 +5,11 @@ pub spec fn is_turnout(
   turnout: Turnout,
   state: State,
   models: [Text],
-  wanted: [Hours],
+  chosen_hours: [Hours],
   rounds: [RoundKey],
 ) -> Bool {
   turnout.models == models and every hours: Hours {
-    if is_wanted(wanted, hours) {
+    if is_chosen_range(chosen_hours, hours) {
       turnout.short_in(hours) == cases.short_in(state, models, hours, rounds, turnout.storms)
     }
   }
@@ -91,10 +91,10 @@ spec fn added_to(by_hours: Map<Hours, Range>, hours: Hours) -> [Case] {
   if by_hours.get(hours) is some(range) { range.added } else { [] }
 }
 
-spec fn is_filed(by_hours: Map<Hours, Range>, wanted: [Hours], turnout: Turnout) -> Bool {
+spec fn is_filed(by_hours: Map<Hours, Range>, chosen_hours: [Hours], turnout: Turnout) -> Bool {
   every hours, range in by_hours {
     range.hours == hours
-      and is_wanted(wanted, hours)
+      and is_chosen_range(chosen_hours, hours)
       and range.lineup.short_in == turnout.short_in(hours)
       and range.lineup.is_from(turnout.models)
   }
@@ -210,13 +210,13 @@ pub proof fn same_ranges(
   one: State,
   other: State,
   models: [Text],
-  wanted: [Hours],
+  chosen_hours: [Hours],
   rounds: [RoundKey],
   storms: [Text],
 ) {
   require agree_on(one, other, models)
-  require are_ranges_of(first, one, models, wanted, rounds, storms)
-  require are_ranges_of(second, other, models, wanted, rounds, storms)
+  require are_ranges_of(first, one, models, chosen_hours, rounds, storms)
+  require are_ranges_of(second, other, models, chosen_hours, rounds, storms)
 
   claim identical(first, second)
 

@@ -81,7 +81,7 @@ proof fn replies_agree(
   storms: [Text],
 ) {
   require is_swapped(wanted, swapped)
-    and found.ranges.all(range => standings.is_wanted(wanted.hours, range.hours))
+    and found.ranges.all(range => is_chosen_range(wanted.hours, range.hours))
   require first.shows(state, wanted, found, by_hours, rounds, storms)
   require second.shows(state, swapped, found, twin_by_hours, rounds, storms)
   require duels.are_duels_of(by_hours, state, wanted.model, wanted.against, wanted.hours, rounds)
@@ -124,8 +124,8 @@ proof fn ranges_agree(
   require is_swapped(wanted, swapped)
   require first.shows(state, wanted, counted, models, duel, rounds, storms)
   require second.shows(state, swapped, counted, models, twin, rounds, storms)
-  require duels.has_gaps(duel, state, wanted.model, wanted.against, counted.hours, rounds)
-  require duels.has_gaps(twin, state, swapped.model, swapped.against, counted.hours, rounds)
+  require duels.has_cases(duel, state, wanted.model, wanted.against, counted.hours, rounds)
+  require duels.has_cases(twin, state, swapped.model, swapped.against, counted.hours, rounds)
 
   claim first.agrees_with(second)
 
@@ -133,10 +133,10 @@ proof fn ranges_agree(
   lineups.shortfalls_have_one_form(first.fell_short, second.fell_short, short_in, models)
   (track, wind) = (duels.added_to(duel, :track), duels.added_to(duel, :wind))
   (twin_track, twin_wind) = (duels.added_to(twin, :track), duels.added_to(twin, :wind))
-  differences.swapping_turns_each_gap(
+  differences.swapping_negates_each_difference(
     track, twin_track, state, wanted.model, wanted.against, counted.hours, rounds, :track,
   )
-  differences.swapping_turns_each_gap(
+  differences.swapping_negates_each_difference(
     wind, twin_wind, state, wanted.model, wanted.against, counted.hours, rounds, :wind,
   )
   storms_agree(first.storms, second.storms, track, wind, twin_track, twin_wind)
@@ -159,20 +159,20 @@ spec fn have_same_cases(one: [StormReply], other: [StormReply]) -> Bool {
 proof fn storms_agree(
   one: [StormReply],
   other: [StormReply],
-  track: [Gap],
-  wind: [Gap],
-  twin_track: [Gap],
-  twin_wind: [Gap],
+  track: [SharedCase],
+  wind: [SharedCase],
+  twin_track: [SharedCase],
+  twin_wind: [SharedCase],
 ) {
   require lists_storms(one, track, wind) and lists_storms(other, twin_track, twin_wind)
   require differences.are_opposite(track, twin_track)
 
   claim have_same_cases(one, other)
 
-  differences.opposite_gaps_have_opposite_totals(track, twin_track)
+  differences.opposite_cases_have_opposite_totals(track, twin_track)
   (ids, twin_ids) = (one.map(item => item.storm), other.map(item => item.storm))
   prove every item in one { twin_ids.has(item.storm) } by {
-    prove twin_track.any(gap => gap.round.0 == item.storm)
+    prove twin_track.any(case => case.round.0 == item.storm)
   }
 
   same_members_sorted(ids, twin_ids, (a, b) => a < b)
@@ -181,8 +181,8 @@ proof fn storms_agree(
 proof fn leads_agree<D: Decimal>(
   one: Lead<D>,
   other: Lead<D>,
-  gaps: [Gap],
-  turned: [Gap],
+  shared: [SharedCase],
+  negated: [SharedCase],
   storms: [StormReply],
   twin_storms: [StormReply],
   wanted: Wanted,
@@ -190,40 +190,40 @@ proof fn leads_agree<D: Decimal>(
   fell_short: Map<Text, List<Text>>,
 ) {
   require is_swapped(wanted, swapped)
-    and differences.are_opposite(gaps, turned)
+    and differences.are_opposite(shared, negated)
     and have_same_cases(storms, twin_storms)
-  require one.shows(gaps, storms, wanted, fell_short)
-    and other.shows(turned, twin_storms, swapped, fell_short)
+  require one.shows(shared, storms, wanted, fell_short)
+    and other.shows(negated, twin_storms, swapped, fell_short)
 
   claim one.agrees_with(other)
 
-  differences.opposite_gaps_have_opposite_totals(gaps, turned)
-  spreads_agree(gaps, turned, storms, twin_storms)
+  differences.opposite_cases_have_opposite_totals(shared, negated)
+  spreads_agree(shared, negated, storms, twin_storms)
   margins.a_margin_has_one_value(
     one.margin?.units,
     other.margin?.units,
     storms.size,
-    gaps.size,
-    spread_in(gaps, storms),
+    shared.size,
+    spread_in(shared, storms),
   )
   if other.difference?.units is some(mean) {
-    prove is_mean(-mean, total_of(gaps), gaps.size)
-    a_mean_has_one_value(one.difference?.units, -mean, total_of(gaps), gaps.size)
+    prove is_mean(-mean, total_of(shared), shared.size)
+    a_mean_has_one_value(one.difference?.units, -mean, total_of(shared), shared.size)
   }
 }
 
 proof fn spreads_agree(
-  gaps: [Gap],
-  turned: [Gap],
+  shared: [SharedCase],
+  negated: [SharedCase],
   storms: [StormReply],
   twin_storms: [StormReply],
 ) {
-  require differences.are_opposite(gaps, turned) and have_same_cases(storms, twin_storms)
+  require differences.are_opposite(shared, negated) and have_same_cases(storms, twin_storms)
 
-  claim spread_in(gaps, storms) == spread_in(turned, twin_storms)
+  claim spread_in(shared, storms) == spread_in(negated, twin_storms)
 
-  differences.opposite_gaps_have_opposite_totals(gaps, turned)
+  differences.opposite_cases_have_opposite_totals(shared, negated)
   if not storms.is_empty() {
-    spreads_agree(gaps, turned, storms[..storms.size - 1], twin_storms[..storms.size - 1])
+    spreads_agree(shared, negated, storms[..storms.size - 1], twin_storms[..storms.size - 1])
   }
 }

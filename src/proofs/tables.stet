@@ -27,12 +27,12 @@ proof fn no_skipper_has_a_row(
   shown: TablesReply,
   found: standings.Standings,
   state: State,
-  wanted: [Hours],
+  chosen_hours: [Hours],
   rounds: [RoundKey],
   storms: [Text],
 ) {
   require shown.shows(found)
-  require standings.are_ranges_of(found.ranges, state, found.models, wanted, rounds, storms)
+  require standings.are_ranges_of(found.ranges, state, found.models, chosen_hours, rounds, storms)
 
   claim if rounds.all(round => storms.has(round.0)) { shown.ranks_no_skipper(state, rounds) }
 

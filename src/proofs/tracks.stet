@@ -44,10 +44,10 @@ pub proof fn an_estimate_moves_with_its_track(
   east: Longitude,
   time: Moment,
 ) {
-  require is_turned(track, moved, east)
+  require is_moved_east(track, moved, east)
 
-  claim moved.estimate_at(time)?.now == track.estimate_at(time)?.now.turned(east)
-  claim moved.estimate_at(time)?.earlier == track.estimate_at(time)?.earlier?.turned(east)
+  claim moved.estimate_at(time)?.now == track.estimate_at(time)?.now.moved_east(east)
+  claim moved.estimate_at(time)?.earlier == track.estimate_at(time)?.earlier?.moved_east(east)
 
   the_latest_moves_with_its_track(track, moved, east, time, least_motion_time)
   next = track.count_before(time)
@@ -65,10 +65,10 @@ proof fn a_filled_in_fix_moves_with_its_gap(
 ) {
   require before.time < time < after.time
 
-  claim fix_between(before.turned(east), after.turned(east), time)
-    == fix_between(before, after, time).turned(east)
+  claim fix_between(before.moved_east(east), after.moved_east(east), time)
+    == fix_between(before, after, time).moved_east(east)
 
   (from, to) = (before.fix.position, after.fix.position)
-  prove globe.eastward(from.turned(east).lon, to.turned(east).lon)
+  prove globe.eastward(from.moved_east(east).lon, to.moved_east(east).lon)
     == globe.eastward(from.lon, to.lon)
 }

@@ -70,7 +70,7 @@ proof fn a_range_rests_on_its_table(
   storms: [Text],
 ) {
   require differences.is_pair(models, wanted.model, wanted.against)
-  require duels.has_gaps(duel, state, wanted.model, wanted.against, counted.hours, rounds)
+  require duels.has_cases(duel, state, wanted.model, wanted.against, counted.hours, rounds)
   require counted.added == cases.cases_in(state, models, counted.hours, rounds)
   require range.shows(state, wanted, counted, models, duel, rounds, storms)
     and table.shows(counted, models)
