@@ -18,6 +18,7 @@ import ./secrecy
 import ./state { database }
 import ./storms
 import ./tables
+import ./track_rules
 
 fn add_routes(edit router: http.Router<Text>) {
   accounts.add_routes(edit router)

@@ -1,5 +1,4 @@
 // How far one predicted fix is from the observed one, and in what way.
-import ./globe
 import ./tracks { Fix, Knots, Observation, Sighting, Track }
 
 // To the meter. Misses are whole numbers, so that their totals don't depend on their order.
@@ -64,22 +63,4 @@ pub fn Truth.miss(self, predicted: Fix) -> Miss {
 
 fn kilometers(meters: F64) -> Kilometers {
   Kilometers.units(meters.round().to_int() else panic("a distance on Earth is finite"))
-}
-
-// A storm and its forecast get the same miss wherever the date line falls.
-pub proof fn a_miss_ignores_the_date_line(
-  came_from: Observation,
-  observed: Observation,
-  predicted: Fix,
-  east: globe.Longitude,
-) {
-  claim if Truth(observed, came_from).miss(predicted) returns miss {
-    if Truth(observed.moved_east(east), came_from.moved_east(east))
-        .miss(predicted.moved_east(east)) returns moved {
-      moved == miss
-    }
-  }
-
-  globe.the_date_line_changes_nothing(observed.fix.position, came_from.fix.position, east)
-  globe.the_date_line_changes_nothing(observed.fix.position, predicted.position, east)
 }

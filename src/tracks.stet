@@ -72,17 +72,6 @@ pub fn Track.sighting_at(self, time: Moment) -> Sighting? {
   Sighting { now, earlier: @latest(time, least_motion_time) }
 }
 
-// The time is between two consecutive fixes that are at most 12 hours apart.
-pub spec fn Track.has_short_gap_at(self, time: Moment) -> Bool {
-  any i in 1..@fixes.size {
-    @fixes[i - 1].time < time < @fixes[i].time and @fixes[i].time - @fixes[i - 1].time <= 12h
-  }
-}
-
-pub spec fn Track.covers(self, time: Moment) -> Bool {
-  @fixes.any(seen => seen.time == time) or @has_short_gap_at(time)
-}
-
 const longest_filled_gap = 12h
 
 fn Track.count_before(self, time: Moment) -> Int {
@@ -154,60 +143,4 @@ fn share<D: Decimal>(change: D, elapsed: Duration, gap: Duration) -> D {
 
   change.mul_div(elapsed.micros(), gap.micros(), :half_even)
     else panic("a part fits if the whole does")
-}
-
-pub spec fn agree_until(a: Track, b: Track, time: Moment) -> Bool {
-  a.fixes.all(seen => seen.time > time or b.fixes.has(seen))
-    and b.fixes.all(seen => seen.time > time or a.fixes.has(seen))
-}
-
-pub proof fn a_sighting_has_no_hindsight(a: Track, b: Track, time: Moment) {
-  require agree_until(a, b, time)
-
-  claim a.sighting_at(time) == b.sighting_at(time)
-
-  prove a.latest(time, 0s) == b.latest(time, 0s)
-  prove a.latest(time, least_motion_time) == b.latest(time, least_motion_time)
-}
-
-pub fn Fix.moved_east(self, east: Longitude) -> Fix {
-  Fix { position: @position.moved_east(east), wind: @wind }
-}
-
-pub fn Observation.moved_east(self, east: Longitude) -> Observation {
-  Observation { time: @time, fix: @fix.moved_east(east) }
-}
-
-// `moved` is the same storm, this much further east.
-pub spec fn is_moved_east(track: Track, moved: Track, east: Longitude) -> Bool {
-  moved.fixes.size == track.fixes.size
-    and every i, seen in track.fixes { moved.fixes[i] == seen.moved_east(east) }
-}
-
-pub proof fn a_sighting_moves_with_its_track(
-  track: Track,
-  moved: Track,
-  east: Longitude,
-  time: Moment,
-) {
-  require is_moved_east(track, moved, east)
-
-  claim moved.sighting_at(time)?.now == track.sighting_at(time)?.now.moved_east(east)
-  claim moved.sighting_at(time)?.earlier == track.sighting_at(time)?.earlier?.moved_east(east)
-
-  // A sighting is made of these two fixes.
-  the_latest_moves_with_its_track(track, moved, east, time, 0s)
-  the_latest_moves_with_its_track(track, moved, east, time, least_motion_time)
-}
-
-proof fn the_latest_moves_with_its_track(
-  track: Track,
-  moved: Track,
-  east: Longitude,
-  time: Moment,
-  age: Duration,
-) {
-  require is_moved_east(track, moved, east)
-
-  claim moved.latest(time, age) == track.latest(time, age)?.moved_east(east)
 }
