@@ -1,11 +1,17 @@
 // Which models and rounds the caller has chosen to compare.
 import error
+import server/http
 import server/store
 import ./state { Round, RoundKey, State }
 import ./tracks { Hours, Track }
 
 // An empty list means all of them. For models, that's all with an opened forecast in those storms.
 pub data Selection { storms: List<Text> = [], models: List<Text> = [], hours: List<Hours> = [] }
+
+pub Selection is http.Query {
+  storms as "storm"
+  models as "model"
+}
 
 pub fn check_known(state: State, selection: Selection) {
   if not selection.storms.all(id => state.storms.has(id)) { fail error.not_found("no such storm") }

@@ -65,8 +65,7 @@ pub data Lead<D: Decimal> {
 pub Lead<D: Decimal + Json> is Json { writes_null = true }
 
 fn show(_: Admitted, request: Request, query: http.Later<Wanted>) -> HeadToHead {
-  queries.check_names(request, ["model", "against", "storm", "hours"])
-  wanted = query.read()
+  wanted = queries.read_strictly(request, query)
   database.read(request, state => reply(state, wanted))
 }
 

@@ -20,12 +20,6 @@ import ./tracks { Hours, Knots }
 
 pub fn add_routes(edit router: http.Router<Text>) { router.read("GET /tables", show) }
 
-data Wanted is http.Query {
-  storm: List<Text> = [],
-  model: List<Text> = [],
-  hours: List<Hours> = [],
-}
-
 pub data TablesReply is Json { models: List<Text>, tables: List<Table> }
 
 // With no cases, there's no baseline and there are no rows.
@@ -67,10 +61,8 @@ Table is Json { writes_null = true }
 Row is Json { writes_null = true }
 Means is Json { writes_null = true }
 
-fn show(_: Admitted, request: Request, query: http.Later<Wanted>) -> TablesReply {
-  queries.check_names(request, ["storm", "model", "hours"])
-  wanted = query.read()
-  selection = Selection { storms: wanted.storm, models: wanted.model, hours: wanted.hours }
+fn show(_: Admitted, request: Request, query: http.Later<Selection>) -> TablesReply {
+  selection = queries.read_strictly(request, query)
   database.read(request, state => reply(state, selection))
 }
 
