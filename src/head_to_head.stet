@@ -11,6 +11,7 @@ import ./differences { SharedCase, count_in, total_in, total_of }
 import ./duels { Duel, StormTotals }
 import ./lineups
 import ./margins { Evidence, square }
+import ./proofs/rounding { a_mean_has_one_value, is_rounded }
 import ./queries
 import ./ranges { Range }
 import ./roles { Admitted }
@@ -141,8 +142,8 @@ fn describe(
 
 fn describe_storm(totals: StormTotals) -> StormReply {
   claim result.storm == totals.storm and result.cases == totals.cases
-  claim is_mean(result.track_km.units, totals.track.units, totals.cases)
-  claim is_mean(result.wind_kt.units, totals.wind.units, totals.cases)
+  claim is_rounded(result.track_km.units, totals.track.units, totals.cases)
+  claim is_rounded(result.wind_kt.units, totals.wind.units, totals.cases)
 
   StormReply {
     storm: totals.storm,

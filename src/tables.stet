@@ -9,6 +9,7 @@ import ./choice { Selection, chosen_rounds, required_storms }
 import ./comparison { Comparison }
 import ./habits { Habit }
 import ./lineups
+import ./proofs/rounding { is_rounded }
 import ./queries
 import ./ranges { Range }
 import ./roles { Admitted }

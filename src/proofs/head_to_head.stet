@@ -68,8 +68,8 @@ spec fn lists_storms(listed: [StormReply], track: [SharedCase], wind: [SharedCas
     and every item in listed {
       item.cases > 0
         and item.cases == count_in(track, item.storm)
-        and is_mean(item.track_km.units, total_in(track, item.storm), item.cases)
-        and is_mean(item.wind_kt.units, total_in(wind, item.storm), item.cases)
+        and is_rounded(item.track_km.units, total_in(track, item.storm), item.cases)
+        and is_rounded(item.wind_kt.units, total_in(wind, item.storm), item.cases)
     }
 }
 
@@ -86,7 +86,7 @@ spec fn Lead.shows<D: Decimal>(
 }
 
 spec fn Lead.counts<D: Decimal>(self, shared: [SharedCase]) -> Bool {
-  is_mean(@difference?.units, total_of(shared), shared.size)
+  is_rounded(@difference?.units, total_of(shared), shared.size)
     and @won == shared.count(case => case.difference < 0)
     and @lost == shared.count(case => case.difference > 0)
     and @tied == shared.count(case => case.difference == 0)
@@ -119,15 +119,6 @@ spec fn spread_in(shared: [SharedCase], storms: [StormReply]) -> Int {
   )
 }
 
-// `shown` is the mean to the nearest whole number, or the even one if it's halfway.
-spec fn is_mean(shown: Int?, total: Int, count: Int) -> Bool {
-  opaque
-
-  mean = shown else return count <= 0
-  off = 2 * (mean * count - total).abs()
-  count > 0 and (off < count or (off == count and mean % 2 == 0))
-}
-
 proof fn the_evidence_is_the_storms(
   evidence: [Evidence],
   listed: [StormReply],
@@ -142,10 +133,4 @@ proof fn the_evidence_is_the_storms(
     and evidence.sum(storm => storm.total) == total_of(shared)
 
   claim margins.spread_of(evidence) == spread_in(shared, listed)
-}
-
-proof fn a_mean_has_one_value(one: Int?, other: Int?, total: Int, count: Int) {
-  require is_mean(one, total, count) and is_mean(other, total, count)
-
-  claim one == other
 }

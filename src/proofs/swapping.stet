@@ -207,7 +207,7 @@ proof fn leads_agree<D: Decimal>(
     spread_in(shared, storms),
   )
   if other.difference?.units is some(mean) {
-    prove is_mean(-mean, total_of(shared), shared.size)
+    prove is_rounded(-mean, total_of(shared), shared.size)
     a_mean_has_one_value(one.difference?.units, -mean, total_of(shared), shared.size)
   }
 }

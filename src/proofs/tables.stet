@@ -139,12 +139,3 @@ spec fn Means.are_of(self, misses: [Miss]) -> Bool {
 spec fn is_skill(shown: Percent?, total: Int, baseline_total: Int) -> Bool {
   is_rounded(shown?.units, 1000 * (baseline_total - total), baseline_total)
 }
-
-// `shown` is the quotient to the nearest whole number, or is none if there's nothing to divide by.
-spec fn is_rounded(shown: Int?, dividend: Int, divisor: Int) -> Bool {
-  if shown is some(quotient) {
-    divisor > 0 and 2 * (quotient * divisor - dividend).abs() <= divisor
-  } else {
-    divisor <= 0
-  }
-}
