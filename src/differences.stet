@@ -1,4 +1,4 @@
-// What a head-to-head's cases and differences are, in the ticket's words. Only claims use this:
+// What a head-to-head's cases and differences are, in README.md's words. Only claims use this:
 // duels.stet has the real search.
 import ./cases
 import ./scoring { Miss }

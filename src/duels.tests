@@ -1,4 +1,4 @@
-// Checks head-to-heads against a plain calculation from the ticket's words, on drawn seasons.
+// Checks head-to-heads against a plain calculation from README.md's words, on drawn seasons.
 import ./choice { Selection }
 import ./globe { Latitude }
 import ./head_to_head { Lead, RangeReply, Wanted }

@@ -32,7 +32,7 @@ pub fn a_forecast_keeps_the_seal(
 }
 
 // This only covers a refusal, since a proof doesn't know which rows `page` picks. `list_reply`
-// claims that each item is an opened forecast, and forecasts.tests compares whole pages.
+// claims that each item is an opened forecast, and secrecy.tests compares whole pages.
 pub fn a_refused_list_keeps_the_seal(
   one: State,
   other: State,
