@@ -1,15 +1,15 @@
 // Finds the cases that two models share, and adds up their differences at each range.
 part proofs/duels
 
-import ./baseline
 import ./cases
 import ./choice { is_chosen_range }
 import ./differences { Measure, SharedCase, are_cases_of, count_in, total_in }
+import ./round_cases
 import ./scorecard { Difference, Scorecard }
 import ./scoring { Kilometers, Miss }
 import ./standings
 import ./state { RoundKey, State }
-import ./tracks { Hours, Knots, Track }
+import ./tracks { Hours, Knots }
 
 // The totals of one storm's differences.
 pub data StormTotals { storm: Text, cases: Int = 0, track: Kilometers = 0, wind: Knots = 0 }
@@ -88,11 +88,7 @@ pub fn duels_of(
     invariant are_duels_of(by_hours, state, model, against, chosen_hours, rounds[..at])
 
     spec was = by_hours
-    _ = state.tracks.read(
-      round.0,
-      track => add_round(edit by_hours, state, model, against, chosen_hours, round, track),
-    )
-
+    add_round(edit by_hours, state, model, against, chosen_hours, round)
     prove every hours: Hours {
       if is_chosen_range(chosen_hours, hours) {
         has_cases(by_hours.get(hours), state, model, against, hours, rounds[..at + 1])
@@ -112,9 +108,7 @@ fn add_round(
   against: Text,
   chosen_hours: [Hours],
   round: RoundKey,
-  track: Track,
 ) {
-  proved require state.tracks.row(round.0) == track
   claim every hours: Hours {
     if is_chosen_range(chosen_hours, hours) {
       has_added(
@@ -130,14 +124,15 @@ fn add_round(
     }
   }
 
-  start = round.1
-  if baseline.baseline_at(track, start) is none { return }
-  predictions = standings.predictions_in_round(state, round, [model, against])
+  found = round_cases.find(state, [model, against], chosen_hours, round, only_scorable: true)
   prove every hours: Hours {
-    if differences.is_shared(state, model, against, hours, round) { predictions.has(hours) }
+    if is_chosen_range(chosen_hours, hours)
+        and differences.is_shared(state, model, against, hours, round) {
+      found.has(hours)
+    }
   }
 
-  for hours, predicted in predictions {
+  for hours, case in found {
     invariant every other: Hours {
       if is_chosen_range(chosen_hours, other) {
         has_added(
@@ -153,9 +148,12 @@ fn add_round(
       }
     }
 
-    if not chosen_hours.is_empty() and not chosen_hours.has(hours) { continue }
-    [some(own), some(rival)] = predicted else continue
-    truth = scoring.truth_at(track, start + 1h * hours) else continue
+    prove differences.is_shared(state, model, against, hours, round)
+      == (case.predicted is [some(_), some(_)])
+    [some(own), some(rival)] = case.predicted else continue
+    truth = scoring.truth_of(case.yardstick?.sighting else panic("the case is scorable"))
+    prove state.tracks.row(round.0) is some(track)
+      and identical(scoring.truth_at(track, round.1 + 1h * hours), some(truth))
     by_hours.get_or_insert_by(hours, () => Duel()).add(round, truth.miss(own), truth.miss(rival))
   }
 }

@@ -1,10 +1,10 @@
 // Sorts the cases at one forecast range into those that are scored, skipped and unobserved.
-import ./baseline
 import ./cases { Case }
 import ./comparison { Comparison }
 import ./lineups { Lineup }
+import ./round_cases { Yardstick }
 import ./scoring
-import ./tracks { Fix, Hours, Track }
+import ./tracks { Fix, Hours }
 
 // `cases_unobserved` counts the cases for which the track gives no fix to score, or no baseline.
 // Only proofs keep `added`.
@@ -36,24 +36,25 @@ pub fn Range.new(hours: Hours, take lineup: Lineup) -> Range {
   Range { hours, comparison: Comparison(lineup.models.size), lineup }
 }
 
-pub fn Range.add(edit self, track: Track, start: Moment, predicted: [Fix?]) {
+pub fn Range.add(edit self, yardstick: Yardstick?, predicted: [Fix?], case: ProofOnly<Case>) {
   proved require predicted.size == @comparison.entrants.size
+  proved require case.hours == @hours and case.predicted == predicted
+  proved require round_cases.is_yardstick(yardstick, case.track, case.start, @hours)
   claim @hours == old @hours and @lineup == old @lineup
-  claim @added == old @added + [Case { track, start, hours: @hours, predicted }]
+  claim @added == old @added + [case]
 
-  spec case = Case { track, start, hours: @hours, predicted }
   spec added = @added + [case]
   spec scored = cases.those(@added, :scored)
   spec was = @comparison
-  if scoring.truth_at(track, start + 1h * @hours) is some(truth)
-      and baseline.baseline_at(track, start) is some(recent) {
-    continued = recent.predict(@hours)
+  if yardstick is some(found) {
+    truth = scoring.truth_of(found.sighting)
+    continued = found.baseline.predict(@hours)
     @comparison.add(truth, continued, predicted)
     prove case.outcome() == if predicted.any(fix => fix is none) { :skipped } else { :scored }
     prove if case.outcome() == :scored {
       cases.are_baseline_misses(@comparison.baseline.misses, scored + [case])
     } by {
-      prove cases.baseline_miss_on(track, start, @hours) == truth.miss(continued)
+      prove cases.baseline_miss_on(case.track, case.start, @hours) == truth.miss(continued)
       cases.one_more_baseline_miss(was.baseline.misses, scored, case, truth.miss(continued))
     }
 
@@ -64,7 +65,7 @@ pub fn Range.add(edit self, track: Track, start: Moment, predicted: [Fix?]) {
       }
     } by {
       if predicted[i] is some(fix) {
-        prove cases.miss_on(track, start, @hours, fix) == truth.miss(fix)
+        prove cases.miss_on(case.track, case.start, @hours, fix) == truth.miss(fix)
         cases.one_more_miss(was.entrants[i].tally.misses, scored, i, case, truth.miss(fix))
       }
     }

@@ -31,8 +31,11 @@ pub fn truth_at(track: Track, time: Moment) -> Truth? {
 
   claim result?.fix == track.estimate_at(time)?.now.fix
 
-  Sighting { now, earlier, is_filled_in } = try track.estimate_at(time)
-  Truth(now, earlier, is_filled_in)
+  truth_of(try track.estimate_at(time))
+}
+
+pub fn truth_of(sighting: Sighting) -> Truth {
+  Truth(sighting.now, sighting.earlier, sighting.is_filled_in)
 }
 
 // An older fix may be from before a turn, and a closer one shows only a stalled storm's drift.

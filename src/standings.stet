@@ -1,15 +1,15 @@
 // Finds the cases in the opened storms, and adds each to the comparison for its range.
 part proofs/skipping, proofs/standings
 
-import ./baseline
 import ./cases { Case }
 import ./choice {
   Selection, are_chosen_models, chosen_models, chosen_rounds, is_chosen_range, required_storms,
 }
 import ./lineups { Lineup, Turnout }
 import ./ranges { Range }
+import ./round_cases { has_predictions }
 import ./state { ForecastKey, RoundKey, State }
-import ./tracks { Fix, Hours, Track }
+import ./tracks { Fix, Hours }
 
 // Each comparison's entrants are the models that its range compares, in the order of `models`.
 // There's a range for each number of hours that any of `models` forecast, shortest first.
@@ -88,10 +88,7 @@ pub fn turnout_of(
       }
     }
 
-    _ = state.tracks.read(
-      round.0,
-      track => count_round(edit turnout, state, models, chosen_hours, round, track),
-    )
+    count_round(edit turnout, state, models, chosen_hours, round)
   }
 
   prove every hours: Hours {
@@ -111,9 +108,8 @@ fn count_round(
   models: [Text],
   chosen_hours: [Hours],
   round: RoundKey,
-  track: Track,
 ) {
-  proved require state.tracks.row(round.0) == track and turnout.models == models
+  proved require turnout.models == models
   claim turnout.models == models and turnout.storms == (old turnout).storms
   claim every hours: Hours {
     every storm: Text {
@@ -132,15 +128,8 @@ fn count_round(
     }
   }
 
-  start = round.1
-  if baseline.baseline_at(track, start) is none { return }
-  predictions = predictions_in_round(state, round, models)
-  prove every hours: Hours {
-    cases.is_scorable(state, models, hours, round)
-      == (predictions.has(hours) and track.covers(start + 1h * hours))
-  }
-
-  for hours, predicted in predictions {
+  found = round_cases.find(state, models, chosen_hours, round, only_scorable: true)
+  for hours, case in found {
     invariant turnout.models == models and turnout.storms == (old turnout).storms
     invariant every other: Hours {
       every storm: Text {
@@ -161,8 +150,7 @@ fn count_round(
       }
     }
 
-    if not chosen_hours.is_empty() and not chosen_hours.has(hours) { continue }
-    if track.estimate_at(start + 1h * hours) is not none { turnout.add(round.0, hours, predicted) }
+    turnout.add(round.0, hours, case.predicted)
   }
 }
 
@@ -190,10 +178,7 @@ fn ranges_of(
     }
 
     spec was = by_hours
-    _ = state.tracks.read(
-      round.0,
-      track => add_round(edit by_hours, state, models, chosen_hours, turnout, round, track),
-    )
+    add_round(edit by_hours, state, models, chosen_hours, turnout, round)
 
     // If a range is new, no model had a case there before, so its own models had none.
     prove every hours, range in by_hours {
@@ -213,9 +198,8 @@ fn add_round(
   chosen_hours: [Hours],
   turnout: Turnout,
   round: RoundKey,
-  track: Track,
 ) {
-  proved require state.tracks.row(round.0) == track and turnout.models == models
+  proved require turnout.models == models
   proved require is_filed(by_hours, chosen_hours, turnout)
   claim is_filed(by_hours, chosen_hours, turnout)
   claim every hours: Hours {
@@ -231,23 +215,19 @@ fn add_round(
         == added_to(old by_hours, hours) + cases.case_at(state, range.lineup.models, hours, round)
   }
 
-  predictions = predictions_in_round(state, round, models)
-  prove every hours: Hours {
-    predictions.has(hours) == not cases.case_at(state, models, hours, round).is_empty()
-  }
-
+  found = round_cases.find(state, models, chosen_hours, round)
   prove every hours, range in by_hours {
-    predictions.has(hours) or cases.case_at(state, range.lineup.models, hours, round).is_empty()
+    found.has(hours) or cases.case_at(state, range.lineup.models, hours, round).is_empty()
   } by {
     fewer_models_have_no_new_case(state, models, range.lineup, hours, [round])
   }
 
-  for hours, predicted in predictions {
+  for hours, case in found {
     invariant is_filed(by_hours, chosen_hours, turnout)
     invariant every other: Hours {
       if is_chosen_range(chosen_hours, other) {
         by_hours.has(other)
-          == ((old by_hours).has(other) or (predictions.has(other) and not _rest.has(other)))
+          == ((old by_hours).has(other) or (found.has(other) and not _rest.has(other)))
       }
     }
 
@@ -262,48 +242,12 @@ fn add_round(
             }
     }
 
-    if not chosen_hours.is_empty() and not chosen_hours.has(hours) { continue }
     edit range = by_hours.get_or_insert_by(hours, () => Range(hours, turnout.lineup_at(hours)))
-    picked = range.lineup.pick(predicted)
-    proof the_case_at(predicted, picked, state, models, range.lineup, hours, round, track)
-    if picked.any(fix => fix is not none) { range.add(track, round.1, picked) }
-  }
-}
-
-// Returns what each model predicted, for each range that any of them forecast.
-pub fn predictions_in_round(
-  state: State,
-  round: RoundKey,
-  models: [Text],
-) -> Map<Hours, List<Fix?>> {
-  claim every hours: Hours {
-    has_predictions(result.get(hours), state, models, models.size, hours, round)
-  }
-
-  var by_hours = Map<Hours, List<Fix?>>()
-  for i, model in models {
-    invariant every hours: Hours {
-      has_predictions(by_hours.get(hours), state, models, i, hours, round)
-    }
-
-    forecast = state.opened_forecast((round.0, round.1, model)) else continue
-    for at, point in forecast.points {
-      invariant every hours: Hours {
-        has_predictions(
-          by_hours.get(hours),
-          state,
-          models,
-          if forecast.points[..at].any(it => it.hours == hours) { i + 1 } else { i },
-          hours,
-          round,
-        )
-      }
-
-      prove cases.predicted(state, model, point.hours, round) == point.fix
-      edit predicted = by_hours.get_or_insert_by(point.hours, () => List.filled(models.size, none))
-      predicted[i] = point.fix
+    picked = range.lineup.pick(case.predicted)
+    proof the_case_at(case.predicted, picked, state, models, range.lineup, hours, round)
+    if picked.any(fix => fix is not none) {
+      spec added = cases.case_at(state, range.lineup.models, hours, round)
+      range.add(case.yardstick, picked, proof_only(added[0]))
     }
   }
-
-  by_hours
 }

@@ -104,26 +104,6 @@ spec fn keeps_lineup(was: Map<Hours, Range>, range: Range) -> Bool {
   if was.get(range.hours) is some(earlier) { earlier.lineup == range.lineup } else { true }
 }
 
-// `found` has what the first `done` models predicted, or is none if they predicted nothing.
-pub spec fn has_predictions(
-  found: List<Fix?>?,
-  state: State,
-  models: [Text],
-  done: Int,
-  hours: Hours,
-  round: RoundKey,
-) -> Bool {
-  if found is some(fixes) {
-    fixes.size == models.size and fixes.any(fix => fix is not none) and every i, fix in fixes {
-      fix == if i < done { cases.predicted(state, models[i], hours, round) } else { none }
-    }
-  } else {
-    every i, model in models {
-      i >= done or cases.predicted(state, model, hours, round) is none
-    }
-  }
-}
-
 proof fn the_case_at(
   found: List<Fix?>,
   picked: List<Fix?>,
@@ -132,14 +112,13 @@ proof fn the_case_at(
   lineup: Lineup,
   hours: Hours,
   round: RoundKey,
-  track: Track,
 ) {
-  require state.tracks.row(round.0) == track and lineup.is_from(models)
+  require lineup.is_from(models)
   require has_predictions(found, state, models, models.size, hours, round)
   require picked == lineup.places.map(place => found[place])
 
   claim cases.case_at(state, lineup.models, hours, round)
-    == if picked.any(fix => fix is not none) {
+    == if state.tracks.row(round.0) is some(track) and picked.any(fix => fix is not none) {
       [Case { track, start: round.1, hours, predicted: picked }]
     } else {
       []
