@@ -1,5 +1,5 @@
-// What a case is and how it's scored, in the spec's words. Only claims use this: standings.stet has
-// the real search.
+// What a case is and how it's scored, in the spec's words. Only claims use this: round_cases.stet
+// has the real search.
 import ./baseline
 import ./scoring { Miss }
 import ./state { RoundKey, State }

@@ -99,7 +99,7 @@ pub fn reply(state: State, wanted: Wanted) -> HeadToHead {
   found = standings.compile(state, selection)
   rounds = chosen_rounds(state, selection)
   storms = chosen_storms(state, selection)
-  turnout = standings.turnout_of(state, found.models, wanted.hours, rounds, storms)
+  turnout = lineups.turnout_of(state, found.models, wanted.hours, rounds, storms)
   by_hours = duels.duels_of(state, wanted.model, wanted.against, wanted.hours, rounds)
   HeadToHead {
     model: wanted.model,

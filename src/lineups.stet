@@ -1,5 +1,11 @@
 // Decides which models a table compares. Each has to have forecast most of every storm, or it would
 // take that storm out of the table for all the others.
+part proofs/lineups
+
+import ./cases
+import ./choice { is_chosen_range }
+import ./round_cases
+import ./state { RoundKey, State }
 import ./tracks { Fix, Hours }
 
 // One storm's scorable cases at one range, and how many of them each model forecast.
@@ -15,16 +21,16 @@ pub type Turnout {
     counted.scorable > 0 and counted.forecast.size == @models.size
   }
 
-pub spec fn Turnout.scorable(self, storm: Text, hours: Hours) -> Int {
+spec fn Turnout.scorable(self, storm: Text, hours: Hours) -> Int {
   @counts.get((storm, hours))?.scorable else 0
 }
 
-pub spec fn Turnout.forecast(self, storm: Text, hours: Hours, place: Int) -> Int {
+spec fn Turnout.forecast(self, storm: Text, hours: Hours, place: Int) -> Int {
   counted = @counts.get((storm, hours)) else return 0
   counted.forecast.get(place) else 0
 }
 
-pub spec fn Turnout.is_short(self, storm: Text, hours: Hours, place: Int) -> Bool {
+spec fn Turnout.is_short(self, storm: Text, hours: Hours, place: Int) -> Bool {
   @scorable(storm, hours) > 0 and 2 * @forecast(storm, hours, place) <= @scorable(storm, hours)
 }
 
@@ -37,12 +43,108 @@ pub spec fn Turnout.short_in(self, hours: Hours) -> [List<Text>] {
   range_list(0, @models.size).map(place => @storms.filter(storm => @is_short(storm, hours, place)))
 }
 
-pub fn Turnout.new(take models: List<Text>, take storms: List<Text>) -> Turnout {
+fn Turnout.new(take models: List<Text>, take storms: List<Text>) -> Turnout {
   Turnout { models, storms }
 }
 
+// Counts each storm's scorable cases, and who forecast them. If no storm is required, nobody can
+// fall short, so it reads no forecasts.
+pub fn turnout_of(
+  state: State,
+  models: [Text],
+  chosen_hours: [Hours],
+  rounds: [RoundKey],
+  storms: [Text],
+) -> Turnout {
+  claim result.storms == storms and is_turnout(result, state, models, chosen_hours, rounds)
+
+  var turnout = Turnout(models, storms)
+  if storms.is_empty() { return turnout }
+  for at, round in rounds {
+    invariant turnout.models == models and turnout.storms == storms
+    invariant every hours: Hours {
+      every storm: Text {
+        if is_chosen_range(chosen_hours, hours) {
+          has_counted(
+            turnout,
+            state,
+            models,
+            hours,
+            storm,
+            cases.scorable_in(state, models, hours, rounds[..at], storm),
+          )
+        }
+      }
+    }
+
+    count_round(edit turnout, state, models, chosen_hours, round)
+  }
+
+  prove every hours: Hours {
+    if is_chosen_range(chosen_hours, hours) {
+      turnout.short_in(hours) == cases.short_in(state, models, hours, rounds, storms)
+    }
+  } by {
+    counts_decide_who_falls_short(turnout, state, models, hours, rounds)
+  }
+
+  turnout
+}
+
+fn count_round(
+  edit turnout: Turnout,
+  state: State,
+  models: [Text],
+  chosen_hours: [Hours],
+  round: RoundKey,
+) {
+  proved require turnout.models == models
+  claim turnout.models == models and turnout.storms == (old turnout).storms
+  claim every hours: Hours {
+    every storm: Text {
+      if is_chosen_range(chosen_hours, hours) {
+        has_added(
+          turnout,
+          old turnout,
+          state,
+          models,
+          hours,
+          storm,
+          round,
+          storm == round.0 and cases.is_scorable(state, models, hours, round),
+        )
+      }
+    }
+  }
+
+  found = round_cases.find(state, models, chosen_hours, round, only_scorable: true)
+  for hours, case in found {
+    invariant turnout.models == models and turnout.storms == (old turnout).storms
+    invariant every other: Hours {
+      every storm: Text {
+        if is_chosen_range(chosen_hours, other) {
+          has_added(
+            turnout,
+            old turnout,
+            state,
+            models,
+            other,
+            storm,
+            round,
+            storm == round.0
+              and not _rest.has(other)
+              and cases.is_scorable(state, models, other, round),
+          )
+        }
+      }
+    }
+
+    turnout.add(round.0, hours, case.predicted)
+  }
+}
+
 // Counts one scorable case. `predicted` has an item for each model.
-pub fn Turnout.add(edit self, storm: Text, hours: Hours, predicted: [Fix?]) {
+fn Turnout.add(edit self, storm: Text, hours: Hours, predicted: [Fix?]) {
   proved require predicted.size == @models.size
   claim @models == old @models and @storms == old @storms
   claim @scorable(storm, hours) == (old self).scorable(storm, hours) + 1
@@ -135,44 +237,4 @@ pub spec fn names_shortfalls(
     and every i, storms in short_in {
       by_model.get(models[i]) == if storms.is_empty() { none } else { some(storms) }
     }
-}
-
-pub proof fn shortfalls_decide_a_lineup(one: Lineup, other: Lineup, chosen: [Text]) {
-  require one.is_from(chosen) and other.is_from(chosen) and one.short_in == other.short_in
-
-  claim identical(one, other)
-
-  prove every place in one.places { one.short_in[place].is_empty() and other.places.has(place) }
-  prove every place in other.places { other.short_in[place].is_empty() and one.places.has(place) }
-
-  same_members_sorted(one.places, other.places, (a, b) => a < b)
-}
-
-pub proof fn a_full_lineup_has_every_model(lineup: Lineup, chosen: [Text]) {
-  require lineup.is_from(chosen) and lineup.short_in.all(storms => storms.is_empty())
-
-  claim lineup.models == chosen
-
-  prove every place in lineup.places {
-    range_list(0, chosen.size)[place] == place and range_list(0, chosen.size).has(place)
-  }
-
-  same_members_sorted(lineup.places, range_list(0, chosen.size), (a, b) => a < b)
-}
-
-pub proof fn shortfalls_have_one_form(
-  one: Map<Text, List<Text>>,
-  other: Map<Text, List<Text>>,
-  short_in: [List<Text>],
-  models: [Text],
-) {
-  require names_shortfalls(one, short_in, models) and one.keys().strictly_sorted((a, b) => a < b)
-  require names_shortfalls(other, short_in, models)
-    and other.keys().strictly_sorted((a, b) => a < b)
-
-  claim identical(one, other)
-
-  maps_go_by_entries()
-  prove every model: Text { one.get(model) == other.get(model) }
-  same_members_sorted(one.keys(), other.keys(), (a, b) => a < b)
 }

@@ -1,11 +1,11 @@
-// Finds the cases in the opened storms, and adds each to the comparison for its range.
+// Adds each case in the opened storms to the comparison for its range.
 part proofs/skipping, proofs/standings
 
 import ./cases { Case }
 import ./choice {
   Selection, are_chosen_models, chosen_models, chosen_rounds, is_chosen_range, required_storms,
 }
-import ./lineups { Lineup, Turnout }
+import ./lineups { Lineup, Turnout, is_turnout, turnout_of }
 import ./ranges { Range }
 import ./round_cases { has_predictions }
 import ./state { ForecastKey, RoundKey, State }
@@ -56,102 +56,6 @@ pub spec fn are_ranges_of(
         listed.any(range => range.hours == hours)
       }
     }
-}
-
-// Counts each storm's scorable cases, and who forecast them. If no storm is required, nobody can
-// fall short, so it reads no forecasts.
-pub fn turnout_of(
-  state: State,
-  models: [Text],
-  chosen_hours: [Hours],
-  rounds: [RoundKey],
-  storms: [Text],
-) -> Turnout {
-  claim result.storms == storms and is_turnout(result, state, models, chosen_hours, rounds)
-
-  var turnout = Turnout(models, storms)
-  if storms.is_empty() { return turnout }
-  for at, round in rounds {
-    invariant turnout.models == models and turnout.storms == storms
-    invariant every hours: Hours {
-      every storm: Text {
-        if is_chosen_range(chosen_hours, hours) {
-          has_counted(
-            turnout,
-            state,
-            models,
-            hours,
-            storm,
-            cases.scorable_in(state, models, hours, rounds[..at], storm),
-          )
-        }
-      }
-    }
-
-    count_round(edit turnout, state, models, chosen_hours, round)
-  }
-
-  prove every hours: Hours {
-    if is_chosen_range(chosen_hours, hours) {
-      turnout.short_in(hours) == cases.short_in(state, models, hours, rounds, storms)
-    }
-  } by {
-    counts_decide_who_falls_short(turnout, state, models, hours, rounds)
-  }
-
-  turnout
-}
-
-fn count_round(
-  edit turnout: Turnout,
-  state: State,
-  models: [Text],
-  chosen_hours: [Hours],
-  round: RoundKey,
-) {
-  proved require turnout.models == models
-  claim turnout.models == models and turnout.storms == (old turnout).storms
-  claim every hours: Hours {
-    every storm: Text {
-      if is_chosen_range(chosen_hours, hours) {
-        has_added(
-          turnout,
-          old turnout,
-          state,
-          models,
-          hours,
-          storm,
-          round,
-          storm == round.0 and cases.is_scorable(state, models, hours, round),
-        )
-      }
-    }
-  }
-
-  found = round_cases.find(state, models, chosen_hours, round, only_scorable: true)
-  for hours, case in found {
-    invariant turnout.models == models and turnout.storms == (old turnout).storms
-    invariant every other: Hours {
-      every storm: Text {
-        if is_chosen_range(chosen_hours, other) {
-          has_added(
-            turnout,
-            old turnout,
-            state,
-            models,
-            other,
-            storm,
-            round,
-            storm == round.0
-              and not _rest.has(other)
-              and cases.is_scorable(state, models, other, round),
-          )
-        }
-      }
-    }
-
-    turnout.add(round.0, hours, case.predicted)
-  }
 }
 
 fn ranges_of(

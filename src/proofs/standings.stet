@@ -1,92 +1,6 @@
 // What the loops in standings.stet keep true.
 part of standings
 
-pub spec fn is_turnout(
-  turnout: Turnout,
-  state: State,
-  models: [Text],
-  chosen_hours: [Hours],
-  rounds: [RoundKey],
-) -> Bool {
-  turnout.models == models and every hours: Hours {
-    if is_chosen_range(chosen_hours, hours) {
-      turnout.short_in(hours) == cases.short_in(state, models, hours, rounds, turnout.storms)
-    }
-  }
-}
-
-spec fn has_counted(
-  turnout: Turnout,
-  state: State,
-  models: [Text],
-  hours: Hours,
-  storm: Text,
-  scorable: [RoundKey],
-) -> Bool {
-  turnout.scorable(storm, hours) == scorable.size and every place, model in models {
-    turnout.forecast(storm, hours, place)
-      == scorable.count(round => cases.predicted(state, model, hours, round) is not none)
-  }
-}
-
-// One storm's counts at one range are as they were, with this round added if `is_added`.
-spec fn has_added(
-  turnout: Turnout,
-  was: Turnout,
-  state: State,
-  models: [Text],
-  hours: Hours,
-  storm: Text,
-  round: RoundKey,
-  is_added: Bool,
-) -> Bool {
-  turnout.scorable(storm, hours) == was.scorable(storm, hours) + Int(is_added)
-    and every place, model in models {
-      turnout.forecast(storm, hours, place)
-        == was.forecast(storm, hours, place)
-          + Int(is_added and cases.predicted(state, model, hours, round) is not none)
-    }
-}
-
-proof fn counts_decide_who_falls_short(
-  turnout: Turnout,
-  state: State,
-  models: [Text],
-  hours: Hours,
-  rounds: [RoundKey],
-) {
-  require turnout.models == models
-  require every storm: Text {
-    has_counted(
-      turnout,
-      state,
-      models,
-      hours,
-      storm,
-      cases.scorable_in(state, models, hours, rounds, storm),
-    )
-  }
-
-  claim turnout.short_in(hours) == cases.short_in(state, models, hours, rounds, turnout.storms)
-
-  // The two filters agree on each storm.
-  prove every place, model in models {
-    turnout.short_in(hours)[place]
-      == cases.short_storms(state, models, hours, rounds, turnout.storms, model)
-  } by {
-    filter_same(
-      turnout.storms,
-      storm => turnout.is_short(storm, hours, place),
-      storm => cases.falls_short(
-        state,
-        model,
-        hours,
-        cases.scorable_in(state, models, hours, rounds, storm),
-      ),
-    )
-  }
-}
-
 spec fn added_to(by_hours: Map<Hours, Range>, hours: Hours) -> [Case] {
   if by_hours.get(hours) is some(range) { range.added } else { [] }
 }
