@@ -9,7 +9,7 @@ import ./cases
 import ./choice { Selection, chosen_rounds, chosen_storms, is_chosen_range }
 import ./differences { SharedCase, count_in, total_in, total_of }
 import ./duels { Duel, StormTotals }
-import ./lineups
+import ./lineups { Turnout }
 import ./margins { Evidence, square }
 import ./proofs/rounding { a_mean_has_one_value, is_rounded }
 import ./queries
@@ -17,7 +17,7 @@ import ./ranges { Range }
 import ./roles { Admitted }
 import ./scorecard { Difference, Scorecard }
 import ./scoring { Kilometers }
-import ./standings
+import ./standings { Standings }
 import ./state { database, RoundKey, State }
 import ./tables
 import ./tally
@@ -76,38 +76,56 @@ pub fn reply(state: State, wanted: Wanted) -> HeadToHead {
       and wanted.storm.all(id => state.storms.row(id) is not none)
       and state.models.row(wanted.model) is not none
       and state.models.row(wanted.against) is not none)
-  claim if succeeds {
-    result.shows(
-      state,
-      wanted,
-      standings.compile(state, wanted.selection()),
-      duels.duels_of(
-        state,
-        wanted.model,
-        wanted.against,
-        wanted.hours,
-        chosen_rounds(state, wanted.selection()),
-      ),
-      chosen_rounds(state, wanted.selection()),
-      chosen_storms(state, wanted.selection()),
-    )
-  }
+  claim if succeeds { result.shows(sources_of(state, wanted)) }
 
   if wanted.model == wanted.against { fail error.bad_request("model and against must differ") }
-  selection = wanted.selection()
-  choice.check_known(state, selection)
-  found = standings.compile(state, selection)
-  rounds = chosen_rounds(state, selection)
-  storms = chosen_storms(state, selection)
-  turnout = lineups.turnout_of(state, found.models, wanted.hours, rounds, storms)
-  by_hours = duels.duels_of(state, wanted.model, wanted.against, wanted.hours, rounds)
+  choice.check_known(state, wanted.selection())
+  sources = sources_of(state, wanted)
   HeadToHead {
     model: wanted.model,
     against: wanted.against,
-    ranges: found.ranges.map(range => {
-      fell_short = turnout.lineup_at(range.hours).shortfalls(found.models)
-      describe(wanted, range, by_hours.get(range.hours) else Duel(), fell_short)
+    ranges: sources.named.ranges.map(range => {
+      fell_short = sources.turnout.lineup_at(range.hours).shortfalls(sources.named.models)
+      describe(wanted, range, sources.by_hours.get(range.hours) else Duel(), fell_short)
     }),
+  }
+}
+
+// All that a head-to-head is made from. `named` is what the table that names both models shows.
+type Sources {
+  state: ProofOnly<State>,
+  wanted: Wanted,
+  rounds: List<RoundKey>,
+  named: Standings,
+  turnout: Turnout,
+  by_hours: Map<Hours, Duel>,
+}
+  claim @named.models.strictly_sorted((a, b) => a < b)
+  claim differences.is_pair(@named.models, @wanted.model, @wanted.against)
+  claim @rounds.all_distinct(round => round) and @rounds.all(round => @turnout.storms.has(round.0))
+  claim standings.are_ranges_of(@named.ranges, @state, @named.models, @wanted.hours, @rounds, [])
+  claim lineups.is_turnout(@turnout, @state, @named.models, @wanted.hours, @rounds)
+  claim duels.are_duels_of(
+    @by_hours, @state, @wanted.model, @wanted.against, @wanted.hours, @rounds,
+  )
+
+fn sources_of(state: State, wanted: Wanted) -> Sources {
+  claim identical(result.state, state) and result.wanted == wanted
+  claim result.rounds == chosen_rounds(state, wanted.selection())
+  claim result.turnout.storms == chosen_storms(state, wanted.selection())
+  claim identical(result.named, standings.compile(state, wanted.selection()))
+
+  selection = wanted.selection()
+  named = standings.compile(state, selection)
+  rounds = chosen_rounds(state, selection)
+  storms = chosen_storms(state, selection)
+  Sources {
+    state: proof_only(state),
+    wanted,
+    turnout: lineups.turnout_of(state, named.models, wanted.hours, rounds, storms),
+    by_hours: duels.duels_of(state, wanted.model, wanted.against, wanted.hours, rounds),
+    named,
+    rounds,
   }
 }
 

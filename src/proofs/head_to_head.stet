@@ -1,43 +1,40 @@
 // What each figure in a head-to-head has to be.
 part of head_to_head
 
-// `found` is what the table that names both models shows.
-spec fn HeadToHead.shows(
-  self,
-  state: State,
-  wanted: Wanted,
-  found: standings.Standings,
-  by_hours: Map<Hours, Duel>,
-  rounds: [RoundKey],
-  storms: [Text],
-) -> Bool {
-  @model == wanted.model
-    and @against == wanted.against
-    and @ranges.size == found.ranges.size
-    and every k, range in @ranges {
-      counted = found.ranges[k]
-      range.shows(state, wanted, counted, found.models, by_hours.get(counted.hours), rounds, storms)
-    }
+spec fn HeadToHead.shows(self, sources: Sources) -> Bool {
+  @model == sources.wanted.model
+    and @against == sources.wanted.against
+    and @ranges.size == sources.named.ranges.size
+    and every k, range in @ranges { range.shows(sources.facts_of(sources.named.ranges[k])) }
 }
 
-spec fn RangeReply.shows(
-  self,
-  state: State,
+// All that one range of the reply depends on. `counted` is that range of the table, and `short_in`
+// has the storms where each of `models` fell short.
+spec data RangeFacts {
   wanted: Wanted,
   counted: Range,
-  models: [Text],
-  duel: Duel?,
-  rounds: [RoundKey],
-  storms: [Text],
-) -> Bool {
-  @has_counts_of(counted)
-    and lineups.names_shortfalls(
-      @fell_short,
-      cases.short_in(state, models, counted.hours, rounds, storms),
-      models,
-    )
+  models: List<Text>,
+  short_in: List<List<Text>>,
+  track: List<SharedCase>,
+  wind: List<SharedCase>,
+}
+
+spec fn Sources.facts_of(self, counted: Range) -> RangeFacts {
+  RangeFacts {
+    wanted: @wanted,
+    counted,
+    models: @named.models,
+    short_in: cases.short_in(@state, @named.models, counted.hours, @rounds, @turnout.storms),
+    track: duels.added_to(@by_hours.get(counted.hours), :track),
+    wind: duels.added_to(@by_hours.get(counted.hours), :wind),
+  }
+}
+
+spec fn RangeReply.shows(self, facts: RangeFacts) -> Bool {
+  @has_counts_of(facts.counted)
+    and lineups.names_shortfalls(@fell_short, facts.short_in, facts.models)
     and @fell_short.keys().strictly_sorted((a, b) => a < b)
-    and @has_figures_of(wanted, duels.added_to(duel, :track), duels.added_to(duel, :wind))
+    and @has_figures_of(facts.wanted, facts.track, facts.wind)
 }
 
 spec fn RangeReply.has_counts_of(self, range: Range) -> Bool {
@@ -56,8 +53,8 @@ spec fn RangeReply.has_figures_of(
   opaque
 
   lists_storms(@storms, track, wind)
-    and @track_km.shows(track, @storms, wanted, @fell_short)
-    and @wind_kt.shows(wind, @storms, wanted, @fell_short)
+    and @track_km.shows(track, self, wanted)
+    and @wind_kt.shows(wind, self, wanted)
 }
 
 // Each storm that has a case comes once, in order, with the means of its own differences.
@@ -76,13 +73,13 @@ spec fn lists_storms(listed: [StormReply], track: [SharedCase], wind: [SharedCas
 spec fn Lead.shows<D: Decimal>(
   self,
   shared: [SharedCase],
-  storms: [StormReply],
+  range: RangeReply,
   wanted: Wanted,
-  fell_short: Map<Text, List<Text>>,
 ) -> Bool {
+  storms = range.storms
   @counts(shared)
     and margins.is_margin(@margin?.units, storms.size, shared.size, spread_in(shared, storms))
-    and @has_verdict(wanted, fell_short)
+    and @has_verdict(wanted, range.fell_short)
 }
 
 spec fn Lead.counts<D: Decimal>(self, shared: [SharedCase]) -> Bool {
@@ -133,4 +130,33 @@ proof fn the_evidence_is_the_storms(
     and evidence.sum(storm => storm.total) == total_of(shared)
 
   claim margins.spread_of(evidence) == spread_in(shared, listed)
+}
+
+// The two are for the same models, in either order, and for the same ranges, rounds and forecasts.
+spec fn Sources.covers_the_same(self, other: Sources) -> Bool {
+  differences.is_pair(other.named.models, @wanted.model, @wanted.against)
+    and @wanted.hours == other.wanted.hours
+    and @rounds == other.rounds
+    and @turnout.storms == other.turnout.storms
+    and standings.agree_on(@state, other.state, [@wanted.model, @wanted.against])
+}
+
+proof fn same_table(one: Sources, other: Sources) {
+  require one.covers_the_same(other)
+
+  claim identical(one.named, other.named)
+  claim standings.agree_on(one.state, other.state, one.named.models)
+
+  models = one.named.models
+  same_members_sorted(models, other.named.models, (a, b) => a < b)
+  standings.same_ranges(
+    one.named.ranges,
+    other.named.ranges,
+    one.state,
+    other.state,
+    models,
+    one.wanted.hours,
+    one.rounds,
+    [],
+  )
 }

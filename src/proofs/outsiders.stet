@@ -17,100 +17,59 @@ pub proof fn outsiders_change_nothing(one: State, other: State, wanted: Wanted) 
     identical(first, second)
   }
 
-  selection = wanted.selection()
-  rounds = chosen_rounds(one, selection)
-  storms = chosen_storms(one, selection)
-  required = choice.required_storms(one, selection)
   if reply(one, wanted) returns first
       and reply(other, wanted) returns second
-      and standings.compile(one, selection) returns found
-      and standings.compile(other, selection) returns twin
-      and duels.duels_of(one, wanted.model, wanted.against, wanted.hours, rounds) returns by_hours
-      and duels.duels_of(
-        other, wanted.model, wanted.against, wanted.hours, rounds,
-      ) returns twin_by_hours {
-    prove identical(rounds, chosen_rounds(other, selection))
-    same_members_sorted(found.models, twin.models, (a, b) => a < b)
-    standings.same_ranges(
-      found.ranges, twin.ranges, one, other, found.models, wanted.hours, rounds, required,
-    )
-    same_reply(first, second, one, other, wanted, found, by_hours, twin_by_hours, rounds, storms)
+      and sources_of(one, wanted) returns sources
+      and sources_of(other, wanted) returns twin {
+    same_reply(first, second, sources, twin)
   }
 }
 
-proof fn same_reply(
-  first: HeadToHead,
-  second: HeadToHead,
-  one: State,
-  other: State,
-  wanted: Wanted,
-  found: standings.Standings,
-  by_hours: Map<Hours, Duel>,
-  twin_by_hours: Map<Hours, Duel>,
-  rounds: [RoundKey],
-  storms: [Text],
-) {
-  require standings.agree_on(one, other, found.models)
-    and standings.agree_on(one, other, [wanted.model, wanted.against])
-  require rounds.all_distinct(round => round)
-  require first.shows(one, wanted, found, by_hours, rounds, storms)
-  require second.shows(other, wanted, found, twin_by_hours, rounds, storms)
-  require found.ranges.all(range => is_chosen_range(wanted.hours, range.hours))
-  require duels.are_duels_of(by_hours, one, wanted.model, wanted.against, wanted.hours, rounds)
-  require duels.are_duels_of(
-    twin_by_hours, other, wanted.model, wanted.against, wanted.hours, rounds,
+proof fn same_reply(first: HeadToHead, second: HeadToHead, one: Sources, other: Sources) {
+  require one.covers_the_same(other) and one.wanted == other.wanted
+  require first.shows(one) and second.shows(other)
+
+  claim identical(first, second)
+
+  same_table(one, other)
+  prove every k, counted in one.named.ranges { identical(first.ranges[k], second.ranges[k]) } by {
+    same_facts(one, other, counted)
+    same_range(first.ranges[k], second.ranges[k], one.facts_of(counted))
+  }
+}
+
+// A range's facts come from just the two models' opened forecasts.
+proof fn same_facts(one: Sources, other: Sources, counted: Range) {
+  require one.covers_the_same(other) and one.wanted == other.wanted
+  require is_chosen_range(one.wanted.hours, counted.hours)
+
+  claim identical(one.facts_of(counted), other.facts_of(counted))
+  claim one.facts_of(counted).has_no_round_twice()
+
+  same_table(one, other)
+  (models, hours) = (one.named.models, counted.hours)
+  standings.same_shortfalls(one.state, other.state, models, hours, one.rounds, one.turnout.storms)
+  (duel, twin) = (one.by_hours.get(hours), other.by_hours.get(hours))
+  duels.same_cases(
+    duel, twin, one.state, other.state, one.wanted.model, one.wanted.against, hours, one.rounds,
   )
-
-  claim identical(first, second)
-
-  prove every k, counted in found.ranges { identical(first.ranges[k], second.ranges[k]) } by {
-    same_range(
-      first.ranges[k],
-      second.ranges[k],
-      one,
-      other,
-      wanted,
-      counted,
-      found.models,
-      by_hours.get(counted.hours),
-      twin_by_hours.get(counted.hours),
-      rounds,
-      storms,
-    )
-  }
 }
 
-proof fn same_range(
-  first: RangeReply,
-  second: RangeReply,
-  one: State,
-  other: State,
-  wanted: Wanted,
-  counted: Range,
-  models: [Text],
-  duel: Duel?,
-  twin: Duel?,
-  rounds: [RoundKey],
-  storms: [Text],
-) {
-  require standings.agree_on(one, other, models)
-    and standings.agree_on(one, other, [wanted.model, wanted.against])
-  require rounds.all_distinct(round => round)
-  require first.shows(one, wanted, counted, models, duel, rounds, storms)
-  require second.shows(other, wanted, counted, models, twin, rounds, storms)
-  require duels.has_cases(duel, one, wanted.model, wanted.against, counted.hours, rounds)
-  require duels.has_cases(twin, other, wanted.model, wanted.against, counted.hours, rounds)
+spec fn RangeFacts.has_no_round_twice(self) -> Bool {
+  @track.all_distinct(case => case.round) and @wind.all_distinct(case => case.round)
+}
+
+// Those facts leave no choice about any figure.
+proof fn same_range(first: RangeReply, second: RangeReply, facts: RangeFacts) {
+  require first.shows(facts) and second.shows(facts) and facts.has_no_round_twice()
 
   claim identical(first, second)
 
-  standings.same_shortfalls(one, other, models, counted.hours, rounds, storms)
-  short_in = cases.short_in(one, models, counted.hours, rounds, storms)
+  RangeFacts { wanted, models, short_in, track, wind, .. } = facts
   lineups.shortfalls_have_one_form(first.fell_short, second.fell_short, short_in, models)
-  duels.same_cases(duel, twin, one, other, wanted.model, wanted.against, counted.hours, rounds)
-  (track, wind) = (duels.added_to(duel, :track), duels.added_to(duel, :wind))
   same_storms(first.storms, second.storms, track, wind)
-  same_lead(first.track_km, second.track_km, track, first.storms, wanted, first.fell_short)
-  same_lead(first.wind_kt, second.wind_kt, wind, first.storms, wanted, first.fell_short)
+  same_lead(first.track_km, second.track_km, track, first, wanted)
+  same_lead(first.wind_kt, second.wind_kt, wind, first, wanted)
 }
 
 proof fn same_storms(
@@ -160,12 +119,10 @@ proof fn same_lead<D: Decimal>(
   one: Lead<D>,
   other: Lead<D>,
   shared: [SharedCase],
-  storms: [StormReply],
+  range: RangeReply,
   wanted: Wanted,
-  fell_short: Map<Text, List<Text>>,
 ) {
-  require one.shows(shared, storms, wanted, fell_short)
-    and other.shows(shared, storms, wanted, fell_short)
+  require one.shows(shared, range, wanted) and other.shows(shared, range, wanted)
   require shared.all_distinct(case => case.round)
 
   claim identical(one, other)
@@ -179,9 +136,9 @@ proof fn same_lead<D: Decimal>(
   margins.a_margin_has_one_value(
     one.margin?.units,
     other.margin?.units,
-    storms.size,
+    range.storms.size,
     shared.size,
-    spread_in(shared, storms),
+    spread_in(shared, range.storms),
   )
   differences.only_one_list_is_the_worst(
     one.worst.map(loss => loss.as_case()),

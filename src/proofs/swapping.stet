@@ -2,54 +2,21 @@
 part of head_to_head
 
 pub proof fn the_order_of_naming_changes_no_verdict(state: State, wanted: Wanted, swapped: Wanted) {
-  require is_swapped(wanted, swapped)
+  require swapped == wanted.swapped()
 
   claim if reply(state, wanted) returns first and reply(state, swapped) returns second {
     first.agrees_with(second)
   }
 
-  (selection, twin_selection) = (wanted.selection(), swapped.selection())
-  rounds = chosen_rounds(state, selection)
-  storms = chosen_storms(state, selection)
-  required = choice.required_storms(state, selection)
   if reply(state, wanted) returns first
       and reply(state, swapped) returns second
-      and standings.compile(state, selection) returns found
-      and standings.compile(state, twin_selection) returns twin
-      and duels.duels_of(state, wanted.model, wanted.against, wanted.hours, rounds) returns by_hours
-      and duels.duels_of(
-        state, swapped.model, swapped.against, swapped.hours, rounds,
-      ) returns twin_by_hours {
-    the_same_models_are_chosen(found.models, twin.models, state, wanted, swapped)
-    standings.same_ranges(
-      found.ranges, twin.ranges, state, state, found.models, wanted.hours, rounds, required,
-    )
-    replies_agree(
-      first, second, state, wanted, swapped, found, by_hours, twin_by_hours, rounds, storms,
-    )
+      and sources_of(state, wanted) returns sources
+      and sources_of(state, swapped) returns twin {
+    replies_agree(first, second, sources, twin)
   }
 }
 
-spec fn is_swapped(wanted: Wanted, swapped: Wanted) -> Bool {
-  swapped == Wanted { ..wanted, model: wanted.against, against: wanted.model }
-}
-
-proof fn the_same_models_are_chosen(
-  models: [Text],
-  twins: [Text],
-  state: State,
-  wanted: Wanted,
-  swapped: Wanted,
-) {
-  require is_swapped(wanted, swapped)
-    and choice.are_chosen_models(models, state, wanted.selection())
-  require choice.are_chosen_models(twins, state, swapped.selection())
-
-  claim identical(models, twins)
-
-  prove every model in models { twins.has(model) }
-  prove every model in twins { models.has(model) }
-}
+spec fn Wanted.swapped(self) -> Wanted { Wanted { ..self, model: @against, against: @model } }
 
 spec fn HeadToHead.agrees_with(self, other: HeadToHead) -> Bool {
   @ranges.size == other.ranges.size
@@ -68,86 +35,59 @@ spec fn Lead.agrees_with<D: Decimal>(self, other: Lead<D>) -> Bool {
   @margin == other.margin and @better == other.better
 }
 
-proof fn replies_agree(
-  first: HeadToHead,
-  second: HeadToHead,
-  state: State,
-  wanted: Wanted,
-  swapped: Wanted,
-  found: standings.Standings,
-  by_hours: Map<Hours, Duel>,
-  twin_by_hours: Map<Hours, Duel>,
-  rounds: [RoundKey],
-  storms: [Text],
-) {
-  require is_swapped(wanted, swapped)
-    and found.ranges.all(range => is_chosen_range(wanted.hours, range.hours))
-  require first.shows(state, wanted, found, by_hours, rounds, storms)
-  require second.shows(state, swapped, found, twin_by_hours, rounds, storms)
-  require duels.are_duels_of(by_hours, state, wanted.model, wanted.against, wanted.hours, rounds)
-  require duels.are_duels_of(
-    twin_by_hours, state, swapped.model, swapped.against, swapped.hours, rounds,
-  )
+proof fn replies_agree(first: HeadToHead, second: HeadToHead, one: Sources, other: Sources) {
+  require one.is_swapped(other) and first.shows(one) and second.shows(other)
 
   claim first.agrees_with(second)
 
-  prove every k, counted in found.ranges { first.ranges[k].agrees_with(second.ranges[k]) } by {
-    ranges_agree(
-      first.ranges[k],
-      second.ranges[k],
-      state,
-      wanted,
-      swapped,
-      counted,
-      found.models,
-      by_hours.get(counted.hours),
-      twin_by_hours.get(counted.hours),
-      rounds,
-      storms,
-    )
+  same_table(one, other)
+  prove every k, counted in one.named.ranges { first.ranges[k].agrees_with(second.ranges[k]) } by {
+    the_facts_are_opposite(one, other, counted)
+    ranges_agree(first.ranges[k], second.ranges[k], one.facts_of(counted), other.facts_of(counted))
   }
 }
 
-proof fn ranges_agree(
-  first: RangeReply,
-  second: RangeReply,
-  state: State,
-  wanted: Wanted,
-  swapped: Wanted,
-  counted: Range,
-  models: [Text],
-  duel: Duel?,
-  twin: Duel?,
-  rounds: [RoundKey],
-  storms: [Text],
-) {
-  require is_swapped(wanted, swapped)
-  require first.shows(state, wanted, counted, models, duel, rounds, storms)
-  require second.shows(state, swapped, counted, models, twin, rounds, storms)
-  require duels.has_cases(duel, state, wanted.model, wanted.against, counted.hours, rounds)
-  require duels.has_cases(twin, state, swapped.model, swapped.against, counted.hours, rounds)
+spec fn Sources.is_swapped(self, other: Sources) -> Bool {
+  @covers_the_same(other) and identical(@state, other.state) and other.wanted == @wanted.swapped()
+}
+
+spec fn RangeFacts.are_opposite(self, other: RangeFacts) -> Bool {
+  other.wanted == @wanted.swapped()
+    and other.counted.hours == @counted.hours
+    and other.models == @models
+    and other.short_in == @short_in
+    and differences.are_opposite(@track, other.track)
+    and differences.are_opposite(@wind, other.wind)
+}
+
+// Swapping the models negates each difference, and changes no other fact.
+proof fn the_facts_are_opposite(one: Sources, other: Sources, counted: Range) {
+  require one.is_swapped(other) and is_chosen_range(one.wanted.hours, counted.hours)
+
+  claim one.facts_of(counted).are_opposite(other.facts_of(counted))
+
+  same_table(one, other)
+  (facts, twin) = (one.facts_of(counted), other.facts_of(counted))
+  differences.swapping_negates_each_difference(
+    facts.track, twin.track, one.state, one.wanted.model, one.wanted.against, counted.hours,
+    one.rounds, :track,
+  )
+  differences.swapping_negates_each_difference(
+    facts.wind, twin.wind, one.state, one.wanted.model, one.wanted.against, counted.hours,
+    one.rounds, :wind,
+  )
+}
+
+proof fn ranges_agree(first: RangeReply, second: RangeReply, facts: RangeFacts, twin: RangeFacts) {
+  require facts.are_opposite(twin) and first.shows(facts) and second.shows(twin)
 
   claim first.agrees_with(second)
 
-  short_in = cases.short_in(state, models, counted.hours, rounds, storms)
+  RangeFacts { wanted, models, short_in, track, wind, .. } = facts
   lineups.shortfalls_have_one_form(first.fell_short, second.fell_short, short_in, models)
-  (track, wind) = (duels.added_to(duel, :track), duels.added_to(duel, :wind))
-  (twin_track, twin_wind) = (duels.added_to(twin, :track), duels.added_to(twin, :wind))
-  differences.swapping_negates_each_difference(
-    track, twin_track, state, wanted.model, wanted.against, counted.hours, rounds, :track,
-  )
-  differences.swapping_negates_each_difference(
-    wind, twin_wind, state, wanted.model, wanted.against, counted.hours, rounds, :wind,
-  )
-  storms_agree(first.storms, second.storms, track, wind, twin_track, twin_wind)
-  leads_agree(
-    first.track_km, second.track_km, track, twin_track, first.storms, second.storms, wanted,
-    swapped, first.fell_short,
-  )
-  leads_agree(
-    first.wind_kt, second.wind_kt, wind, twin_wind, first.storms, second.storms, wanted, swapped,
-    first.fell_short,
-  )
+  storms_agree(first.storms, second.storms, facts, twin)
+  leads_agree(first.track_km, second.track_km, track, twin.track, first, second, wanted)
+  leads_agree(first.wind_kt, second.wind_kt, wind, twin.wind, first, second, wanted)
 }
 
 spec fn have_same_cases(one: [StormReply], other: [StormReply]) -> Bool {
@@ -156,49 +96,41 @@ spec fn have_same_cases(one: [StormReply], other: [StormReply]) -> Bool {
   }
 }
 
-proof fn storms_agree(
-  one: [StormReply],
-  other: [StormReply],
-  track: [SharedCase],
-  wind: [SharedCase],
-  twin_track: [SharedCase],
-  twin_wind: [SharedCase],
-) {
-  require lists_storms(one, track, wind) and lists_storms(other, twin_track, twin_wind)
-  require differences.are_opposite(track, twin_track)
+proof fn storms_agree(one: [StormReply], other: [StormReply], facts: RangeFacts, twin: RangeFacts) {
+  require lists_storms(one, facts.track, facts.wind) and lists_storms(other, twin.track, twin.wind)
+  require differences.are_opposite(facts.track, twin.track)
 
   claim have_same_cases(one, other)
 
-  differences.opposite_cases_have_opposite_totals(track, twin_track)
+  differences.opposite_cases_have_opposite_totals(facts.track, twin.track)
   (ids, twin_ids) = (one.map(item => item.storm), other.map(item => item.storm))
   prove every item in one { twin_ids.has(item.storm) } by {
-    prove twin_track.any(case => case.round.0 == item.storm)
+    prove twin.track.any(case => case.round.0 == item.storm)
   }
 
   same_members_sorted(ids, twin_ids, (a, b) => a < b)
 }
 
+// Negating each difference negates the mean, and leaves the spread, and so the margin, as it was.
 proof fn leads_agree<D: Decimal>(
   one: Lead<D>,
   other: Lead<D>,
   shared: [SharedCase],
   negated: [SharedCase],
-  storms: [StormReply],
-  twin_storms: [StormReply],
+  range: RangeReply,
+  twin: RangeReply,
   wanted: Wanted,
-  swapped: Wanted,
-  fell_short: Map<Text, List<Text>>,
 ) {
-  require is_swapped(wanted, swapped)
-    and differences.are_opposite(shared, negated)
-    and have_same_cases(storms, twin_storms)
-  require one.shows(shared, storms, wanted, fell_short)
-    and other.shows(negated, twin_storms, swapped, fell_short)
+  require differences.are_opposite(shared, negated)
+  require have_same_cases(range.storms, twin.storms)
+    and identical(range.fell_short, twin.fell_short)
+  require one.shows(shared, range, wanted) and other.shows(negated, twin, wanted.swapped())
 
   claim one.agrees_with(other)
 
+  storms = range.storms
   differences.opposite_cases_have_opposite_totals(shared, negated)
-  spreads_agree(shared, negated, storms, twin_storms)
+  spreads_agree(shared, negated, storms, twin.storms)
   margins.a_margin_has_one_value(
     one.margin?.units,
     other.margin?.units,

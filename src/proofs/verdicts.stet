@@ -8,77 +8,32 @@ pub proof fn it_rests_on_the_cases_of_the_table(state: State, wanted: Wanted) {
       and every k, range in shown.ranges { range.rests_on(named.tables[k]) }
   }
 
-  selection = wanted.selection()
-  rounds = chosen_rounds(state, selection)
-  storms = chosen_storms(state, selection)
-  required = choice.required_storms(state, selection)
   if reply(state, wanted) returns shown
-      and tables.reply(state, selection) returns named
-      and standings.compile(state, selection) returns found
-      and duels.duels_of(
-        state, wanted.model, wanted.against, wanted.hours, rounds,
-      ) returns by_hours {
-    prove differences.is_pair(found.models, wanted.model, wanted.against)
-    the_ranges_rest_on_the_tables(
-      shown, named, state, wanted, found, by_hours, rounds, storms, required,
-    )
-  }
-}
-
-proof fn the_ranges_rest_on_the_tables(
-  shown: HeadToHead,
-  named: tables.TablesReply,
-  state: State,
-  wanted: Wanted,
-  found: standings.Standings,
-  by_hours: Map<Hours, Duel>,
-  rounds: [RoundKey],
-  storms: [Text],
-  required: [Text],
-) {
-  require differences.is_pair(found.models, wanted.model, wanted.against) and required.is_empty()
-  require standings.are_ranges_of(found.ranges, state, found.models, wanted.hours, rounds, required)
-  require duels.are_duels_of(by_hours, state, wanted.model, wanted.against, wanted.hours, rounds)
-  require shown.shows(state, wanted, found, by_hours, rounds, storms) and named.shows(found)
-
-  claim every k, range in shown.ranges { range.rests_on(named.tables[k]) } by {
-    counted = found.ranges[k]
-    standings.nobody_is_left_out(counted, state, found.models, rounds, required)
-    a_range_rests_on_its_table(
-      range,
-      named.tables[k],
-      state,
-      wanted,
-      counted,
-      found.models,
-      by_hours.get(counted.hours),
-      rounds,
-      storms,
-    )
+      and tables.reply(state, wanted.selection()) returns named
+      and sources_of(state, wanted) returns sources {
+    prove every k, range in shown.ranges { range.rests_on(named.tables[k]) } by {
+      a_range_rests_on_its_table(range, named.tables[k], sources, sources.named.ranges[k])
+    }
   }
 }
 
 proof fn a_range_rests_on_its_table(
   range: RangeReply,
   table: tables.Table,
-  state: State,
-  wanted: Wanted,
+  sources: Sources,
   counted: Range,
-  models: [Text],
-  duel: Duel?,
-  rounds: [RoundKey],
-  storms: [Text],
 ) {
-  require differences.is_pair(models, wanted.model, wanted.against)
-  require duels.has_cases(duel, state, wanted.model, wanted.against, counted.hours, rounds)
-  require counted.added == cases.cases_in(state, models, counted.hours, rounds)
-  require range.shows(state, wanted, counted, models, duel, rounds, storms)
-    and table.shows(counted, models)
+  require sources.named.ranges.has(counted)
+  require range.shows(sources.facts_of(counted)) and table.shows(counted, sources.named.models)
 
   claim range.rests_on(table)
 
+  // The table compares both models, so the cases that it scores are the ones that they share.
+  models = sources.named.models
+  standings.nobody_is_left_out(counted, sources.state, models, sources.rounds, [])
   differences.the_shared_cases_are_the_tables(
-    state, wanted.model, wanted.against, models, counted.hours, rounds,
+    sources.state, sources.wanted.model, sources.wanted.against, models, counted.hours,
+    sources.rounds,
   )
 }
 
@@ -102,57 +57,24 @@ pub proof fn no_win_is_unearned(state: State, wanted: Wanted) {
     }
   }
 
-  selection = wanted.selection()
-  rounds = chosen_rounds(state, selection)
-  storms = chosen_storms(state, selection)
-  if reply(state, wanted) returns shown
-      and standings.compile(state, selection) returns found
-      and duels.duels_of(
-        state, wanted.model, wanted.against, wanted.hours, rounds,
-      ) returns by_hours {
-    prove differences.is_pair(found.models, wanted.model, wanted.against)
+  if reply(state, wanted) returns shown and sources_of(state, wanted) returns sources {
     prove every k, range in shown.ranges {
-      range.track_km.is_earned(range, state, wanted, rounds)
-        and range.wind_kt.is_earned(range, state, wanted, rounds)
+      range.track_km.is_earned(range, state, wanted, sources.rounds)
+        and range.wind_kt.is_earned(range, state, wanted, sources.rounds)
     } by {
-      counted = found.ranges[k]
-      both_verdicts_are_earned(
-        range,
-        state,
-        wanted,
-        counted,
-        found.models,
-        by_hours.get(counted.hours),
-        rounds,
-        storms,
-      )
+      both_verdicts_are_earned(range, sources, sources.named.ranges[k])
     }
   }
 }
 
-proof fn both_verdicts_are_earned(
-  range: RangeReply,
-  state: State,
-  wanted: Wanted,
-  counted: Range,
-  models: [Text],
-  duel: Duel?,
-  rounds: [RoundKey],
-  storms: [Text],
-) {
-  require differences.is_pair(models, wanted.model, wanted.against)
-    and rounds.all(round => storms.has(round.0))
-  require range.shows(state, wanted, counted, models, duel, rounds, storms)
+proof fn both_verdicts_are_earned(range: RangeReply, sources: Sources, counted: Range) {
+  require range.shows(sources.facts_of(counted))
 
-  claim range.track_km.is_earned(range, state, wanted, rounds)
-    and range.wind_kt.is_earned(range, state, wanted, rounds)
+  claim range.track_km.is_earned(range, sources.state, sources.wanted, sources.rounds)
+    and range.wind_kt.is_earned(range, sources.state, sources.wanted, sources.rounds)
 
-  no_shortfall_is_missed(
-    range.fell_short, state, wanted, models, counted.hours, rounds, storms, wanted.model,
-  )
-  no_shortfall_is_missed(
-    range.fell_short, state, wanted, models, counted.hours, rounds, storms, wanted.against,
-  )
+  no_shortfall_is_missed(range.fell_short, sources, counted, sources.wanted.model)
+  no_shortfall_is_missed(range.fell_short, sources, counted, sources.wanted.against)
 }
 
 // A winner is ahead by more than the margin, on five storms or more, and fell short in none.
@@ -196,24 +118,22 @@ spec fn never_falls_short(
 
 proof fn no_shortfall_is_missed(
   fell_short: Map<Text, List<Text>>,
-  state: State,
-  wanted: Wanted,
-  models: [Text],
-  hours: Hours,
-  rounds: [RoundKey],
-  storms: [Text],
+  sources: Sources,
+  counted: Range,
   model: Text,
 ) {
-  require differences.is_pair(models, wanted.model, wanted.against) and models.has(model)
-  require rounds.all(round => storms.has(round.0))
+  require sources.named.models.has(model)
   require lineups.names_shortfalls(
     fell_short,
-    cases.short_in(state, models, hours, rounds, storms),
-    models,
+    sources.facts_of(counted).short_in,
+    sources.named.models,
   )
 
-  claim fell_short.has(model) or never_falls_short(state, wanted, hours, rounds, model)
+  claim fell_short.has(model)
+    or never_falls_short(sources.state, sources.wanted, counted.hours, sources.rounds, model)
 
+  Sources { state, wanted, rounds, named, turnout, .. } = sources
+  (models, storms, hours) = (named.models, turnout.storms, counted.hours)
   if not fell_short.has(model) and models.find(model) is some(place) {
     prove cases.short_in(state, models, hours, rounds, storms)[place].is_empty()
     prove cases.short_storms(state, models, hours, rounds, storms, model).is_empty()
