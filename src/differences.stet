@@ -11,60 +11,55 @@ pub type Measure = track | wind
 // One shared case, and its difference in meters or tenths of a knot.
 pub data SharedCase { round: RoundKey, difference: i128 }
 
+// A model and its rival, with the state that their forecasts are in.
+pub data Pair { state: State, model: Text, against: Text }
+
+pub spec fn Pair.swapped(self) -> Pair { Pair { ..self, model: @against, against: @model } }
+
+pub spec fn Pair.is_just(self, models: [Text]) -> Bool {
+  models.has(@model) and models.has(@against) and models.all(id => id == @model or id == @against)
+}
+
+// They're the same two models, with the same opened forecasts and the same tracks.
+pub spec fn Pair.agrees_with(self, other: Pair) -> Bool {
+  @model == other.model
+    and @against == other.against
+    and standings.agree_on(@state, other.state, [@model, @against])
+}
+
 // There's one case for each of these rounds that the two models share, and no other.
 pub spec fn are_cases_of(
   shared: [SharedCase],
-  state: State,
-  model: Text,
-  against: Text,
+  pair: Pair,
   hours: Hours,
   rounds: [RoundKey],
   measure: Measure,
 ) -> Bool {
-  shared.map(case => case.round) == shared_in(state, model, against, hours, rounds)
-    and every case in shared { case.is_between(state, model, against, hours, measure) }
+  shared.map(case => case.round) == shared_in(pair, hours, rounds)
+    and every case in shared { case.is_between(pair, hours, measure) }
 }
 
-pub spec fn shared_in(
-  state: State,
-  model: Text,
-  against: Text,
-  hours: Hours,
-  rounds: [RoundKey],
-) -> [RoundKey] {
-  rounds.filter(round => is_shared(state, model, against, hours, round))
+pub spec fn shared_in(pair: Pair, hours: Hours, rounds: [RoundKey]) -> [RoundKey] {
+  rounds.filter(round => is_shared(pair, hours, round))
 }
 
 // Both models forecast this round, and the track can score it.
-pub spec fn is_shared(
-  state: State,
-  model: Text,
-  against: Text,
-  hours: Hours,
-  round: RoundKey,
-) -> Bool {
+pub spec fn is_shared(pair: Pair, hours: Hours, round: RoundKey) -> Bool {
   opaque
 
-  state.tracks.row(round.0) is some(track)
+  pair.state.tracks.row(round.0) is some(track)
     and cases.can_score(track, round.1, hours)
-    and cases.predicted(state, model, hours, round) is not none
-    and cases.predicted(state, against, hours, round) is not none
+    and cases.predicted(pair.state, pair.model, hours, round) is not none
+    and cases.predicted(pair.state, pair.against, hours, round) is not none
 }
 
 // The difference is that of the two misses which are shown beside the forecasts.
-pub spec fn SharedCase.is_between(
-  self,
-  state: State,
-  model: Text,
-  against: Text,
-  hours: Hours,
-  measure: Measure,
-) -> Bool {
+pub spec fn SharedCase.is_between(self, pair: Pair, hours: Hours, measure: Measure) -> Bool {
   opaque
 
-  state.tracks.row(@round.0) is some(track)
-    and cases.predicted(state, model, hours, @round) is some(own)
-    and cases.predicted(state, against, hours, @round) is some(rival)
+  pair.state.tracks.row(@round.0) is some(track)
+    and cases.predicted(pair.state, pair.model, hours, @round) is some(own)
+    and cases.predicted(pair.state, pair.against, hours, @round) is some(rival)
     and cases.miss_on(track, @round.1, hours, own) is some(own_miss)
     and cases.miss_on(track, @round.1, hours, rival) is some(rival_miss)
     and @difference == size_of(own_miss, measure) - size_of(rival_miss, measure)
@@ -125,61 +120,54 @@ pub proof fn one_more_case(shared: [SharedCase], case: SharedCase, storm: Text) 
     == total_in(shared, storm) + if case.round.0 == storm { case.difference } else { 0 }
 }
 
-pub spec fn is_pair(models: [Text], model: Text, against: Text) -> Bool {
-  models.has(model) and models.has(against) and models.all(id => id == model or id == against)
-}
-
 // The rounds that two models share are just those that their table scores.
 pub proof fn the_shared_cases_are_the_tables(
-  state: State,
-  model: Text,
-  against: Text,
+  pair: Pair,
   models: [Text],
   hours: Hours,
   rounds: [RoundKey],
 ) {
-  require is_pair(models, model, against)
+  require pair.is_just(models)
 
   claim every round in rounds {
-    Int(is_shared(state, model, against, hours, round))
-      == cases.those(cases.case_at(state, models, hours, round), :scored).size
+    Int(is_shared(pair, hours, round))
+      == cases.those(cases.case_at(pair.state, models, hours, round), :scored).size
   }
 
-  claim shared_in(state, model, against, hours, rounds).size
-    == cases.those(cases.cases_in(state, models, hours, rounds), :scored).size
+  claim shared_in(pair, hours, rounds).size
+    == cases.those(cases.cases_in(pair.state, models, hours, rounds), :scored).size
 
   if rounds.last() is some(last) {
     earlier = rounds[..rounds.size - 1]
-    the_shared_cases_are_the_tables(state, model, against, models, hours, earlier)
-    prove Int(is_shared(state, model, against, hours, last))
-      == cases.those(cases.case_at(state, models, hours, last), :scored).size
-    prove cases.cases_in(state, models, hours, rounds)
-      == cases.cases_in(state, models, hours, earlier) + cases.case_at(state, models, hours, last)
+    the_shared_cases_are_the_tables(pair, models, hours, earlier)
+    prove Int(is_shared(pair, hours, last))
+      == cases.those(cases.case_at(pair.state, models, hours, last), :scored).size
+    prove cases.cases_in(pair.state, models, hours, rounds)
+      == cases.cases_in(pair.state, models, hours, earlier)
+        + cases.case_at(pair.state, models, hours, last)
   }
 }
 
 pub proof fn same_differences(
   first: [SharedCase],
   second: [SharedCase],
-  one: State,
-  other: State,
-  model: Text,
-  against: Text,
+  one: Pair,
+  other: Pair,
   hours: Hours,
   rounds: [RoundKey],
   measure: Measure,
 ) {
-  require standings.agree_on(one, other, [model, against])
-  require are_cases_of(first, one, model, against, hours, rounds, measure)
-  require are_cases_of(second, other, model, against, hours, rounds, measure)
+  require one.agrees_with(other)
+  require are_cases_of(first, one, hours, rounds, measure)
+  require are_cases_of(second, other, hours, rounds, measure)
 
   claim first == second
   claim if rounds.all_distinct(round => round) { first.all_distinct(case => case.round) }
 
   filter_same(
     rounds,
-    round => is_shared(one, model, against, hours, round),
-    round => is_shared(other, model, against, hours, round),
+    round => is_shared(one, hours, round),
+    round => is_shared(other, hours, round),
   )
 }
 
@@ -193,22 +181,20 @@ pub spec fn are_opposite(shared: [SharedCase], negated: [SharedCase]) -> Bool {
 pub proof fn swapping_negates_each_difference(
   shared: [SharedCase],
   negated: [SharedCase],
-  state: State,
-  model: Text,
-  against: Text,
+  pair: Pair,
   hours: Hours,
   rounds: [RoundKey],
   measure: Measure,
 ) {
-  require are_cases_of(shared, state, model, against, hours, rounds, measure)
-  require are_cases_of(negated, state, against, model, hours, rounds, measure)
+  require are_cases_of(shared, pair, hours, rounds, measure)
+  require are_cases_of(negated, pair.swapped(), hours, rounds, measure)
 
   claim are_opposite(shared, negated)
 
   filter_same(
     rounds,
-    round => is_shared(state, model, against, hours, round),
-    round => is_shared(state, against, model, hours, round),
+    round => is_shared(pair, hours, round),
+    round => is_shared(pair.swapped(), hours, round),
   )
 }
 

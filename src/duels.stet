@@ -3,7 +3,7 @@ part proofs/duels
 
 import ./cases
 import ./choice { is_chosen_range }
-import ./differences { Measure, SharedCase, are_cases_of, count_in, total_in }
+import ./differences { Measure, Pair, SharedCase, are_cases_of, count_in, total_in }
 import ./round_cases
 import ./scorecard { Difference, Scorecard }
 import ./scoring { Kilometers, Miss }
@@ -81,20 +81,21 @@ pub fn duels_of(
   chosen_hours: [Hours],
   rounds: [RoundKey],
 ) -> Map<Hours, Duel> {
-  claim are_duels_of(result, state, model, against, chosen_hours, rounds)
+  spec pair = Pair { state, model, against }
+  claim are_duels_of(result, pair, chosen_hours, rounds)
 
   var by_hours = Map<Hours, Duel>()
   for at, round in rounds {
-    invariant are_duels_of(by_hours, state, model, against, chosen_hours, rounds[..at])
+    invariant are_duels_of(by_hours, pair, chosen_hours, rounds[..at])
 
     spec was = by_hours
     add_round(edit by_hours, state, model, against, chosen_hours, round)
     prove every hours: Hours {
       if is_chosen_range(chosen_hours, hours) {
-        has_cases(by_hours.get(hours), state, model, against, hours, rounds[..at + 1])
+        has_cases(by_hours.get(hours), pair, hours, rounds[..at + 1])
       }
     } by {
-      one_more_round(by_hours.get(hours), was.get(hours), state, model, against, hours, rounds, at)
+      one_more_round(by_hours.get(hours), was.get(hours), pair, hours, rounds, at)
     }
   }
 
@@ -109,25 +110,16 @@ fn add_round(
   chosen_hours: [Hours],
   round: RoundKey,
 ) {
+  spec pair = Pair { state, model, against }
   claim every hours: Hours {
     if is_chosen_range(chosen_hours, hours) {
-      has_added(
-        by_hours.get(hours),
-        (old by_hours).get(hours),
-        state,
-        model,
-        against,
-        hours,
-        round,
-        true,
-      )
+      has_added(by_hours.get(hours), (old by_hours).get(hours), pair, hours, round, true)
     }
   }
 
   found = round_cases.find(state, [model, against], chosen_hours, round, only_scorable: true)
   prove every hours: Hours {
-    if is_chosen_range(chosen_hours, hours)
-        and differences.is_shared(state, model, against, hours, round) {
+    if is_chosen_range(chosen_hours, hours) and differences.is_shared(pair, hours, round) {
       found.has(hours)
     }
   }
@@ -138,9 +130,7 @@ fn add_round(
         has_added(
           by_hours.get(other),
           (old by_hours).get(other),
-          state,
-          model,
-          against,
+          pair,
           other,
           round,
           not _rest.has(other),
@@ -148,8 +138,7 @@ fn add_round(
       }
     }
 
-    prove differences.is_shared(state, model, against, hours, round)
-      == (case.predicted is [some(_), some(_)])
+    prove differences.is_shared(pair, hours, round) == (case.predicted is [some(_), some(_)])
     [some(own), some(rival)] = case.predicted else continue
     truth = scoring.truth_of(case.yardstick?.sighting else panic("the case is scorable"))
     prove state.tracks.row(round.0) is some(track)

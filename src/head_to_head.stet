@@ -7,7 +7,7 @@ import server/http { Request }
 import server/verbs { Verbs }
 import ./cases
 import ./choice { Selection, chosen_rounds, chosen_storms, is_chosen_range }
-import ./differences { SharedCase, count_in, total_in, total_of }
+import ./differences { Pair, SharedCase, count_in, total_in, total_of }
 import ./duels { Duel, StormTotals }
 import ./lineups { Turnout }
 import ./margins { Evidence, square }
@@ -101,13 +101,11 @@ type Sources {
   by_hours: Map<Hours, Duel>,
 }
   claim @named.models.strictly_sorted((a, b) => a < b)
-  claim differences.is_pair(@named.models, @wanted.model, @wanted.against)
+  claim @wanted.pair_in(@state).is_just(@named.models)
   claim @rounds.all_distinct(round => round) and @rounds.all(round => @turnout.storms.has(round.0))
   claim standings.are_ranges_of(@named.ranges, @state, @named.models, @wanted.hours, @rounds, [])
   claim lineups.is_turnout(@turnout, @state, @named.models, @wanted.hours, @rounds)
-  claim duels.are_duels_of(
-    @by_hours, @state, @wanted.model, @wanted.against, @wanted.hours, @rounds,
-  )
+  claim duels.are_duels_of(@by_hours, @wanted.pair_in(@state), @wanted.hours, @rounds)
 
 fn sources_of(state: State, wanted: Wanted) -> Sources {
   claim identical(result.state, state) and result.wanted == wanted

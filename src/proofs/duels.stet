@@ -21,31 +21,20 @@ pub spec fn are_storms_of(storms: [StormTotals], track: [SharedCase], wind: [Sha
 
 pub spec fn are_duels_of(
   by_hours: Map<Hours, Duel>,
-  state: State,
-  model: Text,
-  against: Text,
+  pair: Pair,
   chosen_hours: [Hours],
   rounds: [RoundKey],
 ) -> Bool {
   every hours: Hours {
-    if is_chosen_range(chosen_hours, hours) {
-      has_cases(by_hours.get(hours), state, model, against, hours, rounds)
-    }
+    if is_chosen_range(chosen_hours, hours) { has_cases(by_hours.get(hours), pair, hours, rounds) }
   }
 }
 
-pub spec fn has_cases(
-  found: Duel?,
-  state: State,
-  model: Text,
-  against: Text,
-  hours: Hours,
-  rounds: [RoundKey],
-) -> Bool {
+pub spec fn has_cases(found: Duel?, pair: Pair, hours: Hours, rounds: [RoundKey]) -> Bool {
   opaque
 
-  are_cases_of(added_to(found, :track), state, model, against, hours, rounds, :track)
-    and are_cases_of(added_to(found, :wind), state, model, against, hours, rounds, :wind)
+  are_cases_of(added_to(found, :track), pair, hours, rounds, :track)
+    and are_cases_of(added_to(found, :wind), pair, hours, rounds, :wind)
 }
 
 pub spec fn added_to(found: Duel?, measure: Measure) -> [SharedCase] {
@@ -60,81 +49,69 @@ pub spec fn added_to(found: Duel?, measure: Measure) -> [SharedCase] {
 spec fn has_added(
   found: Duel?,
   was: Duel?,
-  state: State,
-  model: Text,
-  against: Text,
+  pair: Pair,
   hours: Hours,
   round: RoundKey,
   is_added: Bool,
 ) -> Bool {
-  if not is_added or not differences.is_shared(state, model, against, hours, round) {
-    return identical(found, was)
-  }
+  if not is_added or not differences.is_shared(pair, hours, round) { return identical(found, was) }
 
   every measure: Measure {
     added_to(found, measure).last() is some(case)
       and added_to(found, measure) == added_to(was, measure) + [case]
       and case.round == round
-      and case.is_between(state, model, against, hours, measure)
+      and case.is_between(pair, hours, measure)
   }
 }
 
 proof fn one_more_round(
   found: Duel?,
   was: Duel?,
-  state: State,
-  model: Text,
-  against: Text,
+  pair: Pair,
   hours: Hours,
   rounds: [RoundKey],
   at: Int,
 ) {
-  require 0 <= at < rounds.size and has_cases(was, state, model, against, hours, rounds[..at])
+  require 0 <= at < rounds.size and has_cases(was, pair, hours, rounds[..at])
 
-  claim if has_added(found, was, state, model, against, hours, rounds[at], true) {
-    has_cases(found, state, model, against, hours, rounds[..at + 1])
+  claim if has_added(found, was, pair, hours, rounds[at], true) {
+    has_cases(found, pair, hours, rounds[..at + 1])
   }
 }
 
 pub proof fn same_cases(
   found: Duel?,
   twin: Duel?,
-  one: State,
-  other: State,
-  model: Text,
-  against: Text,
+  one: Pair,
+  other: Pair,
   hours: Hours,
   rounds: [RoundKey],
 ) {
-  require standings.agree_on(one, other, [model, against]) and rounds.all_distinct(round => round)
-  require has_cases(found, one, model, against, hours, rounds)
-    and has_cases(twin, other, model, against, hours, rounds)
+  require one.agrees_with(other) and rounds.all_distinct(round => round)
+  require has_cases(found, one, hours, rounds) and has_cases(twin, other, hours, rounds)
 
-  claim added_to(found, :track) == added_to(twin, :track)
-    and added_to(found, :track).all_distinct(case => case.round)
-  claim added_to(found, :wind) == added_to(twin, :wind)
-    and added_to(found, :wind).all_distinct(case => case.round)
+  claim every measure: Measure {
+    added_to(found, measure) == added_to(twin, measure)
+      and added_to(found, measure).all_distinct(case => case.round)
+  } by {
+    (first, second) = (added_to(found, measure), added_to(twin, measure))
+    differences.same_differences(first, second, one, other, hours, rounds, measure)
+  }
+}
 
-  differences.same_differences(
-    added_to(found, :track),
-    added_to(twin, :track),
-    one,
-    other,
-    model,
-    against,
-    hours,
-    rounds,
-    :track,
-  )
-  differences.same_differences(
-    added_to(found, :wind),
-    added_to(twin, :wind),
-    one,
-    other,
-    model,
-    against,
-    hours,
-    rounds,
-    :wind,
-  )
+pub proof fn opposite_cases(
+  found: Duel?,
+  twin: Duel?,
+  pair: Pair,
+  hours: Hours,
+  rounds: [RoundKey],
+) {
+  require has_cases(found, pair, hours, rounds) and has_cases(twin, pair.swapped(), hours, rounds)
+
+  claim every measure: Measure {
+    differences.are_opposite(added_to(found, measure), added_to(twin, measure))
+  } by {
+    (shared, negated) = (added_to(found, measure), added_to(twin, measure))
+    differences.swapping_negates_each_difference(shared, negated, pair, hours, rounds, measure)
+  }
 }

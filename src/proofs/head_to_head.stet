@@ -8,6 +8,12 @@ spec fn HeadToHead.shows(self, sources: Sources) -> Bool {
     and every k, range in @ranges { range.shows(sources.facts_of(sources.named.ranges[k])) }
 }
 
+spec fn Wanted.pair_in(self, state: State) -> Pair {
+  Pair { state, model: @model, against: @against }
+}
+
+spec fn Sources.pair(self) -> Pair { @wanted.pair_in(@state) }
+
 // All that one range of the reply depends on. `counted` is that range of the table, and `short_in`
 // has the storms where each of `models` fell short.
 spec data RangeFacts {
@@ -134,7 +140,7 @@ proof fn the_evidence_is_the_storms(
 
 // The two are for the same models, in either order, and for the same ranges, rounds and forecasts.
 spec fn Sources.covers_the_same(self, other: Sources) -> Bool {
-  differences.is_pair(other.named.models, @wanted.model, @wanted.against)
+  @pair().is_just(other.named.models)
     and @wanted.hours == other.wanted.hours
     and @rounds == other.rounds
     and @turnout.storms == other.turnout.storms

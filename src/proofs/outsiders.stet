@@ -50,9 +50,7 @@ proof fn same_facts(one: Sources, other: Sources, counted: Range) {
   (models, hours) = (one.named.models, counted.hours)
   standings.same_shortfalls(one.state, other.state, models, hours, one.rounds, one.turnout.storms)
   (duel, twin) = (one.by_hours.get(hours), other.by_hours.get(hours))
-  duels.same_cases(
-    duel, twin, one.state, other.state, one.wanted.model, one.wanted.against, hours, one.rounds,
-  )
+  duels.same_cases(duel, twin, one.pair(), other.pair(), hours, one.rounds)
 }
 
 spec fn RangeFacts.has_no_round_twice(self) -> Bool {

@@ -67,15 +67,9 @@ proof fn the_facts_are_opposite(one: Sources, other: Sources, counted: Range) {
   claim one.facts_of(counted).are_opposite(other.facts_of(counted))
 
   same_table(one, other)
-  (facts, twin) = (one.facts_of(counted), other.facts_of(counted))
-  differences.swapping_negates_each_difference(
-    facts.track, twin.track, one.state, one.wanted.model, one.wanted.against, counted.hours,
-    one.rounds, :track,
-  )
-  differences.swapping_negates_each_difference(
-    facts.wind, twin.wind, one.state, one.wanted.model, one.wanted.against, counted.hours,
-    one.rounds, :wind,
-  )
+  (duel, twin) = (one.by_hours.get(counted.hours), other.by_hours.get(counted.hours))
+  prove identical(other.pair(), one.pair().swapped())
+  duels.opposite_cases(duel, twin, one.pair(), counted.hours, one.rounds)
 }
 
 proof fn ranges_agree(first: RangeReply, second: RangeReply, facts: RangeFacts, twin: RangeFacts) {

@@ -31,10 +31,7 @@ proof fn a_range_rests_on_its_table(
   // The table compares both models, so the cases that it scores are the ones that they share.
   models = sources.named.models
   standings.nobody_is_left_out(counted, sources.state, models, sources.rounds, [])
-  differences.the_shared_cases_are_the_tables(
-    sources.state, sources.wanted.model, sources.wanted.against, models, counted.hours,
-    sources.rounds,
-  )
+  differences.the_shared_cases_are_the_tables(sources.pair(), models, counted.hours, sources.rounds)
 }
 
 spec fn RangeReply.rests_on(self, table: tables.Table) -> Bool {
