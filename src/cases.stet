@@ -135,15 +135,3 @@ pub spec fn are_baseline_misses(misses: [Miss], scored: [Case]) -> Bool {
     baseline_miss_on(case.track, case.start, case.hours) == misses[k]
   }
 }
-
-pub proof fn one_more_miss(misses: [Miss], scored: [Case], model: Int, case: Case, miss: Miss) {
-  require are_misses_of(misses, scored, model) and are_misses_of([miss], [case], model)
-
-  claim are_misses_of(misses + [miss], scored + [case], model)
-}
-
-pub proof fn one_more_baseline_miss(misses: [Miss], scored: [Case], case: Case, miss: Miss) {
-  require are_baseline_misses(misses, scored) and are_baseline_misses([miss], [case])
-
-  claim are_baseline_misses(misses + [miss], scored + [case])
-}

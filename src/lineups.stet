@@ -61,7 +61,6 @@ pub fn turnout_of(
   var turnout = Turnout(models, storms)
   if storms.is_empty() { return turnout }
   for at, round in rounds {
-    invariant turnout.models == models and turnout.storms == storms
     invariant every hours: Hours {
       every storm: Text {
         if is_chosen_range(chosen_hours, hours) {

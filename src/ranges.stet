@@ -45,7 +45,6 @@ pub fn Range.add(edit self, yardstick: Yardstick?, predicted: [Fix?], case: Proo
 
   spec added = @added + [case]
   spec scored = cases.those(@added, :scored)
-  spec was = @comparison
   if yardstick is some(found) {
     truth = scoring.truth_of(found.sighting)
     continued = found.baseline.predict(@hours)
@@ -55,7 +54,6 @@ pub fn Range.add(edit self, yardstick: Yardstick?, predicted: [Fix?], case: Proo
       cases.are_baseline_misses(@comparison.baseline.misses, scored + [case])
     } by {
       prove cases.baseline_miss_on(case.track, case.start, @hours) == truth.miss(continued)
-      cases.one_more_baseline_miss(was.baseline.misses, scored, case, truth.miss(continued))
     }
 
     // Each model's new miss is that of its own prediction, in this same case.
@@ -66,7 +64,6 @@ pub fn Range.add(edit self, yardstick: Yardstick?, predicted: [Fix?], case: Proo
     } by {
       if predicted[i] is some(fix) {
         prove cases.miss_on(case.track, case.start, @hours, fix) == truth.miss(fix)
-        cases.one_more_miss(was.entrants[i].tally.misses, scored, i, case, truth.miss(fix))
       }
     }
   } else {

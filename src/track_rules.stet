@@ -81,6 +81,12 @@ pub proof fn no_miss_depends_on_the_date_line(
     if sighting.earlier is some(earlier) {
       globe.the_date_line_changes_nothing(sighting.now.fix.position, earlier.fix.position, east)
     }
+
+    // The storm's direction is the same in both.
+    prove identical(
+      scoring.truth_at(moved, start + 1h * hours)?.heading,
+      scoring.truth_of(sighting).heading,
+    )
   }
 }
 

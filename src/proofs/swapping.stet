@@ -96,12 +96,7 @@ proof fn storms_agree(one: [StormReply], other: [StormReply], facts: RangeFacts,
 
   claim have_same_cases(one, other)
 
-  differences.opposite_cases_have_opposite_totals(facts.track, twin.track)
   (ids, twin_ids) = (one.map(item => item.storm), other.map(item => item.storm))
-  prove every item in one { twin_ids.has(item.storm) } by {
-    prove twin.track.any(case => case.round.0 == item.storm)
-  }
-
   same_members_sorted(ids, twin_ids, (a, b) => a < b)
 }
 

@@ -59,6 +59,7 @@ pub proof fn a_sighting_has_no_hindsight(a: Track, b: Track, time: Moment) {
 
   claim a.sighting_at(time) == b.sighting_at(time)
 
+  // A sighting is made of these two fixes, and neither is after `time`.
   prove a.latest(time, 0s) == b.latest(time, 0s)
   prove a.latest(time, least_motion_time) == b.latest(time, least_motion_time)
 }

@@ -150,6 +150,10 @@ proof fn no_shortfall_is_missed(
       prove cases.scorable_in(state, models, hours, rounds, storm)
         == cases.scorable_in(state, [wanted.model, wanted.against], hours, rounds, storm)
       prove storms.has(storm) or cases.scorable_in(state, models, hours, rounds, storm).is_empty()
+
+      // If the model had fallen short there, the storm would be listed.
+      scorable = cases.scorable_in(state, models, hours, rounds, storm)
+      prove not cases.falls_short(state, model, hours, scorable)
     }
   }
 }
