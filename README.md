@@ -1,10 +1,25 @@
 # Storm Track Forecast Trials
 
-An HTTP service that seals rival models' predicted storm paths until an analyst posts the observed
-track. It then measures each miss along and across the storm's direction of travel, and ranks the
-models at each forecast range against a baseline that continues the recent motion.
+This is an HTTP service for a weather center that wants to know which of its rival models predicts
+storms best. It keeps each forecast sealed until the storm is over. It then ranks the models, and shows
+whether each one's errors are of direction, timing or strength.
+
+## How a trial goes
+
+1. People join, and an admin makes each of them a *team* or an *analyst*. A team registers its models.
+2. An analyst adds a storm and its rounds. A *round* is one occasion for forecasting the storm. Its
+   *start* is the time that its forecasts count from, and its *cutoff* is the deadline for sending them.
+3. Before each cutoff, a team sends a *forecast* for each of its models. That gives the storm's position
+   and wind at one or more *ranges*, such as 12 and 24 hours after the start. The forecast is *sealed*,
+   so nobody else can see it.
+4. After the last cutoff, an analyst posts the observed *track*. That's a list of *fixes*, each with the
+   storm's real position and wind at one time. This *opens* the storm, and its forecasts can be read.
+5. The service measures each forecast's *miss*, and makes a table for each range. It compares the models
+   with each other, and with a *baseline* that simply continues the storm's recent motion.
 
 ## Running it
+
+Build the server, and start it with the first admin's name and password.
 
     stet build
     ADMIN_NAME=root ADMIN_PASSWORD='a long password' tmp/main
@@ -12,7 +27,8 @@ models at each forecast range against a baseline that continues the recent motio
 It listens on `HOST`:`PORT` (127.0.0.1:8080), and keeps its data in the folder `DATA` (data). If a
 data file is cut short, as by a bad copy, it starts without the later changes, and only its log says so.
 
-This plays a whole trial, with a cutoff five seconds away. It needs curl and python3.
+Run this in another shell to play a whole trial, with a cutoff five seconds away. It needs curl and
+python3, and a server that has no data yet.
 
 ```sh
 api() { curl -s -X "$1" "127.0.0.1:8080$2" -H "Authorization: Bearer $token" ${3:+--json "$3"}; echo; }
@@ -39,6 +55,26 @@ api PUT /storms/ida/track '{"fixes":[
   {"time":"2025-09-01T18:00:00Z","lat":16.3,"lon":-179.6,"wind_kt":75}]}'
 api GET /tables
 ```
+
+The last line prints this table, which is spread over several lines here.
+
+```json
+{"models":["gale"],"tables":[{
+  "hours":12,"cases":1,"cases_with_direction":1,"cases_skipped":0,"cases_unobserved":0,
+  "skipped_by":{},"left_out":{},
+  "baseline":{"track_km":115.820,"along_km":111.635,"cross_km":30.853,"wind_kt":15.0,
+    "along_bias_km":-111.635,"cross_bias_km":30.853,"wind_bias_kt":-15.0},
+  "rows":[{"model":"gale","rank":1,"wind_rank":1,
+    "track_skill_percent":41.5,"wind_skill_percent":66.7,"habits":[],
+    "means":{"track_km":67.756,"along_km":46.730,"cross_km":49.063,"wind_kt":5.0,
+      "along_bias_km":-46.730,"cross_bias_km":-49.063,"wind_bias_kt":-5.0}}]}]}
+```
+
+It's for the range of 12 hours, and its one case is Ida's only round. Each model has a row, with the
+best first. Gale's `track_km` says that it missed by 68 km. The baseline missed by 116 km, so gale
+avoided 41.5% of that error, which is its *skill*. Its three biases are negative, so it was 47 km behind
+the storm, 49 km to the left of its path, and 5 kt too weak. One case is too few to show a habit.
+[Reading the tables](#reading-the-tables) explains every field.
 
 ## The API
 
@@ -71,13 +107,14 @@ positive, and a longitude may be -180 to 360. A list is `{items, next}`, and tak
 `from`, which is the last page's `next`. A refusal is `{error, message}`.
 
 On `/tables` and `/head-to-head`, a query parameter that the route doesn't take, such as `storms=`,
-gets 400, with a message that names it. That comes after a 401 or a 403, and before a 404. Other routes
-ignore such a parameter.
+gets 400, with a message that names it. That comes after a 401 or a 403, and before the 404 for an
+unknown model or storm. Other routes ignore such a parameter.
 
 ## Accounts
 
 - Nobody can change an admin's role. So an admin can't be removed, and a team that's made one can never
   enter its models again.
+- An analyst who's later made a team can enter a round whose cutoff they set.
 - Two names can look alike, as with a Cyrillic "а". So ask a member for their id before you give a role.
 - A token ends 30 days after its login, even if it's in use. An account has up to 20, and another login
   ends the one that was used least recently. So have a script log in again when it gets 401.
@@ -219,104 +256,54 @@ differences. t is Student's two-sided 95% value for G−1 degrees of freedom, to
 - A model that skips under half of each storm doesn't fall short, so it can be called better on the
   rounds that it chose. Look at `cases_skipped`, and at that table's `skipped_by`.
 
-A reply has an item for each storm at each range, so here too, `hours=` helps if it's too large.
+A reply has an item for each storm at each range, so here too, `hours=` helps if it's too large. With
+all 720 ranges, a head-to-head of 100 storms took 6 s, and one of 1,000 storms with the longest ids
+got 507.
 
-## What's proved, and what's tested
+## What's proved
 
-The proofs trust the server library's sign-in and store. They don't cover a request that panics, is
-too large, or finds the server too busy. These jobs are only tested:
-- Measuring one miss: its distance, how far the storm has come and in which direction, and how the
-  miss is split along and across that, with which signs.
-- Working out the baseline's path, and that none of the trigonometry panics.
-- Reading a request's caller, path, query and body, rounding its numbers, and sending the JSON reply.
-- Refusing a query parameter that `/tables` or `/head-to-head` doesn't take.
-- Saving the same track or cutoff that the analyst sent.
-- Letting only admitted members read, and only an admin give out roles.
-- Keeping an acknowledged forecast through a crash or a power failure.
+`stet prove` proves these rules for every input. The proofs trust the server library's sign-in and
+store. They don't cover a request that panics, is too large, or finds the server too busy.
 
-The rules below are proved, except where they say otherwise.
+- **Changes.** On every route, only a team adds a model, and only that team changes its forecasts,
+  before their cutoffs. Only an analyst or an admin adds a storm, sets a cutoff or posts a track, and
+  never for a storm that their own model has already entered. A new cutoff is in the future, and one
+  that has passed never moves. A storm opens only after all of its cutoffs, and its rounds and forecasts
+  then never change. No track comes to have fewer fixes without `drop_fixes`.
+- **The seal.** Stored forecasts can only be read through functions that give a sealed one to nobody
+  but its team. Other teams' sealed forecasts make no difference to the tables, a head-to-head or the
+  reply for one forecast. A round's list has only opened forecasts.
+- **The tables.** A default table leaves out just the models that forecast half or fewer of a chosen
+  storm's scorable cases, and the others have the same counts and totals as if only they were named.
+  Each case is counted once, and the compared models and the baseline are scored on exactly those in
+  `cases`. The means, ranks, skill and habits follow from the misses that are shown beside the forecasts.
+- **A head-to-head.** It rests on the cases of the table that names both models, and no third model
+  affects it. Its figures and verdicts follow from their misses as described above. The margin and the
+  verdict are the same whichever model is named first.
+- **Gaps and direction.** Just the gaps of up to 12 hours are filled in, as described above, and that
+  changes no miss at a posted fix. A miss is split along and across the track just when the earlier fix
+  is at most 24 hours old, and is measured as 5 km away or more.
+- **The date line.** Moving a track and a forecast east together changes neither the forecast's miss
+  nor the baseline's, wherever the date line then falls.
+- **No hindsight.** The baseline's prediction uses no fix from after the round's start.
 
-**Who may change what.** This is proved for every route, and also checked as each change is saved.
-- No route can add, change or remove a forecast except for the model's own team, before the cutoff
-  by the server's clock. A cutoff that has passed never moves, and a model never changes teams.
-- A forecast or a model is saved only for an account that's a team at that moment.
-- Only an analyst or an admin adds a storm or sets a cutoff, and a new cutoff is in the future.
-- Only an analyst or an admin opens a storm, and only after all of its cutoffs. It then stays opened,
-  and its rounds and forecasts never change.
-- No account sets a cutoff or posts a track for a storm that its own model has already entered. An
-  analyst who's later made a team can still enter a round whose cutoff they set.
+## What's only tested
 
-The function that enters a forecast takes each one that those rules allow, and stores it as it is.
+`stet test --scripts` tests these jobs, which no proof covers.
 
-**Corrections.** No track comes to have fewer fixes unless `drop_fixes` was true. The one function that
-saves a track refuses no other, and changes nothing when it refuses. The reply that it then gives, and
-that other refusals come first, are only tested.
+- The trigonometry measures distances and directions, splits a miss with the right signs, and works out
+  the baseline's path, all without panicking.
+- A request's caller, path, query and body are read correctly, with their numbers rounded, and the reply
+  is sent as JSON. An unknown filter is refused, and refusals have the order and the codes given above.
+- Only admitted members can read, and only an admin gives out roles.
+- The track or cutoff that's saved is the one that was sent, and an acknowledged forecast survives a
+  crash or a power failure.
+- The other routes, and the replies to writes, give away nothing of a sealed forecast.
+- The pages of a round's list have each of its forecasts once, and tied rows are in the order of their ids.
+- A default table matches the one that names its compared models in every field but `left_out`.
+- The values of t in a margin are Student's.
+- A whole season's tables and a head-to-head match an independent calculation, in test/season.py. With
+  100 storms of 40 rounds, 30 models and 20 ranges, the tables took 0.7 s, a head-to-head took 0.3 s,
+  and the server used about 120 MB.
 
-**The seal.**
-- The functions that read stored forecasts give nothing of a sealed one to anyone but its team.
-- Without `model=`, the tables list just the models that entered a chosen, opened storm.
-- Other teams' sealed forecasts make no difference to the tables, to who's left out of them, or to the
-  reply for a single forecast. Nor do they change a refusal of those, or of a round's list.
-- Each item in a round's list is an opened forecast of that round. That the pages have all of them,
-  each once, is only tested.
-
-That the other routes and the replies to writes give nothing away is only tested, by sending the same
-requests to a server with sealed forecasts and one without. How long a reply takes is neither proved
-nor tested.
-
-**The tables.**
-- In a default table, no model has a row if it forecast half or fewer of any chosen storm's scorable
-  cases. `left_out` has just those models and storms, and every other model is compared. With
-  `model=`, nobody is left out. Skipping less than half can still change the ranks.
-- The compared models have the same counts and totals as if only they had been named with `model=`.
-  That the two tables are then the same in every field but `left_out` is only tested.
-- Each round of each chosen, opened storm is looked at once. At each range that one of the compared
-  models forecast, it's counted in exactly one of `cases`, `cases_skipped` and `cases_unobserved`, as
-  described above. `skipped_by` has just the models that missed a skipped case, and how many.
-- Every compared model and the baseline are scored on exactly the cases in `cases`, and on no others.
-  `cases_with_direction` is the number behind the figures along and across the track.
-- If there are any cases, each compared model has one row, with the means of its own misses, to the
-  nearest meter or 0.1 kt. Errors along the track, across it and of wind each go to their own means,
-  biases and habits. Ranks and skill come from the exact totals, and the best rank is first. The
-  order of tied rows isn't proved.
-- A miss is measured from the posted or filled-in fix at exactly the time that was forecast. The
-  baseline starts from the posted fix at the round's start, and the last one that's at least six
-  hours before.
-- A miss, a model's or the baseline's, is split along and across the track just when the last posted
-  fix that's at least six hours earlier is at most 24 hours earlier, and is measured as 5 km away or
-  more. Measuring that distance is only tested.
-- The misses beside a forecast are measured just as the tables' are.
-
-**Gaps.**
-- Every point in a gap of up to 12 hours gets a miss from a filled-in fix, and only those points have
-  `filled_in`. Nothing is scored before the first fix, after the last, or inside a longer gap.
-- A filled-in latitude, longitude and wind are in proportion to the time, rounded as described above,
-  and never outside the two fixes' values. The longitude goes the short way around.
-- Filling in gaps changes no miss at a posted fix. That miss comes from just that fix, and the last
-  posted one that's at least six hours earlier.
-
-**A head-to-head.**
-- It's refused if its two models are the same, or a model or a storm is unknown. Any other valid
-  request is answered, within the server's limits.
-- It has the ranges and the three counts of the table that names both models, and its figures come
-  from exactly the rounds that this table scores. Its storms' cases add up to `cases`, and so do
-  `won`, `lost` and `tied`.
-- Each difference is that of the misses beside the two forecasts. The means, `storms`, `worst`,
-  `fell_short` and `better` are as described above, and the margin is its formula's exact value,
-  rounded once. That the listed values of t are Student's is only tested.
-- No model is called better on fewer than five storms, within the margin, or after falling short in
-  a chosen storm. The margin and the verdict are the same whichever model is named first.
-- The reply, or its refusal, is exactly the same whatever forecasts are sealed, and whatever other
-  models there are or have forecast.
-
-**The date line.** Longitudes are compared the short way around. Moving a whole track and a forecast
-east together leaves the forecast's miss and the baseline's exactly the same, wherever the date line
-then falls.
-
-**No hindsight.** Each baseline miss, in a table or beside a forecast, is the miss of a prediction
-that uses no fix from after the round's start.
-
-**A whole season, only tested.** test/season.py compares the built server's tables and a head-to-head
-with an independent calculation, on tracks with gaps and stalls. With 100 storms of 40 rounds, 30 models and 20
-ranges, the tables took 0.7 s, a head-to-head 0.3 s, and the server about 120 MB. With all 720 ranges,
-a head-to-head of 100 storms took 6 s, and one of 1,000 storms with the longest ids got 507.
+Whether the time that a reply takes can give away a sealed forecast is neither proved nor tested.
